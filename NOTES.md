@@ -1,0 +1,22 @@
+# Notes
+
+## Open questions
+- **Is an action dominated if it's never better than another, but sometimes equal?** The spec only
+  bars one that's worse under every condition, and says that ties are returned together. So such an
+  action is still returned when it ties, and a caller who wants it gone removes it first.
+- **What does a criterion mean for ranges of probabilities?** Each action is judged by the
+  probabilities in the ranges that are worst for it. Regret is still the shortfall from the best
+  action once the condition is known, and not from the best once the probabilities are known.
+- **With three or more conditions, how do the odds shift?** One condition's probability moves, and
+  the others keep their proportions.
+
+## Rules that must always hold
+1. Nothing is rounded. Two actions tie only if they're exactly equal, however large or small the
+   numbers are.
+2. I get the actions that are best by the criterion that I chose: all that tie, and no others.
+3. An action that's worse than another under every condition is never picked.
+4. Removing dominated actions removes just those, and never leaves me with none.
+5. At a reported flipping point, the actions on its two sides have exactly equal expected payoffs,
+   and no action does better there.
+6. No flipping point is missed.
+7. Probabilities that don't add up to 1, and ranges that can't, are refused and never adjusted.

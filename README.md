@@ -1,0 +1,2 @@
+# payoff
+Picks an action from a table of payoffs under uncertain conditions, in exact fractions.
