@@ -1,0 +1,140 @@
+// Exact fractions of any size.
+
+import big { Integer }
+
+// A fraction is always in its lowest terms, so `==` compares values. It isn't Ordered, because `<`
+// would compare the numerators alone. Use `compare`.
+pub type Fraction { pub readonly numerator: Integer, pub readonly denominator: Integer }
+  claim @denominator.value() > 0
+
+Fraction is Equal
+
+// Prints as "3" or "-1/4".
+pub Fraction is Shown {
+  fn text(self) -> Text {
+    if @denominator == Integer.from_int(1) { "{@numerator}" } else { "{@numerator}/{@denominator}" }
+  }
+}
+
+// The numerator and the denominator, as claims see them.
+pub spec fn Fraction.top(self) -> Int { @numerator.value() }
+pub spec fn Fraction.bottom(self) -> Int { @denominator.value() }
+
+// Whether this fraction is exactly top / bottom.
+pub spec fn Fraction.is_ratio(self, top: Int, bottom: Int) -> Bool {
+  bottom != 0 and @top() * bottom == top * @bottom()
+}
+
+pub spec fn Fraction.is_below(self, other: Fraction) -> Bool {
+  @top() * other.bottom() < other.top() * @bottom()
+}
+
+pub fn Fraction.from_int(whole: Int) -> Fraction {
+  claim result.top() == whole and result.bottom() == 1
+
+  Fraction { numerator: Integer.from_int(whole), denominator: Integer.from_int(1) }
+}
+
+// Returns numerator / denominator, or none if the denominator is 0.
+pub fn Fraction.of(numerator: Int, denominator: Int) -> Fraction? {
+  claim (result is none) == (denominator == 0)
+  claim if result is some(ratio) { ratio.is_ratio(numerator, denominator) }
+
+  Fraction.of_big(Integer.from_int(numerator), Integer.from_int(denominator))
+}
+
+// The same as `of`, for whole numbers of any size.
+pub fn Fraction.of_big(numerator: Integer, denominator: Integer) -> Fraction? {
+  claim (result is none) == (denominator.value() == 0)
+  claim if result is some(ratio) { ratio.is_ratio(numerator.value(), denominator.value()) }
+
+  if denominator.is_zero() { return none }
+  if denominator.negative {
+    reduce(numerator.neg(), denominator.neg())
+  } else {
+    reduce(numerator, denominator)
+  }
+}
+
+pub fn Fraction.add(self, other: Fraction) -> Fraction {
+  claim result.is_ratio(
+    @top() * other.bottom() + other.top() * @bottom(),
+    @bottom() * other.bottom(),
+  )
+
+  numerator = @numerator.mul(other.denominator).add(other.numerator.mul(@denominator))
+  reduce(numerator, @denominator.mul(other.denominator))
+}
+
+pub fn Fraction.sub(self, other: Fraction) -> Fraction {
+  claim result.is_ratio(
+    @top() * other.bottom() - other.top() * @bottom(),
+    @bottom() * other.bottom(),
+  )
+
+  numerator = @numerator.mul(other.denominator).sub(other.numerator.mul(@denominator))
+  reduce(numerator, @denominator.mul(other.denominator))
+}
+
+pub fn Fraction.mul(self, other: Fraction) -> Fraction {
+  claim result.is_ratio(@top() * other.top(), @bottom() * other.bottom())
+
+  reduce(@numerator.mul(other.numerator), @denominator.mul(other.denominator))
+}
+
+// Returns none if the divisor is 0.
+pub fn Fraction.div(self, divisor: Fraction) -> Fraction? {
+  claim (result is none) == (divisor.top() == 0)
+  claim if result is some(quotient) {
+    quotient.is_ratio(@top() * divisor.bottom(), @bottom() * divisor.top())
+  }
+
+  Fraction.of_big(@numerator.mul(divisor.denominator), @denominator.mul(divisor.numerator))
+}
+
+// Returns -1, 0 or 1, as this fraction is less than, equal to or greater than the other.
+pub fn Fraction.compare(self, other: Fraction) -> Int {
+  claim result == if @is_below(other) { -1 } else if other.is_below(self) { 1 } else { 0 }
+
+  @numerator.mul(other.denominator).compare(other.numerator.mul(@denominator))
+}
+
+// Writes the fraction as a decimal for people to read, with a half rounded away from 0.
+pub fn Fraction.to_fixed(self, places: Size) -> Text {
+  shifted = @numerator.mul(Integer.from_int(10).pow(places))
+  units = shifted.div_rounded(@denominator, :half_up) else panic("a denominator is never 0")
+  digits = units.magnitude.decimal().pad_start(places + 1, '0')
+  point = digits.size - places
+  whole = if units.negative { "-{digits[..point]}" } else { "{digits[..point]}" }
+  if places == 0 { whole } else { "{whole}.{digits[point..]}" }
+}
+
+// Returns the nearest float, or none if that would be infinite.
+pub fn Fraction.to_float(self) -> F64? { @numerator.divide_to_float(@denominator) }
+
+// Returns numerator / denominator in its lowest terms.
+internal fn reduce(numerator: Integer, denominator: Integer) -> Fraction {
+  proved require denominator.value() > 0
+  claim result.is_ratio(numerator.value(), denominator.value())
+
+  common = gcd(numerator, denominator)
+  Fraction {
+    numerator: divide_exactly(numerator, common),
+    denominator: divide_exactly(denominator, common),
+  }
+}
+
+fn gcd(a: Integer, b: Integer) -> Integer {
+  claim result.value() >= 0
+
+  a.magnitude.gcd(b.magnitude).to_integer()
+}
+
+// The library's `gcd` isn't proved, so the remainder is checked here and not taken on trust.
+fn divide_exactly(multiple: Integer, divisor: Integer) -> Integer {
+  claim divisor.value() != 0 and result.value() * divisor.value() == multiple.value()
+
+  division = multiple.div_rem_truncated(divisor) else panic("a common divisor is never 0")
+  if not division.remainder.is_zero() { panic("a common divisor leaves no remainder") }
+  division.quotient
+}
