@@ -1,6 +1,9 @@
 // Exact fractions of any size.
 
 import big { Integer }
+import decimal
+
+part notation
 
 // A fraction is always in its lowest terms, so `==` compares values. It isn't Ordered, because `<`
 // would compare the numerators alone. Use `compare`.

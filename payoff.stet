@@ -5,3 +5,4 @@ pub module
 import ./fraction
 
 pub type Fraction = fraction.Fraction
+pub type NumberError = fraction.NumberError
