@@ -141,3 +141,30 @@ fn divide_exactly(multiple: Integer, divisor: Integer) -> Integer {
   if not division.remainder.is_zero() { panic("a common divisor leaves no remainder") }
   division.quotient
 }
+
+// Returns the least multiple of `start` that each fraction's denominator divides.
+internal fn common_denominator(
+  fractions: [Fraction],
+  start: Integer = Integer.from_int(1),
+) -> Integer {
+  proved require start.value() > 0
+  claim result.value() > 0
+
+  var common = start
+  for each in fractions {
+    invariant common.value() > 0
+
+    common = common.mul(divide_exactly(each.denominator, gcd(common, each.denominator)))
+  }
+
+  common
+}
+
+// Returns the numerators that the fractions have over a common denominator.
+internal fn numerators_over(fractions: [Fraction], common: Integer) -> List<Integer> {
+  proved require common.value() > 0
+  claim result.size == fractions.size
+  claim every i, each in fractions { each.is_ratio(result[i].value(), common.value()) }
+
+  fractions.map(each => divide_exactly(each.numerator.mul(common), each.denominator))
+}

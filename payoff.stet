@@ -3,6 +3,9 @@
 pub module
 
 import ./fraction
+import ./odds
 
 pub type Fraction = fraction.Fraction
 pub type NumberError = fraction.NumberError
+pub type Probabilities = odds.Probabilities
+pub type OddsError = odds.OddsError
