@@ -145,7 +145,7 @@ fn divide_exactly(multiple: Integer, divisor: Integer) -> Integer {
 // Returns the least multiple of `start` that each fraction's denominator divides.
 internal fn common_denominator(
   fractions: [Fraction],
-  start: Integer = Integer.from_int(1),
+  take start: Integer = Integer.from_int(1),
 ) -> Integer {
   proved require start.value() > 0
   claim result.value() > 0

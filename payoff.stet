@@ -2,6 +2,7 @@
 
 pub module
 
+import big { Integer }
 import ./fraction
 import ./odds
 
@@ -9,3 +10,115 @@ pub type Fraction = fraction.Fraction
 pub type NumberError = fraction.NumberError
 pub type Probabilities = odds.Probabilities
 pub type OddsError = odds.OddsError
+
+// An action has a payoff for each condition. Higher is better, so a cost is negative.
+pub data Action { name: Text, payoffs: List<Fraction> }
+
+pub fn Action.new(name: Str, take payoffs: List<Fraction>) -> Action { Action { name, payoffs } }
+
+pub type TableError =
+  | no_conditions
+  | no_actions
+  | repeated_condition(Text)
+  | repeated_action(Text)
+  | wrong_payoff_count(Text)
+
+pub TableError is Shown {
+  fn text(self) -> Text {
+    match self {
+      :no_conditions => "the table has no conditions"
+      :no_actions => "the table has no actions"
+      :repeated_condition(name) => "two conditions are named \"{name}\""
+      :repeated_action(name) => "two actions are named \"{name}\""
+      :wrong_payoff_count(name) => "\"{name}\" doesn't have one payoff for each condition"
+    }
+  }
+}
+
+pub type Table {
+  pub readonly conditions: List<Text>,
+  pub readonly actions: List<Action>,
+  // Each action's payoffs again, as numerators over one denominator, so that actions are compared
+  // in whole numbers and only answers have to be reduced.
+  rows: List<List<Integer>>,
+  denominator: Integer,
+}
+  claim @conditions.size > 0 and @actions.size > 0 and @denominator.value() > 0
+  claim @rows.size == @actions.size
+  claim every row in @rows { row.size == @conditions.size }
+  claim every i, action in @actions { is_scaled(action.payoffs, @rows[i], @denominator) }
+  claim has_distinct_names(@actions)
+
+// Fails unless there's at least one condition and one action, no two of either share a name, and
+// each action has a payoff for each condition.
+pub fn Table.new(take conditions: List<Text>, take actions: List<Action>) -> Table
+    fails TableError {
+  claim if succeeds {
+    result.conditions == old conditions and result.actions == old actions
+  }
+
+  claim succeeds == is_well_formed(old conditions, old actions)
+
+  check_shape(conditions, actions)
+  var denominator = Integer.from_int(1)
+  for action in actions {
+    invariant denominator.value() > 0
+
+    denominator = fraction.common_denominator(action.payoffs, denominator)
+  }
+
+  rows = actions.map(action => fraction.numerators_over(action.payoffs, denominator))
+  Table { conditions, actions, rows, denominator }
+}
+
+fn check_shape(conditions: [Text], actions: [Action]) fails TableError {
+  claim succeeds == is_well_formed(conditions, actions)
+
+  if conditions.is_empty() { fail :no_conditions }
+  if actions.is_empty() { fail :no_actions }
+  if first_repeat(conditions) is some(name) { fail :repeated_condition(name) }
+  if first_repeat(actions.map(action => action.name)) is some(name) { fail :repeated_action(name) }
+  if actions.first_where(action => action.payoffs.size != conditions.size) is some(action) {
+    fail :wrong_payoff_count(action.name)
+  }
+}
+
+fn first_repeat(names: [Text]) -> Text? {
+  claim (result is none) == are_distinct(names)
+
+  var seen = Set<Text>()
+  for at, name in names {
+    invariant are_distinct(names[..at])
+    invariant every earlier: Text { seen.has(earlier) == names[..at].has(earlier) }
+
+    if seen.has(name) { return name }
+    seen.add(name)
+  }
+
+  none
+}
+
+spec fn is_well_formed(conditions: [Text], actions: [Action]) -> Bool {
+  conditions.size > 0
+    and actions.size > 0
+    and are_distinct(conditions)
+    and has_distinct_names(actions)
+    and every action in actions { action.payoffs.size == conditions.size }
+}
+
+spec fn are_distinct(names: [Text]) -> Bool {
+  every i in 0..names.size {
+    every j in 0..i { names[i] != names[j] }
+  }
+}
+
+spec fn has_distinct_names(actions: [Action]) -> Bool {
+  every i in 0..actions.size {
+    every j in 0..i { actions[i].name != actions[j].name }
+  }
+}
+
+spec fn is_scaled(payoffs: [Fraction], row: [Integer], denominator: Integer) -> Bool {
+  payoffs.size == row.size
+    and every j, payoff in payoffs { payoff.is_ratio(row[j].value(), denominator.value()) }
+}
