@@ -121,10 +121,11 @@ internal fn reduce(numerator: Integer, denominator: Integer) -> Fraction {
   claim result.is_ratio(numerator.value(), denominator.value())
 
   common = gcd(numerator, denominator)
-  Fraction {
-    numerator: divide_exactly(numerator, common),
-    denominator: divide_exactly(denominator, common),
-  }
+  (top, bottom) = (divide_exactly(numerator, common), divide_exactly(denominator, common))
+
+  // A positive denominator stays positive when it's divided by a positive number.
+  proof scaling_keeps_order(bottom.value(), 0, common.value())
+  Fraction { numerator: top, denominator: bottom }
 }
 
 fn gcd(a: Integer, b: Integer) -> Integer {
@@ -167,4 +168,21 @@ internal fn numerators_over(fractions: [Fraction], common: Integer) -> List<Inte
   claim every i, each in fractions { each.is_ratio(result[i].value(), common.value()) }
 
   fractions.map(each => divide_exactly(each.numerator.mul(common), each.denominator))
+}
+
+// Over one denominator, fractions are in the same order as their numerators.
+internal proof fn order_by_numerators(
+  a: Fraction,
+  b: Fraction,
+  a_top: Int,
+  b_top: Int,
+  bottom: Int,
+) {
+  require bottom > 0, a.is_ratio(a_top, bottom), b.is_ratio(b_top, bottom)
+  claim a.is_below(b) == (a_top < b_top)
+
+  multiply_both_sides(a.top() * bottom, a_top * a.bottom(), b.bottom())
+  multiply_both_sides(b.top() * bottom, b_top * b.bottom(), a.bottom())
+  scaling_keeps_order(a.top() * b.bottom(), b.top() * a.bottom(), bottom)
+  scaling_keeps_order(a_top, b_top, a.bottom() * b.bottom())
 }

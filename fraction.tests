@@ -1,8 +1,5 @@
 import big { Integer }
-
-fn ratio(numerator: Int, denominator: Int) -> Fraction {
-  Fraction.of(numerator, denominator) else panic("the test divides by 0")
-}
+import ./helpers { ratio }
 
 expect "{ratio(6, -8)}" == "-3/4"
 expect "{ratio(-6, -3)}" == "2"

@@ -5,6 +5,9 @@ pub module
 import big { Integer }
 import ./fraction
 import ./odds
+import ./sums
+
+part choosing
 
 pub type Fraction = fraction.Fraction
 pub type NumberError = fraction.NumberError

@@ -22,3 +22,89 @@ pub fn add_up(numbers: [Integer]) -> Integer {
 
   sum
 }
+
+// The sum of the first `count` numbers, each times its weight.
+pub spec fn weighted_first(weights: [Integer], numbers: [Integer], count: Int) -> Int {
+  if not 0 < count <= min(weights.size, numbers.size) { return 0 }
+  weighted_first(weights, numbers, count - 1)
+    + weights[count - 1].value() * numbers[count - 1].value()
+}
+
+pub spec fn weighted(weights: [Integer], numbers: [Integer]) -> Int {
+  weighted_first(weights, numbers, numbers.size)
+}
+
+pub fn weigh(weights: [Integer], numbers: [Integer]) -> Integer {
+  require weights.size == numbers.size
+  claim result.value() == weighted(weights, numbers)
+
+  var sum = Integer.from_int(0)
+  for at, number in numbers {
+    invariant sum.value() == weighted_first(weights, numbers, at)
+
+    sum = sum.add(weights[at].mul(number))
+  }
+
+  sum
+}
+
+pub spec fn is_lowest(numbers: [Integer], least: Int) -> Bool {
+  (any number in numbers { number.value() == least })
+    and every number in numbers { number.value() >= least }
+}
+
+pub spec fn is_highest(numbers: [Integer], most: Int) -> Bool {
+  (any number in numbers { number.value() == most })
+    and every number in numbers { number.value() <= most }
+}
+
+pub fn lowest(numbers: [Integer]) -> Integer {
+  require numbers.size > 0
+  claim is_lowest(numbers, result.value())
+
+  var best = 0
+  for at, number in numbers {
+    invariant 0 <= best < numbers.size
+    invariant every i in 0..at { numbers[i].value() >= numbers[best].value() }
+
+    if number.compare(numbers[best]) < 0 { best = at }
+  }
+
+  numbers[best]
+}
+
+pub fn highest(numbers: [Integer]) -> Integer {
+  require numbers.size > 0
+  claim is_highest(numbers, result.value())
+
+  var best = 0
+  for at, number in numbers {
+    invariant 0 <= best < numbers.size
+    invariant every i in 0..at { numbers[i].value() <= numbers[best].value() }
+
+    if number.compare(numbers[best]) > 0 { best = at }
+  }
+
+  numbers[best]
+}
+
+pub spec fn is_all_below(lower: [Integer], higher: [Integer]) -> Bool {
+  lower.size == higher.size and every i in 0..lower.size { lower[i].value() < higher[i].value() }
+}
+
+// Raising every number by at least 1 raises a weighted sum by at least the sum of the weights.
+pub proof fn weighted_grows(weights: [Integer], lower: [Integer], higher: [Integer], count: Int) {
+  require is_all_below(lower, higher), weights.size == lower.size, 0 <= count <= weights.size
+  require every weight in weights { weight.value() >= 0 }
+  claim weighted_first(weights, lower, count) + sum_of_first(weights, count)
+    <= weighted_first(weights, higher, count)
+
+  if count > 0 {
+    weighted_grows(weights, lower, higher, count - 1)
+    scaling_keeps_order(
+      lower[count - 1].value(),
+      higher[count - 1].value(),
+      weights[count - 1].value(),
+    )
+  }
+}

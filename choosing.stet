@@ -1,0 +1,194 @@
+// Scores the actions by a criterion, and picks the best.
+
+part of payoff
+
+// Each criterion holds what it needs to know about the odds.
+pub type Criterion =
+  // The highest expected payoff.
+  | expected_value(Probabilities)
+  // The highest worst payoff.
+  | worst_case
+
+// The names of all the actions that tie for best, in the table's order, and the score that they
+// share.
+pub data Choice { actions: List<Text>, score: Fraction }
+
+// The odds are for another number of conditions than the table has.
+pub data OddsMismatch { conditions: Size, odds: Size }
+
+pub OddsMismatch is Shown {
+  fn text(self) -> Text {
+    "the table has {@conditions.with_noun("condition", "conditions")}, but the odds are for {@odds}"
+  }
+}
+
+// Picks the best actions by the criterion.
+pub fn Table.choose(self, criterion: Criterion) -> Choice fails OddsMismatch {
+  claim succeeds == @fits(criterion)
+
+  // Every action with the best merit is picked, and no other.
+  claim if succeeds and @merits(criterion) returns merits {
+    every i, action in @actions {
+      result.actions.has(action.name) == sums.is_highest(merits, merits[i].value())
+        and if result.actions.has(action.name) {
+          @is_score(criterion, merits[i].value(), result.score)
+        }
+    }
+  }
+
+  claim if succeeds { result.actions.size > 0 }
+  claim if succeeds {
+    every name in result.actions { @actions.any(action => action.name == name) }
+  }
+
+  // An action that's worse than another under every condition is never picked.
+  claim if succeeds {
+    every action in @actions {
+      every other in @actions {
+        if action.is_always_worse(other) { not result.actions.has(action.name) }
+      }
+    }
+  }
+
+  merits = @merits(criterion)
+  best = sums.highest(merits)
+  prove every i in 0..@actions.size {
+    every k in 0..@actions.size {
+      if @actions[i].is_always_worse(@actions[k]) { merits[i].value() < merits[k].value() }
+    }
+  } by {
+    worse_has_less_merit(self, criterion, i, k, merits[i].value(), merits[k].value())
+  }
+
+  Choice {
+    actions: @names_where(merits.map(merit => merit.compare(best) == 0)),
+    score: @score(criterion, best),
+  }
+}
+
+// Returns each action's score by the criterion, in the table's order.
+pub fn Table.scores(self, criterion: Criterion) -> List<Fraction> fails OddsMismatch {
+  claim succeeds == @fits(criterion)
+  claim if succeeds and @merits(criterion) returns merits {
+    result.size == merits.size
+      and every i, score in result { @is_score(criterion, merits[i].value(), score) }
+  }
+
+  @merits(criterion).map(merit => @score(criterion, merit))
+}
+
+// An action's merit is the numerator of its score, over a denominator that all the actions share.
+fn Table.merits(self, criterion: Criterion) -> List<Integer> fails OddsMismatch {
+  claim succeeds == @fits(criterion)
+  claim if succeeds {
+    result.size == @actions.size
+      and every i, merit in result { @is_merit(criterion, i, merit.value()) }
+  }
+
+  match criterion {
+    :expected_value(probabilities) => {
+      @check_odds(probabilities.weights.size)
+      @rows.map(row => sums.weigh(probabilities.weights, row))
+    }
+    :worst_case => @rows.map(row => sums.lowest(row))
+  }
+}
+
+fn Table.score(self, criterion: Criterion, merit: Integer) -> Fraction {
+  claim @is_score(criterion, merit.value(), result)
+
+  match criterion {
+    :expected_value(probabilities) => fraction.reduce(merit, @denominator.mul(probabilities.total))
+    :worst_case => fraction.reduce(merit, @denominator)
+  }
+}
+
+fn Table.check_odds(self, count: Size) fails OddsMismatch {
+  if count != @conditions.size {
+    fail OddsMismatch { conditions: @conditions.size, odds: count }
+  }
+}
+
+fn Table.names_where(self, is_wanted: [Bool]) -> List<Text> {
+  require is_wanted.size == @actions.size
+  claim every i, action in @actions { result.has(action.name) == is_wanted[i] }
+  claim every name in result { @actions.any(action => action.name == name) }
+
+  var names = List<Text>()
+  for at, action in @actions {
+    invariant every i, each in @actions { names.has(each.name) == (i < at and is_wanted[i]) }
+    invariant every name in names { @actions.any(each => each.name == name) }
+
+    if is_wanted[at] { names.push(action.name) }
+  }
+
+  names
+}
+
+// What each criterion means.
+spec fn Table.is_merit(self, criterion: Criterion, action: Int, merit: Int) -> Bool {
+  0 <= action < @actions.size and match criterion {
+    :expected_value(probabilities) => merit == sums.weighted(probabilities.weights, @rows[action])
+    :worst_case => sums.is_lowest(@rows[action], merit)
+  }
+}
+
+spec fn Table.is_score(self, criterion: Criterion, merit: Int, score: Fraction) -> Bool {
+  match criterion {
+    :expected_value(probabilities) =>
+      score.is_ratio(merit, @denominator.value() * probabilities.total.value())
+    :worst_case => score.is_ratio(merit, @denominator.value())
+  }
+}
+
+spec fn Table.fits(self, criterion: Criterion) -> Bool {
+  match criterion {
+    :expected_value(probabilities) => probabilities.weights.size == @conditions.size
+    :worst_case => true
+  }
+}
+
+// This is about the payoffs as they were given, and not about the table's rows.
+spec fn Action.is_always_worse(self, other: Action) -> Bool {
+  @payoffs.size == other.payoffs.size
+    and every j, payoff in @payoffs { payoff.is_below(other.payoffs[j]) }
+}
+
+proof fn rows_keep_order(payoffs: Table, a: Int, b: Int) {
+  require 0 <= a < payoffs.actions.size, 0 <= b < payoffs.actions.size
+  claim every j in 0..payoffs.conditions.size {
+    payoffs.actions[a].payoffs[j].is_below(payoffs.actions[b].payoffs[j])
+      == (payoffs.rows[a][j].value() < payoffs.rows[b][j].value())
+  } by {
+    fraction.order_by_numerators(
+      payoffs.actions[a].payoffs[j],
+      payoffs.actions[b].payoffs[j],
+      payoffs.rows[a][j].value(),
+      payoffs.rows[b][j].value(),
+      payoffs.denominator.value(),
+    )
+  }
+}
+
+proof fn worse_has_less_merit(
+  payoffs: Table,
+  criterion: Criterion,
+  worse: Int,
+  better: Int,
+  worse_merit: Int,
+  better_merit: Int,
+) {
+  require payoffs.fits(criterion)
+  require payoffs.is_merit(criterion, worse, worse_merit),
+    payoffs.is_merit(criterion, better, better_merit)
+  claim if payoffs.actions[worse].is_always_worse(payoffs.actions[better]) {
+    worse_merit < better_merit
+  } by {
+    rows_keep_order(payoffs, worse, better)
+    (lower, higher) = (payoffs.rows[worse], payoffs.rows[better])
+    prove sums.is_all_below(lower, higher)
+    if criterion is :expected_value(probabilities) {
+      sums.weighted_grows(probabilities.weights, lower, higher, lower.size)
+    }
+  }
+}

@@ -1,0 +1,49 @@
+import ./helpers { Sample, chances, number, numbers, table_of }
+import ./model
+
+fn picks(actions: [Str], score: Str) -> Choice {
+  Choice { actions: actions.map(name => "{name}"), score: number(score) }
+}
+
+fn investments() -> Table {
+  table_of(["stocks: 70 30 -13", "bonds: 40 45 5", "fund: 53 45 -5"])
+}
+
+test "expected value weighs each payoff by its probability" {
+  criterion: Criterion = :expected_value(chances("0.2 0.5 0.3"))
+  expect investments().scores(criterion) == numbers("25.1 32 31.6")
+  expect investments().choose(criterion) == picks(["bonds"], "32")
+}
+
+test "worst case picks the highest worst payoff" {
+  expect investments().scores(:worst_case) == numbers("-13 5 -5")
+  expect investments().choose(:worst_case) == picks(["bonds"], "5")
+}
+
+test "actions that floats would tell apart tie" {
+  payoffs = table_of(["split: 0.1 0.2", "less: 0 0.29", "whole: 0.3 0"])
+  expect payoffs.choose(:expected_value(chances("1/2 1/2"))) == picks(["split", "whole"], "0.15")
+}
+
+test "actions that floats would tie are told apart" {
+  payoffs = table_of(["plain: 1e30 0", "bonus: 1e30 1e-30"])
+  expect payoffs.choose(:expected_value(chances("1/3 2/3"))).actions == ["bonus"]
+}
+
+test "odds for another number of conditions are refused" {
+  criterion: Criterion = :expected_value(chances("1/2 1/2"))
+  expect investments().choose(criterion) fails OddsMismatch { conditions: 3, odds: 2 }
+  expect investments().scores(criterion) fails OddsMismatch { conditions: 3, odds: 2 }
+}
+
+fn expect_highest(payoffs: Table, criterion: Criterion, scores: List<Fraction>) {
+  expect payoffs.scores(criterion) == scores
+  expect payoffs.choose(criterion) == model.choice(payoffs.actions, scores, model.most(scores))
+}
+
+test "expected value and worst case agree with the model" (sample: Sample) {
+  (payoffs, probabilities) = (sample.payoffs(), sample.probabilities())
+  means = payoffs.actions.map(action => model.mean(probabilities, action.payoffs))
+  expect_highest(payoffs, :expected_value(Probabilities(probabilities)), means)
+  expect_highest(payoffs, :worst_case, payoffs.actions.map(action => model.least(action.payoffs)))
+}
