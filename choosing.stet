@@ -8,6 +8,8 @@ pub type Criterion =
   | expected_value(Probabilities)
   // The highest worst payoff.
   | worst_case
+  // The smallest largest regret, which is the shortfall from the best action in hindsight.
+  | least_regret
 
 // The names of all the actions that tie for best, in the table's order, and the score that they
 // share.
@@ -66,7 +68,8 @@ pub fn Table.choose(self, criterion: Criterion) -> Choice fails OddsMismatch {
   }
 }
 
-// Returns each action's score by the criterion, in the table's order.
+// Returns each action's score by the criterion, in the table's order. That's a payoff, or for a
+// criterion of regret, a regret, where lower is better.
 pub fn Table.scores(self, criterion: Criterion) -> List<Fraction> fails OddsMismatch {
   claim succeeds == @fits(criterion)
   claim if succeeds and @merits(criterion) returns merits {
@@ -78,6 +81,7 @@ pub fn Table.scores(self, criterion: Criterion) -> List<Fraction> fails OddsMism
 }
 
 // An action's merit is the numerator of its score, over a denominator that all the actions share.
+// For a regret it's minus that, so the highest merit always wins.
 fn Table.merits(self, criterion: Criterion) -> List<Integer> fails OddsMismatch {
   claim succeeds == @fits(criterion)
   claim if succeeds {
@@ -91,6 +95,7 @@ fn Table.merits(self, criterion: Criterion) -> List<Integer> fails OddsMismatch 
       @rows.map(row => sums.weigh(probabilities.weights, row))
     }
     :worst_case => @rows.map(row => sums.lowest(row))
+    :least_regret => @gaps.map(row => sums.lowest(row))
   }
 }
 
@@ -100,6 +105,7 @@ fn Table.score(self, criterion: Criterion, merit: Integer) -> Fraction {
   match criterion {
     :expected_value(probabilities) => fraction.reduce(merit, @denominator.mul(probabilities.total))
     :worst_case => fraction.reduce(merit, @denominator)
+    :least_regret => fraction.reduce(merit.neg(), @denominator)
   }
 }
 
@@ -130,6 +136,7 @@ spec fn Table.is_merit(self, criterion: Criterion, action: Int, merit: Int) -> B
   0 <= action < @actions.size and match criterion {
     :expected_value(probabilities) => merit == sums.weighted(probabilities.weights, @rows[action])
     :worst_case => sums.is_lowest(@rows[action], merit)
+    :least_regret => sums.is_lowest(@gaps[action], merit)
   }
 }
 
@@ -138,13 +145,14 @@ spec fn Table.is_score(self, criterion: Criterion, merit: Int, score: Fraction) 
     :expected_value(probabilities) =>
       score.is_ratio(merit, @denominator.value() * probabilities.total.value())
     :worst_case => score.is_ratio(merit, @denominator.value())
+    :least_regret => score.is_ratio(-merit, @denominator.value())
   }
 }
 
 spec fn Table.fits(self, criterion: Criterion) -> Bool {
   match criterion {
     :expected_value(probabilities) => probabilities.weights.size == @conditions.size
-    :worst_case => true
+    :worst_case | :least_regret => true
   }
 }
 
@@ -187,6 +195,7 @@ proof fn worse_has_less_merit(
     rows_keep_order(payoffs, worse, better)
     (lower, higher) = (payoffs.rows[worse], payoffs.rows[better])
     prove sums.is_all_below(lower, higher)
+    prove sums.is_all_below(payoffs.gaps[worse], payoffs.gaps[better])
     if criterion is :expected_value(probabilities) {
       sums.weighted_grows(probabilities.weights, lower, higher, lower.size)
     }

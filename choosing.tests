@@ -20,6 +20,16 @@ test "worst case picks the highest worst payoff" {
   expect investments().choose(:worst_case) == picks(["bonds"], "5")
 }
 
+test "least regret picks the smallest largest shortfall" {
+  expect investments().regrets() == ["0 15 18", "30 0 0", "17 0 10"].map(numbers)
+  expect investments().scores(:least_regret) == numbers("18 30 17")
+  expect investments().choose(:least_regret) == picks(["fund"], "17")
+}
+
+test "a lone action is picked, and has no regret" {
+  expect table_of(["only: -4"]).choose(:least_regret) == picks(["only"], "0")
+}
+
 test "actions that floats would tell apart tie" {
   payoffs = table_of(["split: 0.1 0.2", "less: 0 0.29", "whole: 0.3 0"])
   expect payoffs.choose(:expected_value(chances("1/2 1/2"))) == picks(["split", "whole"], "0.15")
@@ -46,4 +56,16 @@ test "expected value and worst case agree with the model" (sample: Sample) {
   means = payoffs.actions.map(action => model.mean(probabilities, action.payoffs))
   expect_highest(payoffs, :expected_value(Probabilities(probabilities)), means)
   expect_highest(payoffs, :worst_case, payoffs.actions.map(action => model.least(action.payoffs)))
+}
+
+fn expect_lowest(payoffs: Table, criterion: Criterion, scores: List<Fraction>) {
+  expect payoffs.scores(criterion) == scores
+  expect payoffs.choose(criterion) == model.choice(payoffs.actions, scores, model.least(scores))
+}
+
+test "least regret agrees with the model" (sample: Sample) {
+  payoffs = sample.payoffs()
+  regrets = model.regrets(payoffs.actions)
+  expect payoffs.regrets() == regrets
+  expect_lowest(payoffs, :least_regret, regrets.map(row => model.most(row)))
 }

@@ -21,6 +21,15 @@ pub fn mean(probabilities: [Fraction], numbers: [Fraction]) -> Fraction {
   total(List.filled_by(numbers.size, j => probabilities[j].mul(numbers[j])))
 }
 
+pub fn regrets(actions: [Action]) -> List<List<Fraction>> {
+  actions.map(
+    action => List.filled_by(
+      action.payoffs.size,
+      j => most(actions.map(other => other.payoffs[j].sub(action.payoffs[j]))),
+    )
+  )
+}
+
 // The actions that have this score.
 pub fn choice(actions: [Action], scores: [Fraction], score: Fraction) -> Choice {
   var names = List<Text>()

@@ -45,12 +45,20 @@ pub type Table {
   // in whole numbers and only answers have to be reduced.
   rows: List<List<Integer>>,
   denominator: Integer,
+  // The highest payoff under each condition, and each payoff minus that. A gap is minus a regret,
+  // so that higher is better in every row that a criterion reads.
+  best_row: List<Integer>,
+  gaps: List<List<Integer>>,
 }
   claim @conditions.size > 0 and @actions.size > 0 and @denominator.value() > 0
   claim @rows.size == @actions.size
   claim every row in @rows { row.size == @conditions.size }
   claim every i, action in @actions { is_scaled(action.payoffs, @rows[i], @denominator) }
   claim has_distinct_names(@actions)
+  claim @best_row.size == @conditions.size
+  claim every j, best in @best_row { is_best_in_column(@rows, j, best.value()) }
+  claim @gaps.size == @rows.size
+  claim every i, row in @rows { sums.is_difference(@gaps[i], row, @best_row) }
 
 // Fails unless there's at least one condition and one action, no two of either share a name, and
 // each action has a payoff for each condition.
@@ -71,7 +79,29 @@ pub fn Table.new(take conditions: List<Text>, take actions: List<Action>) -> Tab
   }
 
   rows = actions.map(action => fraction.numerators_over(action.payoffs, denominator))
-  Table { conditions, actions, rows, denominator }
+  best_row = List.filled_by(conditions.size, j => best_in_column(rows, j))
+  gaps = rows.map(row => sums.subtract(row, best_row))
+  Table { conditions, actions, rows, denominator, best_row, gaps }
+}
+
+// Returns how far each action's payoff falls short of the best under each condition, with a row for
+// each action.
+pub fn Table.regrets(self) -> List<List<Fraction>> {
+  claim result.size == @actions.size and every row in result { row.size == @conditions.size }
+  claim every i, row in result {
+    every j, regret in row {
+      regret.is_ratio(@best_row[j].value() - @rows[i][j].value(), @denominator.value())
+    }
+  }
+
+  @gaps.map(row => row.map(gap => fraction.reduce(gap.neg(), @denominator)))
+}
+
+fn best_in_column(rows: [List<Integer>], column: Size) -> Integer {
+  proved require rows.size > 0 and every row in rows { column < row.size }
+  claim is_best_in_column(rows, column, result.value())
+
+  sums.highest(rows.map(row => row[column]))
 }
 
 fn check_shape(conditions: [Text], actions: [Action]) fails TableError {
@@ -124,4 +154,9 @@ spec fn has_distinct_names(actions: [Action]) -> Bool {
 spec fn is_scaled(payoffs: [Fraction], row: [Integer], denominator: Integer) -> Bool {
   payoffs.size == row.size
     and every j, payoff in payoffs { payoff.is_ratio(row[j].value(), denominator.value()) }
+}
+
+spec fn is_best_in_column(rows: [List<Integer>], column: Int, best: Int) -> Bool {
+  (every row in rows { 0 <= column < row.size and row[column].value() <= best })
+    and any row in rows { 0 <= column < row.size and row[column].value() == best }
 }

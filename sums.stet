@@ -48,6 +48,18 @@ pub fn weigh(weights: [Integer], numbers: [Integer]) -> Integer {
   sum
 }
 
+pub spec fn is_difference(difference: [Integer], a: [Integer], b: [Integer]) -> Bool {
+  difference.size == a.size == b.size
+    and every i in 0..a.size { difference[i].value() == a[i].value() - b[i].value() }
+}
+
+pub fn subtract(a: [Integer], b: [Integer]) -> List<Integer> {
+  require a.size == b.size
+  claim is_difference(result, a, b)
+
+  List.filled_by(a.size, i => a[i].sub(b[i]))
+}
+
 pub spec fn is_lowest(numbers: [Integer], least: Int) -> Bool {
   (any number in numbers { number.value() == least })
     and every number in numbers { number.value() >= least }
