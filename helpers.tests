@@ -2,7 +2,7 @@
 
 import ./fraction { Fraction }
 import ./odds { Probabilities }
-import ./payoff { Action, Table }
+import ./payoff { Action, Criterion, Table }
 
 pub fn number(text: Str) -> Fraction { Fraction.parse(text) }
 
@@ -46,6 +46,10 @@ pub fn Sample.payoffs(self) -> Table {
 pub fn Sample.probabilities(self) -> List<Fraction> {
   total = @weights[..@width].sum()
   @weights[..@width].map(weight => if total == 0 { ratio(1, @width) } else { ratio(weight, total) })
+}
+
+pub fn Sample.criteria(self) -> List<Criterion> {
+  [:expected_value(Probabilities(@probabilities())), :worst_case, :least_regret]
 }
 
 pub fn ratio(numerator: Int, denominator: Int) -> Fraction {

@@ -30,6 +30,13 @@ pub fn regrets(actions: [Action]) -> List<List<Fraction>> {
   )
 }
 
+// Counts the conditions under which one action pays less than another.
+pub fn losses(action: Action, other: Action) -> Int {
+  List
+    .filled_by(action.payoffs.size, j => action.payoffs[j].compare(other.payoffs[j]))
+    .count(order => order < 0)
+}
+
 // The actions that have this score.
 pub fn choice(actions: [Action], scores: [Fraction], score: Fraction) -> Choice {
   var names = List<Text>()

@@ -7,7 +7,7 @@ import ./fraction
 import ./odds
 import ./sums
 
-part choosing
+part choosing, dominance
 
 pub type Fraction = fraction.Fraction
 pub type NumberError = fraction.NumberError
@@ -54,7 +54,7 @@ pub type Table {
   claim @rows.size == @actions.size
   claim every row in @rows { row.size == @conditions.size }
   claim every i, action in @actions { is_scaled(action.payoffs, @rows[i], @denominator) }
-  claim has_distinct_names(@actions)
+  claim are_distinct(@conditions) and has_distinct_names(@actions)
   claim @best_row.size == @conditions.size
   claim every j, best in @best_row { is_best_in_column(@rows, j, best.value()) }
   claim @gaps.size == @rows.size
@@ -71,6 +71,13 @@ pub fn Table.new(take conditions: List<Text>, take actions: List<Action>) -> Tab
   claim succeeds == is_well_formed(old conditions, old actions)
 
   check_shape(conditions, actions)
+  build(conditions, actions)
+}
+
+fn build(take conditions: List<Text>, take actions: List<Action>) -> Table {
+  proved require is_well_formed(conditions, actions)
+  claim result.conditions == old conditions and result.actions == old actions
+
   var denominator = Integer.from_int(1)
   for action in actions {
     invariant denominator.value() > 0

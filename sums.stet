@@ -120,3 +120,20 @@ pub proof fn weighted_grows(weights: [Integer], lower: [Integer], higher: [Integ
     )
   }
 }
+
+// Whether no number is above its counterpart, and at least one is below it.
+pub spec fn is_weakly_below(lower: [Integer], higher: [Integer]) -> Bool {
+  lower.size == higher.size
+    and (every i in 0..lower.size { lower[i].value() <= higher[i].value() })
+    and any i in 0..lower.size { lower[i].value() < higher[i].value() }
+}
+
+pub proof fn sum_grows(lower: [Integer], higher: [Integer], count: Int) {
+  require is_weakly_below(lower, higher), 0 <= count <= lower.size
+  claim sum_of_first(lower, count) <= sum_of_first(higher, count)
+  claim if any i in 0..count { lower[i].value() < higher[i].value() } {
+    sum_of_first(lower, count) < sum_of_first(higher, count)
+  }
+
+  if count > 0 { sum_grows(lower, higher, count - 1) }
+}

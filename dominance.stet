@@ -1,0 +1,123 @@
+// Removes the actions that another action beats, whatever the odds.
+
+part of payoff
+
+pub type Dominance =
+  // Another action is better under every condition.
+  | strict
+  // Another action is at least as good under every condition, and better under one.
+  | weak
+
+// Returns the table without its dominated actions. Actions with the same payoffs don't dominate
+// each other.
+pub fn Table.without_dominated(self, dominance: Dominance = :strict) -> Table {
+  claim result.conditions == @conditions and result.actions.size > 0
+  claim every action in result.actions { @actions.has(action) }
+  claim every i, action in @actions {
+    result.actions.has(action) == not @is_dominated(i, dominance)
+  }
+
+  var kept = List<Action>()
+  for at, action in @actions {
+    invariant has_distinct_names(kept)
+    invariant every each in kept {
+      any i in 0..at { @actions[i] == each }
+    }
+
+    invariant every i, each in @actions {
+      kept.has(each) == (i < at and not @is_dominated(i, dominance))
+    }
+
+    if not @has_dominator(at, dominance) { kept.push(action) }
+  }
+
+  proof highest_sum_is_undominated(self, dominance)
+  build(@conditions, kept)
+}
+
+fn Table.has_dominator(self, action: Size, dominance: Dominance) -> Bool {
+  require action < @actions.size
+  claim result == @is_dominated(action, dominance)
+
+  prove every i, other in @actions {
+    @actions[action].is_dominated_by(other, dominance)
+      == is_row_dominated(@rows[action], @rows[i], dominance)
+  } by {
+    rows_keep_dominance(self, action, i, dominance)
+  }
+
+  @rows.any(other => dominates(other, @rows[action], dominance))
+}
+
+fn dominates(higher: [Integer], lower: [Integer], dominance: Dominance) -> Bool {
+  require higher.size == lower.size
+  claim result == is_row_dominated(lower, higher, dominance)
+
+  var is_ahead = false
+  for at, payoff in higher {
+    invariant every j in 0..at { lower[j].value() <= higher[j].value() }
+    invariant dominance == :weak or every j in 0..at { lower[j].value() < higher[j].value() }
+    invariant is_ahead == any j in 0..at { lower[j].value() < higher[j].value() }
+
+    order = payoff.compare(lower[at])
+    if order < 0 or (order == 0 and dominance == :strict) { return false }
+    if order > 0 { is_ahead = true }
+  }
+
+  is_ahead
+}
+
+spec fn Table.is_dominated(self, action: Int, dominance: Dominance) -> Bool {
+  0 <= action < @actions.size
+    and any other in @actions { @actions[action].is_dominated_by(other, dominance) }
+}
+
+spec fn Action.is_dominated_by(self, other: Action, dominance: Dominance) -> Bool {
+  match dominance {
+    :strict => @is_always_worse(other)
+    :weak => @payoffs.size == other.payoffs.size
+      and (every j, payoff in @payoffs { not other.payoffs[j].is_below(payoff) })
+      and any j, payoff in @payoffs { payoff.is_below(other.payoffs[j]) }
+  }
+}
+
+spec fn is_row_dominated(lower: [Integer], higher: [Integer], dominance: Dominance) -> Bool {
+  sums.is_weakly_below(lower, higher) and (dominance == :weak or sums.is_all_below(lower, higher))
+}
+
+proof fn rows_keep_dominance(payoffs: Table, a: Int, b: Int, dominance: Dominance) {
+  require 0 <= a < payoffs.actions.size, 0 <= b < payoffs.actions.size
+  claim payoffs.actions[a].is_dominated_by(payoffs.actions[b], dominance)
+    == is_row_dominated(payoffs.rows[a], payoffs.rows[b], dominance)
+
+  rows_keep_order(payoffs, a, b)
+  rows_keep_order(payoffs, b, a)
+  prove payoffs.actions[a].payoffs[0].is_below(payoffs.actions[b].payoffs[0])
+    == (payoffs.rows[a][0].value() < payoffs.rows[b][0].value())
+}
+
+// Some action is always left, since one that dominated the action with the highest sum would have a
+// higher sum.
+proof fn highest_sum_is_undominated(payoffs: Table, dominance: Dominance) {
+  claim any i in 0..payoffs.actions.size { not payoffs.is_dominated(i, dominance) }
+
+  top = with_highest_sum(payoffs.rows, payoffs.rows.size)
+  prove every i, other in payoffs.actions {
+    not payoffs.actions[top].is_dominated_by(other, dominance)
+  } by {
+    rows_keep_dominance(payoffs, top, i, dominance)
+    sums.sum_grows(payoffs.rows[top], payoffs.rows[i], payoffs.conditions.size)
+  }
+
+  prove not payoffs.is_dominated(top, dominance)
+}
+
+spec fn with_highest_sum(rows: [List<Integer>], count: Int) -> Int {
+  require 0 < count <= rows.size
+  claim 0 <= result < count
+  claim every i in 0..count { sums.sum_of(rows[i]) <= sums.sum_of(rows[result]) }
+
+  if count == 1 { return 0 }
+  earlier = with_highest_sum(rows, count - 1)
+  if sums.sum_of(rows[earlier]) < sums.sum_of(rows[count - 1]) { count - 1 } else { earlier }
+}

@@ -1,0 +1,37 @@
+import ./helpers { Sample, table_of }
+import ./model
+
+fn names(payoffs: Table) -> List<Text> { payoffs.actions.map(action => action.name) }
+
+fn routes() -> Table {
+  table_of(["slow: 0 1/2", "matched: 1 2", "fast: 1 3", "twin: 1 3", "risky: -5 9"])
+}
+
+expect names(routes().without_dominated()) == ["matched", "fast", "twin", "risky"]
+expect names(routes().without_dominated(:weak)) == ["fast", "twin", "risky"]
+
+test "a weakly dominated action still ties until it's removed" {
+  expect routes().choose(:worst_case).actions == ["matched", "fast", "twin"]
+  expect routes().without_dominated(:weak).choose(:worst_case).actions == ["fast", "twin"]
+}
+
+test "removal agrees with the model" (sample: Sample) {
+  payoffs = sample.payoffs()
+  all = payoffs.actions
+  expect payoffs.without_dominated(:strict).actions
+    == all.filter(action => not all.any(other => model.losses(action, other) == sample.width))
+  expect payoffs.without_dominated(:weak).actions == all.filter(
+    action => not all.any(
+      other => model.losses(action, other) > 0 and model.losses(other, action) == 0
+    )
+  )
+}
+
+test "removal changes no best score, and strict removal no choice" (sample: Sample) {
+  payoffs = sample.payoffs()
+  for criterion in sample.criteria() {
+    choice = payoffs.choose(criterion)
+    expect payoffs.without_dominated(:strict).choose(criterion) == choice
+    expect payoffs.without_dominated(:weak).choose(criterion).score == choice.score
+  }
+}
