@@ -1,7 +1,7 @@
 // Short ways for tests to write their inputs.
 
 import ./fraction { Fraction }
-import ./odds { Probabilities }
+import ./odds { Bounds, Probabilities, Ranges }
 import ./payoff { Action, Criterion, Table }
 
 pub fn number(text: Str) -> Fraction { Fraction.parse(text) }
@@ -10,6 +10,14 @@ pub fn number(text: Str) -> Fraction { Fraction.parse(text) }
 pub fn numbers(text: Str) -> List<Fraction> { Fraction.parse_all(text.words().list()) }
 
 pub fn chances(text: Str) -> Probabilities { Probabilities(numbers(text)) }
+
+// Reads ranges such as "0.1..0.4 0.6..0.9".
+pub fn ranges_of(text: Str) -> Ranges {
+  Ranges(text.words().map(range => {
+    (low, high) = range.cut_text("..")
+    Bounds(number(low), number(high else low))
+  }))
+}
 
 // Makes a table from rows such as "wait: 1 2". Its conditions are c0, c1 and so on.
 pub fn table_of(rows: [Str]) -> Table {
@@ -32,6 +40,7 @@ pub data Sample {
   others: List<[Cell; 4]>,
   divisors: [Width; 4],
   weights: [Small; 4],
+  slack: [(Small, Small); 4],
 }
 
 pub fn Sample.payoffs(self) -> Table {
@@ -46,6 +55,18 @@ pub fn Sample.payoffs(self) -> Table {
 pub fn Sample.probabilities(self) -> List<Fraction> {
   total = @weights[..@width].sum()
   @weights[..@width].map(weight => if total == 0 { ratio(1, @width) } else { ratio(weight, total) })
+}
+
+// Each range reaches some thirds of the way from the sample's probability to 0 and to 1.
+pub fn Sample.bounds(self) -> List<Bounds> {
+  var bounds = List<Bounds>()
+  for j, middle in @probabilities() {
+    (down, up) = @slack[j]
+    low = middle.sub(middle.mul(ratio(down, 3)))
+    bounds.push(Bounds(low, middle.add(number("1").sub(middle).mul(ratio(up, 3)))))
+  }
+
+  bounds
 }
 
 pub fn Sample.criteria(self) -> List<Criterion> {

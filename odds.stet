@@ -4,13 +4,23 @@ import big { Integer }
 import ./fraction { Fraction }
 import ./sums { sum_of }
 
-pub type OddsError = not_a_probability(Fraction) | wrong_total(Fraction)
+part ranges
+
+pub type OddsError =
+  | not_a_probability(Fraction)
+  | wrong_total(Fraction)
+  | backward_range(Bounds)
+  | lows_too_high(Fraction)
+  | highs_too_low(Fraction)
 
 pub OddsError is Shown {
   fn text(self) -> Text {
     match self {
       :not_a_probability(number) => "{number} isn't a probability, from 0 to 1"
       :wrong_total(total) => "the probabilities add up to {total}, and not to 1"
+      :backward_range(bounds) => "the range from {bounds.low} to {bounds.high} runs backward"
+      :lows_too_high(total) => "the ranges' lows add up to {total}, which is more than 1"
+      :highs_too_low(total) => "the ranges' highs add up to {total}, which is less than 1"
     }
   }
 }

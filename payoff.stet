@@ -12,6 +12,8 @@ part choosing, dominance
 pub type Fraction = fraction.Fraction
 pub type NumberError = fraction.NumberError
 pub type Probabilities = odds.Probabilities
+pub type Bounds = odds.Bounds
+pub type Ranges = odds.Ranges
 pub type OddsError = odds.OddsError
 
 // An action has a payoff for each condition. Higher is better, so a cost is negative.
