@@ -10,6 +10,10 @@ pub type Criterion =
   | worst_case
   // The smallest largest regret, which is the shortfall from the best action in hindsight.
   | least_regret
+  // The highest expected payoff, with each action given the probabilities that are worst for it.
+  | worst_expected_value(Ranges)
+  // The smallest expected regret, with each action given the probabilities that are worst for it.
+  | least_expected_regret(Ranges)
 
 // The names of all the actions that tie for best, in the table's order, and the score that they
 // share.
@@ -96,6 +100,14 @@ fn Table.merits(self, criterion: Criterion) -> List<Integer> fails OddsMismatch 
     }
     :worst_case => @rows.map(row => sums.lowest(row))
     :least_regret => @gaps.map(row => sums.lowest(row))
+    :worst_expected_value(ranges) => {
+      @check_odds(ranges.lows.size)
+      @rows.map(row => ranges.lowest_mean(row))
+    }
+    :least_expected_regret(ranges) => {
+      @check_odds(ranges.lows.size)
+      @gaps.map(row => ranges.lowest_mean(row))
+    }
   }
 }
 
@@ -106,6 +118,8 @@ fn Table.score(self, criterion: Criterion, merit: Integer) -> Fraction {
     :expected_value(probabilities) => fraction.reduce(merit, @denominator.mul(probabilities.total))
     :worst_case => fraction.reduce(merit, @denominator)
     :least_regret => fraction.reduce(merit.neg(), @denominator)
+    :worst_expected_value(ranges) => fraction.reduce(merit, @denominator.mul(ranges.total))
+    :least_expected_regret(ranges) => fraction.reduce(merit.neg(), @denominator.mul(ranges.total))
   }
 }
 
@@ -137,6 +151,8 @@ spec fn Table.is_merit(self, criterion: Criterion, action: Int, merit: Int) -> B
     :expected_value(probabilities) => merit == sums.weighted(probabilities.weights, @rows[action])
     :worst_case => sums.is_lowest(@rows[action], merit)
     :least_regret => sums.is_lowest(@gaps[action], merit)
+    :worst_expected_value(ranges) => ranges.is_lowest_mean(@rows[action], merit)
+    :least_expected_regret(ranges) => ranges.is_lowest_mean(@gaps[action], merit)
   }
 }
 
@@ -146,6 +162,10 @@ spec fn Table.is_score(self, criterion: Criterion, merit: Int, score: Fraction) 
       score.is_ratio(merit, @denominator.value() * probabilities.total.value())
     :worst_case => score.is_ratio(merit, @denominator.value())
     :least_regret => score.is_ratio(-merit, @denominator.value())
+    :worst_expected_value(ranges) =>
+      score.is_ratio(merit, @denominator.value() * ranges.total.value())
+    :least_expected_regret(ranges) =>
+      score.is_ratio(-merit, @denominator.value() * ranges.total.value())
   }
 }
 
@@ -153,6 +173,8 @@ spec fn Table.fits(self, criterion: Criterion) -> Bool {
   match criterion {
     :expected_value(probabilities) => probabilities.weights.size == @conditions.size
     :worst_case | :least_regret => true
+    :worst_expected_value(ranges) | :least_expected_regret(ranges) =>
+      ranges.lows.size == @conditions.size
   }
 }
 
@@ -198,6 +220,10 @@ proof fn worse_has_less_merit(
     prove sums.is_all_below(payoffs.gaps[worse], payoffs.gaps[better])
     if criterion is :expected_value(probabilities) {
       sums.weighted_grows(probabilities.weights, lower, higher, lower.size)
+    } else if criterion is :worst_expected_value(ranges) {
+      ranges.lowest_mean_grows(lower, higher, worse_merit, better_merit)
+    } else if criterion is :least_expected_regret(ranges) {
+      ranges.lowest_mean_grows(payoffs.gaps[worse], payoffs.gaps[better], worse_merit, better_merit)
     }
   }
 }

@@ -1,4 +1,4 @@
-import ./helpers { Sample, chances, number, numbers, table_of }
+import ./helpers { Sample, chances, number, numbers, ranges_of, table_of }
 import ./model
 
 fn picks(actions: [Str], score: Str) -> Choice {
@@ -26,6 +26,28 @@ test "least regret picks the smallest largest shortfall" {
   expect investments().choose(:least_regret) == picks(["fund"], "17")
 }
 
+test "with ranges, each action gets the probabilities that are worst for it" {
+  ranges = ranges_of("0.3..0.7 0.2..0.5 0.1..0.2")
+
+  // Stocks and the fund do worst at 0.3, 0.5 and 0.2, and bonds at 0.6, 0.2 and 0.2.
+  expect investments().scores(:worst_expected_value(ranges)) == numbers("33.4 34 37.4")
+  expect investments().choose(:worst_expected_value(ranges)) == picks(["fund"], "37.4")
+  expect investments().scores(:least_expected_regret(ranges)) == numbers("11.1 21 12.9")
+  expect investments().choose(:least_expected_regret(ranges)) == picks(["stocks"], "11.1")
+}
+
+test "ranges that allow anything are the same as no odds" {
+  (payoffs, anything) = (investments(), ranges_of("0..1 0..1 0..1"))
+  expect payoffs.scores(:worst_expected_value(anything)) == payoffs.scores(:worst_case)
+  expect payoffs.scores(:least_expected_regret(anything)) == payoffs.scores(:least_regret)
+}
+
+test "ranges that allow one set of probabilities pick as expected value does" {
+  pinned = ranges_of(each("0.2 0.5 0.3", "0.2..1 0.5..1 0.3..1", "0..0.2 0..0.5 0..0.3"))
+  expect investments().choose(:worst_expected_value(pinned)) == picks(["bonds"], "32")
+  expect investments().choose(:least_expected_regret(pinned)) == picks(["bonds"], "6")
+}
+
 test "a lone action is picked, and has no regret" {
   expect table_of(["only: -4"]).choose(:least_regret) == picks(["only"], "0")
 }
@@ -41,7 +63,12 @@ test "actions that floats would tie are told apart" {
 }
 
 test "odds for another number of conditions are refused" {
-  criterion: Criterion = :expected_value(chances("1/2 1/2"))
+  ranges = ranges_of("0..1 0..1")
+  criterion: Criterion = each(
+    :expected_value(chances("1/2 1/2")),
+    :worst_expected_value(ranges),
+    :least_expected_regret(ranges),
+  )
   expect investments().choose(criterion) fails OddsMismatch { conditions: 3, odds: 2 }
   expect investments().scores(criterion) fails OddsMismatch { conditions: 3, odds: 2 }
 }
@@ -68,4 +95,17 @@ test "least regret agrees with the model" (sample: Sample) {
   regrets = model.regrets(payoffs.actions)
   expect payoffs.regrets() == regrets
   expect_lowest(payoffs, :least_regret, regrets.map(row => model.most(row)))
+}
+
+test "the criteria for ranges agree with the model" (sample: Sample) {
+  (payoffs, ranges) = (sample.payoffs(), Ranges(sample.bounds()))
+  corners = model.corners(sample.bounds())
+  worst_means = payoffs.actions.map(
+    action => model.least(corners.map(corner => model.mean(corner, action.payoffs)))
+  )
+  expect_highest(payoffs, :worst_expected_value(ranges), worst_means)
+
+  worst_regrets = model.regrets(payoffs.actions)
+    .map(row => model.most(corners.map(corner => model.mean(corner, row))))
+  expect_lowest(payoffs, :least_expected_regret(ranges), worst_regrets)
 }

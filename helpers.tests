@@ -70,7 +70,14 @@ pub fn Sample.bounds(self) -> List<Bounds> {
 }
 
 pub fn Sample.criteria(self) -> List<Criterion> {
-  [:expected_value(Probabilities(@probabilities())), :worst_case, :least_regret]
+  ranges = Ranges(@bounds())
+  [
+    :expected_value(Probabilities(@probabilities())),
+    :worst_case,
+    :least_regret,
+    :worst_expected_value(ranges),
+    :least_expected_regret(ranges),
+  ]
 }
 
 pub fn ratio(numerator: Int, denominator: Int) -> Fraction {

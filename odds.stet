@@ -4,7 +4,7 @@ import big { Integer }
 import ./fraction { Fraction }
 import ./sums { sum_of }
 
-part ranges
+part ranges, worst_odds
 
 pub type OddsError =
   | not_a_probability(Fraction)

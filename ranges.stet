@@ -1,4 +1,4 @@
-// Ranges of probabilities, and the worst that can happen within them.
+// Ranges of probabilities.
 
 part of odds
 

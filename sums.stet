@@ -137,3 +137,13 @@ pub proof fn sum_grows(lower: [Integer], higher: [Integer], count: Int) {
 
   if count > 0 { sum_grows(lower, higher, count - 1) }
 }
+
+pub proof fn sum_after_change(before: [Integer], after: [Integer], at: Int, count: Int) {
+  require before.size == after.size, 0 <= at < before.size, 0 <= count <= before.size
+  require every i in 0..before.size { i == at or before[i] == after[i] }
+  claim sum_of_first(after, count)
+    == sum_of_first(before, count)
+      + if at < count { after[at].value() - before[at].value() } else { 0 }
+
+  if count > 0 { sum_after_change(before, after, at, count - 1) }
+}
