@@ -32,6 +32,12 @@ pub spec fn Fraction.is_below(self, other: Fraction) -> Bool {
   @top() * other.bottom() < other.top() * @bottom()
 }
 
+pub spec fn Fraction.is_probability(self) -> Bool { 0 <= @top() <= @bottom() }
+
+pub spec fn Fraction.is_among(self, others: [Fraction]) -> Bool {
+  any other in others { not @is_below(other) and not other.is_below(self) }
+}
+
 pub fn Fraction.from_int(whole: Int) -> Fraction {
   claim result.top() == whole and result.bottom() == 1
 
@@ -185,4 +191,12 @@ internal proof fn order_by_numerators(
   multiply_both_sides(b.top() * bottom, b_top * b.bottom(), a.bottom())
   scaling_keeps_order(a.top() * b.bottom(), b.top() * a.bottom(), bottom)
   scaling_keeps_order(a_top, b_top, a.bottom() * b.bottom())
+}
+
+internal proof fn order_is_transitive(a: Fraction, b: Fraction, c: Fraction) {
+  claim if not b.is_below(a) and b.is_below(c) { a.is_below(c) }
+
+  scaling_keeps_order(a.top() * b.bottom(), b.top() * a.bottom(), c.bottom())
+  scaling_keeps_order(b.top() * c.bottom(), c.top() * b.bottom(), a.bottom())
+  scaling_keeps_order(a.top() * c.bottom(), c.top() * a.bottom(), b.bottom())
 }

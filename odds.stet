@@ -59,7 +59,7 @@ pub spec fn Probabilities.is_exactly(self, probabilities: [Fraction]) -> Bool {
 }
 
 fn check_probability(number: Fraction) fails OddsError {
-  claim succeeds == (0 <= number.top() <= number.bottom())
+  claim succeeds == number.is_probability()
 
   if number.compare(Fraction.from_int(0)) < 0 or number.compare(Fraction.from_int(1)) > 0 {
     fail :not_a_probability(number)
