@@ -1,10 +1,11 @@
 // What's known about how likely the conditions are.
 
 import big { Integer }
+import ./envelope { Line }
 import ./fraction { Fraction }
 import ./sums { sum_of }
 
-part ranges, worst_odds
+part ranges, worst_odds, shift
 
 pub type OddsError =
   | not_a_probability(Fraction)
