@@ -68,3 +68,39 @@ pub fn choice(actions: [Action], scores: [Fraction], score: Fraction) -> Choice 
 
   Choice { actions: names, score }
 }
+
+// The actions with the highest expected payoff.
+pub fn best(actions: [Action], probabilities: [Fraction]) -> Choice {
+  means = actions.map(action => mean(probabilities, action.payoffs))
+  choice(actions, means, most(means))
+}
+
+// Gives one condition this probability, and shares the rest among the others in proportion.
+pub fn shifted(given: [Fraction], condition: Size, point: Fraction) -> List<Fraction> {
+  one = Fraction.from_int(1)
+  List.filled_by(given.size, j => {
+    if j == condition { return point }
+    if given.size == 2 { return one.sub(point) }
+    given[j].mul(one.sub(point)).div(one.sub(given[condition]))
+      else panic("the condition is certain")
+  })
+}
+
+// 0, 1 and each point between at which any two actions cross, best or not, in rising order. The
+// choice can't change anywhere else.
+pub fn crossings(actions: [Action], given: [Fraction], condition: Size) -> List<Fraction> {
+  (zero, one) = (Fraction.from_int(0), Fraction.from_int(1))
+  (first, last) = (shifted(given, condition, zero), shifted(given, condition, one))
+  var points: List<Fraction> = [zero, one]
+  for a in actions {
+    for b in actions {
+      lead_at_zero = mean(first, a.payoffs).sub(mean(first, b.payoffs))
+      lead_at_one = mean(last, a.payoffs).sub(mean(last, b.payoffs))
+      point = lead_at_zero.div(lead_at_zero.sub(lead_at_one)) else continue
+      if zero.compare(point) < 0 and point.compare(one) < 0 { points.push_unique(point) }
+    }
+  }
+
+  points.sort_with((a, b) => a.compare(b) < 0)
+  points
+}

@@ -3,11 +3,12 @@
 pub module
 
 import big { Integer }
+import ./envelope { Line }
 import ./fraction
-import ./odds
+import ./odds { Shift }
 import ./sums
 
-part choosing, dominance
+part choosing, dominance, flips
 
 pub type Fraction = fraction.Fraction
 pub type NumberError = fraction.NumberError

@@ -1,0 +1,154 @@
+// Finds the probabilities at which the choice by expected value changes.
+
+part of payoff
+
+// A point at which the best actions tie, and would stop tying if the probability moved.
+pub data Flip {
+  // The moving condition's probability.
+  probability: Fraction,
+  // Every condition's probability there.
+  probabilities: Probabilities,
+  // The actions that are picked exactly there, and the expected payoff that they share.
+  tied: List<Text>,
+  payoff: Fraction,
+  // The actions that are picked just below and just above. None are below 0 or above 1.
+  below: List<Text>,
+  above: List<Text>,
+}
+
+pub type ShiftError = unknown_condition(Text) | only_condition | needs_proportions
+
+pub ShiftError is Shown {
+  fn text(self) -> Text {
+    match self {
+      :unknown_condition(name) => "the table has no condition named \"{name}\""
+      :only_condition => "the probability of a table's only condition can't shift"
+      :needs_proportions => "the other conditions need probabilities, and these can't all be 0"
+    }
+  }
+}
+
+// Moves a condition's probability from 0 to 1, and returns each point at which the choice by
+// expected value changes, in rising order. The other conditions keep the proportions that they have
+// in `probabilities`, which a table with two conditions doesn't need.
+pub fn Table.flips(self, condition: Str, probabilities: Probabilities? = none) -> List<Flip>
+    fails ShiftError | OddsMismatch {
+  claim succeeds == (@shift(condition, probabilities) succeeds)
+  claim if succeeds {
+    every flip in result { @is_exact_tie(flip) }
+  }
+
+  claim if succeeds {
+    every k in 1..result.size { result[k - 1].probability.is_below(result[k].probability) }
+  }
+
+  claim if succeeds and @shift(condition, probabilities) returns shift {
+    every flip in result { shift.is_at(flip.probabilities, flip.probability) }
+  }
+
+  // None is missed.
+  claim if succeeds
+      and @shift(condition, probabilities) returns shift
+      and @lines(shift) returns lines {
+    every point: Fraction {
+      if point.is_probability() and envelope.is_turn(lines, point) {
+        point.is_among(result.map(flip => flip.probability))
+      }
+    }
+  }
+
+  shift = @shift(condition, probabilities)
+  lines = @lines(shift)
+  turns = envelope.turns(lines)
+  flips = turns.map(point => @flip_at(shift, lines, point))
+  prove flips.map(flip => flip.probability) == turns
+  flips
+}
+
+fn Table.shift(self, condition: Str, probabilities: Probabilities?) -> Shift
+    fails ShiftError | OddsMismatch {
+  claim if succeeds {
+    result.rest.weights.size == @conditions.size and @conditions[result.condition] == condition
+  }
+
+  claim if succeeds and @conditions.size > 2 {
+    probabilities is some(given) and result.keeps_proportions(given)
+  }
+
+  column = @conditions.find_where(name => name == condition)
+    else fail ShiftError.unknown_condition(condition)
+  if probabilities is some(given) { @check_odds(given.weights.size) }
+  match @conditions.size {
+    1 => fail ShiftError.only_condition
+    2 => Shift.between_two(column)
+    else => probabilities?.shift(column) else fail ShiftError.needs_proportions
+  }
+}
+
+// Returns each action's expected payoff as a line over the moving probability.
+fn Table.lines(self, shift: Shift) -> List<Line> {
+  require shift.rest.weights.size == @conditions.size
+  claim @has_lines(shift, result)
+
+  @rows.map(row => shift.line(row))
+}
+
+fn Table.flip_at(self, shift: Shift, lines: [Line], point: Fraction) -> Flip {
+  proved require @has_lines(shift, lines)
+    and point.is_probability()
+    and envelope.is_turn(lines, point)
+  claim result.probability == point and shift.is_at(result.probabilities, point)
+  claim @is_exact_tie(result)
+
+  probabilities = shift.at(point)
+  top = envelope.top_at(lines, point)
+  prove every i, line in lines {
+    line.height(point) == sums.weighted(probabilities.weights, @rows[i])
+  } by {
+    shift.height_is_mean(line, @rows[i], probabilities, point)
+  }
+
+  prove lines[top.flattest].slope.value() < lines[top.steepest].slope.value()
+  Flip {
+    probability: point,
+    tied: @names_where(top.is_on_top),
+    payoff: fraction.reduce(top.height, @denominator.mul(probabilities.total)),
+    below: if point.numerator.is_zero() { [] } else { @names_on_line(lines, top.flattest) },
+    above: if point.numerator == point.denominator {
+      []
+    } else {
+      @names_on_line(lines, top.steepest)
+    },
+    probabilities,
+  }
+}
+
+// Returns the actions that tie with this one at every point.
+fn Table.names_on_line(self, lines: [Line], action: Size) -> List<Text> {
+  require lines.size == @actions.size, action < lines.size
+  claim every i, each in @actions { result.has(each.name) == (lines[i] == lines[action]) }
+
+  @names_where(lines.map(line => line == lines[action]))
+}
+
+spec fn Table.has_lines(self, shift: Shift, lines: [Line]) -> Bool {
+  lines.size == @rows.size and every i, line in lines { shift.is_line(line, @rows[i]) }
+}
+
+// Under the flip's probabilities, no action is expected to pay more than its payoff, and the tied
+// ones, of which there are at least two, pay exactly that. Each side's actions are among those, and
+// no action is on both sides.
+spec fn Table.is_exact_tie(self, flip: Flip) -> Bool {
+  weights = flip.probabilities.weights
+  denominator = @denominator.value() * flip.probabilities.total.value()
+  (any i, a in @actions {
+    any k, b in @actions { i != k and flip.tied.has(a.name) and flip.tied.has(b.name) }
+  })
+    and every i, action in @actions {
+      mean = sums.weighted(weights, @rows[i])
+      (is_below, is_above) = (flip.below.has(action.name), flip.above.has(action.name))
+      flip.tied.has(action.name) == @rows.all(row => sums.weighted(weights, row) <= mean)
+        and (if flip.tied.has(action.name) { flip.payoff.is_ratio(mean, denominator) })
+        and (if is_below or is_above { flip.tied.has(action.name) and is_below != is_above })
+    }
+}

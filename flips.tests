@@ -1,0 +1,91 @@
+import ./helpers { Sample, chances, number, numbers, table_of }
+import ./model
+
+fn outline(flips: [Flip]) -> List<Text> {
+  flips.map(
+    flip => "{flip.below.join("+")} < {flip.probability}: {flip.tied.join("+")} < {flip.above.join("+")}"
+  )
+}
+
+fn batches() -> Table {
+  table_of(["ship: -900 100", "inspect: -60 60", "scrap: 0 0"])
+}
+
+test "two conditions need no probabilities" {
+  flips = batches().flips("c0")
+  expect outline(flips)
+    == ["ship < 1/22: ship+inspect < inspect", "inspect < 1/2: inspect+scrap < scrap"]
+  expect flips.map(flip => flip.payoff) == numbers("600/11 0")
+  expect batches().flips("c1").map(flip => flip.probability) == numbers("1/2 21/22")
+  expect outline(batches().flips("c0", chances(each("1 0", "0 1", "0.3 0.7")))) == outline(flips)
+}
+
+test "the other conditions keep their proportions" {
+  flips = table_of(["safe: 10 10 10", "bold: -20 8 40"]).flips("c0", chances("0.2 0.6 0.2"))
+  expect outline(flips) == ["bold < 1/6: safe+bold < safe"]
+  expect flips[0].probabilities.list() == numbers("1/6 5/8 5/24")
+}
+
+test "actions that always tie flip together, and one that only touches is tied" {
+  payoffs = table_of(["a: 0 2", "touch: 1 1", "b: 2 0", "twin: 0 2"])
+  expect outline(payoffs.flips("c0")) == ["a+twin < 1/2: a+touch+b+twin < b"]
+}
+
+test "a tie at 0 or 1 is a flip with one side" {
+  payoffs = table_of(["good: 1 1", "early: 0 1", "late: 1 0"])
+  expect outline(payoffs.flips("c0")) == [" < 0: good+early < good", "good < 1: good+late < "]
+}
+
+test "a choice that never changes has no flips" {
+  expect table_of(["best: 5 5", "twin: 5 5", "a: 0 1", "b: 1 0"]).flips("c0").is_empty()
+}
+
+test "flips that floats would merge are both found" {
+  nearly_one = number("1").add(number("1e-40"))
+  flips = table_of(["a: 0 2", "sliver: {nearly_one} {nearly_one}", "b: 2 0"]).flips("c0")
+  expect flips.size == 2 and flips[1].probability.sub(flips[0].probability) == number("1e-40")
+}
+
+test "a shift that has no one meaning is refused" {
+  three = table_of(["a: 1 2 3"])
+  expect three.flips("c0") fails :needs_proportions
+  expect three.flips("c0", chances("1 0 0")) fails :needs_proportions
+  expect table_of(["a: 1"]).flips("c0") fails :only_condition
+  expect batches().flips("C0") fails :unknown_condition("C0")
+  expect batches().flips("c0", chances("0 0 1")) fails OddsMismatch { conditions: 2, odds: 3 }
+}
+
+fn can_shift(given: [Fraction], condition: Size) -> Bool {
+  given.size == 2 or given[condition] != number("1")
+}
+
+test "the flips are just where the model's choice changes" (sample: Sample) {
+  (payoffs, given) = (sample.payoffs(), sample.probabilities())
+  for column, condition in payoffs.conditions {
+    if not can_shift(given, column) {
+      expect payoffs.flips(condition, Probabilities(given)) fails ShiftError(_)
+      continue
+    }
+
+    var flips = payoffs.flips(condition, Probabilities(given))
+    points = model.crossings(payoffs.actions, given, column)
+    between = List.filled_by(points.size - 1, k => {
+      middle = points[k].add(points[k + 1]).mul(number("1/2"))
+      model.best(payoffs.actions, model.shifted(given, column, middle)).actions
+    })
+
+    for k, point in points {
+      there = model.shifted(given, column, point)
+      best = model.best(payoffs.actions, there)
+      (below, above) = (between.get(k - 1) else [], between.get(k) else [])
+      if best.actions == below or best.actions == above { continue }
+
+      flip = flips.remove(0)
+      expect flip.probability == point and flip.probabilities.list() == there
+      expect flip.tied == best.actions and flip.payoff == best.score
+      expect flip.below == below and flip.above == above
+    }
+
+    expect flips.is_empty()
+  }
+}
