@@ -75,14 +75,17 @@ fn Table.shift(self, condition: Str, probabilities: Probabilities?) -> Shift
     probabilities is some(given) and result.keeps_proportions(given)
   }
 
-  column = @conditions.find_where(name => name == condition)
-    else fail ShiftError.unknown_condition(condition)
+  column = @column_of(condition)
   if probabilities is some(given) { @check_odds(given.weights.size) }
   match @conditions.size {
     1 => fail ShiftError.only_condition
     2 => Shift.between_two(column)
     else => probabilities?.shift(column) else fail ShiftError.needs_proportions
   }
+}
+
+fn Table.column_of(self, condition: Str) -> Size fails ShiftError {
+  @conditions.find_where(name => name == condition) else fail :unknown_condition(condition)
 }
 
 // Returns each action's expected payoff as a line over the moving probability.

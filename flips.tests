@@ -55,14 +55,10 @@ test "a shift that has no one meaning is refused" {
   expect batches().flips("c0", chances("0 0 1")) fails OddsMismatch { conditions: 2, odds: 3 }
 }
 
-fn can_shift(given: [Fraction], condition: Size) -> Bool {
-  given.size == 2 or given[condition] != number("1")
-}
-
 test "the flips are just where the model's choice changes" (sample: Sample) {
   (payoffs, given) = (sample.payoffs(), sample.probabilities())
   for column, condition in payoffs.conditions {
-    if not can_shift(given, column) {
+    if not model.can_shift(given, column) {
       expect payoffs.flips(condition, Probabilities(given)) fails ShiftError(_)
       continue
     }

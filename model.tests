@@ -75,6 +75,10 @@ pub fn best(actions: [Action], probabilities: [Fraction]) -> Choice {
   choice(actions, means, most(means))
 }
 
+pub fn can_shift(given: [Fraction], condition: Size) -> Bool {
+  given.size == 2 or given[condition] != Fraction.from_int(1)
+}
+
 // Gives one condition this probability, and shares the rest among the others in proportion.
 pub fn shifted(given: [Fraction], condition: Size, point: Fraction) -> List<Fraction> {
   one = Fraction.from_int(1)

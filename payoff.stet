@@ -8,7 +8,7 @@ import ./fraction
 import ./odds { Shift }
 import ./sums
 
-part choosing, dominance, flips
+part choosing, dominance, flips, leeway
 
 pub type Fraction = fraction.Fraction
 pub type NumberError = fraction.NumberError

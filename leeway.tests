@@ -1,0 +1,37 @@
+import ./helpers { Sample, chances, number, table_of }
+import ./model
+
+fn limits(given: Str) -> Text {
+  payoffs = table_of(["ship: -900 100", "inspect: -60 60", "scrap: 0 0"])
+  leeway = payoffs.leeway("c0", chances(given))
+  down = leeway.down.map(flip => "{flip.probability}") else "none"
+  up = leeway.up.map(flip => "{flip.probability}") else "none"
+  "{leeway.choice.actions.join("+")} at {leeway.probability}, from {down} to {up}"
+}
+
+expect limits("0.1 0.9") == "inspect at 1/10, from 1/22 to 1/2"
+expect limits("0 1") == "ship at 0, from none to 1/22"
+expect limits("1 0") == "scrap at 1, from 1/2 to none"
+expect limits("1/2 1/2") == "inspect+scrap at 1/2, from 1/2 to 1/2"
+expect limits("1/3 1/3 1/3") fails OddsMismatch { conditions: 2, odds: 3 }
+
+test "the choice holds all through its leeway, and no further" (sample: Sample) {
+  (payoffs, given) = (sample.payoffs(), sample.probabilities())
+  for column, condition in payoffs.conditions {
+    if not model.can_shift(given, column) { continue }
+
+    leeway = payoffs.leeway(condition, Probabilities(given))
+    expect leeway.probability == given[column]
+    expect leeway.choice == model.best(payoffs.actions, given)
+
+    for point in model.crossings(payoffs.actions, given, column) {
+      is_inside = (leeway.down is none or leeway.down?.probability.compare(point) == -1)
+        and (leeway.up is none or leeway.up?.probability.compare(point) == 1)
+      best = model.best(payoffs.actions, model.shifted(given, column, point))
+      if is_inside { expect best.actions == leeway.choice.actions }
+    }
+
+    if leeway.down is some(flip) { expect flip.below != leeway.choice.actions }
+    if leeway.up is some(flip) { expect flip.above != leeway.choice.actions }
+  }
+}
