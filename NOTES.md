@@ -20,3 +20,14 @@
    and no action does better there.
 6. No flipping point is missed.
 7. Probabilities that don't add up to 1, and ranges that can't, are refused and never adjusted.
+
+## Other rules
+- Worst case and least regret count every condition, however unlikely. To leave one out, use a
+  criterion for ranges, and give it the range from 0 to 0.
+- A tie for best at a probability of exactly 0 or 1 is a flip, with no actions on its outer side.
+- If the given probability is already at a flip, `leeway` returns that flip as both down and up.
+- A condition's probability can't be shifted if it's the only condition, or if it's certain and
+  there are two or more others, which then have no proportions to keep.
+- Actions with the same payoffs don't dominate each other.
+- Names are compared exactly, so "Rain" isn't "rain".
+- `to_fixed` rounds a half away from 0.

@@ -1,2 +1,94 @@
 # payoff
-Picks an action from a table of payoffs under uncertain conditions, in exact fractions.
+A Stet package that picks an action from a table of payoffs under uncertain conditions, and shows
+how far the odds can shift before the choice flips. Every number is an exact fraction of any size,
+and actions that tie are returned together.
+
+Add it to a program with `stet add DIR decide/payoff`, where DIR is this folder.
+
+```stet
+import decide/payoff { Action, Fraction, Probabilities, Table }
+
+fn main() {
+  picnic = Table(["rain", "sun"], [
+    Action("go ahead", Fraction.parse_all(["-60", "100"])),
+    Action("rent a tent", Fraction.parse_all(["40", "70"])),
+    Action("cancel", Fraction.parse_all(["0", "0"])),
+  ])
+
+  odds = Probabilities(Fraction.parse_all(["10%", "90%"]))
+  choice = picnic.choose(:expected_value(odds))
+  Console.print("{choice.actions.join(" or ")}: {choice.score}")  // go ahead: 84
+
+  cautious = picnic.choose(:least_regret)
+  Console.print("{cautious.actions.join(" or ")}: {cautious.score}")  // rent a tent: 30
+
+  if picnic.leeway("rain", odds).up is some(flip) {
+    // above 3/13: rent a tent
+    Console.print("above {flip.probability}: {flip.above.join(" or ")}")
+  }
+}
+```
+
+Higher payoffs are better, so write a cost as a negative number. Payoffs, probabilities and ranges
+all go in the order of the table's conditions. demo/main.stet is a longer example, with ranges.
+
+## Criteria
+A regret is how far an action's payoff falls short of the best one under the same condition.
+
+| You know | Criterion | It picks the actions with |
+|-|-|-|
+| Probabilities | `:expected_value(probabilities)` | The highest expected payoff |
+| Ranges | `:worst_expected_value(ranges)` | The highest expected payoff, at the odds that are worst for each |
+| Ranges | `:least_expected_regret(ranges)` | The smallest expected regret, at the odds that are worst for each |
+| Nothing | `:worst_case` | The highest worst payoff |
+| Nothing | `:least_regret` | The smallest largest regret |
+
+With exact probabilities, the least expected regret picks the same actions as expected value.
+
+## Calls
+| Call | What it does |
+|-|-|
+| `Table(conditions, actions)` | Fails if either list is empty or repeats a name, or an action has the wrong number of payoffs. |
+| `Probabilities(fractions)` | Fails unless each is from 0 to 1 and they add up to exactly 1. So write `1/3`, and not `0.333`. |
+| `Ranges([Bounds(low, high), …])` | Fails unless some probabilities within the ranges add up to 1. |
+| `choose(criterion)` | Returns the best `actions`, in the table's order, and their `score`. |
+| `scores(criterion)` | Returns every action's score. For a regret, lower is better. |
+| `regrets()` | Returns every action's regret under every condition. |
+| `without_dominated()` | Returns the table without the actions that another beats under every condition. With `:weak`, it also drops those that another sometimes beats and otherwise equals. |
+| `flips(condition, probabilities)` | Returns each probability of that condition at which the choice by expected value changes, with the actions picked `below` it, `tied` at it and `above` it. |
+| `leeway(condition, probabilities)` | Returns the choice by expected value, and the nearest flips `down` and `up`, if there are any. |
+
+As one condition's probability moves, the others keep their proportions. With just two conditions,
+`flips("rain")` needs no probabilities.
+
+`Fraction.parse` reads `-12`, `0.25`, `1/3`, `1e-6` and `30%`, up to 5,000 digits unless you pass
+`max_digits`. There are also `Fraction.from_int`, `Fraction.of(1, 3)` and `Fraction.of_big`. A
+fraction has `==`, `compare`, `add`, `sub`, `mul`, `div`, `to_fixed` and `to_float`.
+
+Each call takes under a second on 1,000 actions by 1,000 conditions, with payoffs in cents. A table
+keeps its payoffs over one denominator, so thousands of large, unrelated denominators cost much more
+time and memory.
+
+## What's proved
+These hold for every call that returns, on tables and numbers of any size.
+- Arithmetic and comparisons of fractions are exact.
+- Under each criterion, the scores are exact, and `choose` returns every action with the best score
+  and no other. For ranges, some allowed probabilities give the score, and none give a worse one.
+- An action that's worse than another under every condition is never picked.
+- `without_dominated` keeps exactly the actions that aren't dominated, and there's always one.
+- At each flip, two or more actions tie with exactly the reported expected payoff, and none does
+  better. The actions below and above it are among those.
+- `flips` is in rising order, and has every probability at which two actions tie for best, unless
+  those two tie at every probability.
+- Probabilities that are accepted are kept as given, and add up to 1. Ranges that are accepted are
+  kept as given, and allow such probabilities.
+
+The proofs rely on the claims of Stet's `big` package. Its greatest common divisor isn't proved, so
+each division by one is checked for a remainder on every call.
+
+## What's only tested
+- Which of the tied actions a flip lists as below and above, and that `leeway` gives the current
+  choice and the nearest flips. These and the five criteria are compared with a plain model.
+- That valid probabilities and ranges are accepted, which shifts are refused, and that actions stay
+  in the table's order.
+- Reading and printing numbers, and that fractions are in their lowest terms, which `==` relies on.
