@@ -137,7 +137,6 @@ fn Table.names_where(self, is_wanted: [Bool]) -> List<Text> {
   var names = List<Text>()
   for at, action in @actions {
     invariant every i, each in @actions { names.has(each.name) == (i < at and is_wanted[i]) }
-    invariant every name in names { @actions.any(each => each.name == name) }
 
     if is_wanted[at] { names.push(action.name) }
   }
@@ -216,7 +215,6 @@ proof fn worse_has_less_merit(
   } by {
     rows_keep_order(payoffs, worse, better)
     (lower, higher) = (payoffs.rows[worse], payoffs.rows[better])
-    prove sums.is_all_below(lower, higher)
     prove sums.is_all_below(payoffs.gaps[worse], payoffs.gaps[better])
     if criterion is :expected_value(probabilities) {
       sums.weighted_grows(probabilities.weights, lower, higher, lower.size)

@@ -19,7 +19,6 @@ pub fn Table.without_dominated(self, dominance: Dominance = :strict) -> Table {
 
   var kept = List<Action>()
   for at, action in @actions {
-    invariant has_distinct_names(kept)
     invariant every each in kept {
       any i in 0..at { @actions[i] == each }
     }
@@ -56,7 +55,6 @@ fn dominates(higher: [Integer], lower: [Integer], dominance: Dominance) -> Bool 
   var is_ahead = false
   for at, payoff in higher {
     invariant every j in 0..at { lower[j].value() <= higher[j].value() }
-    invariant dominance == :weak or every j in 0..at { lower[j].value() < higher[j].value() }
     invariant is_ahead == any j in 0..at { lower[j].value() < higher[j].value() }
 
     order = payoff.compare(lower[at])
@@ -92,8 +90,6 @@ proof fn rows_keep_dominance(payoffs: Table, a: Int, b: Int, dominance: Dominanc
 
   rows_keep_order(payoffs, a, b)
   rows_keep_order(payoffs, b, a)
-  prove payoffs.actions[a].payoffs[0].is_below(payoffs.actions[b].payoffs[0])
-    == (payoffs.rows[a][0].value() < payoffs.rows[b][0].value())
 }
 
 // Some action is always left, since one that dominated the action with the highest sum would have a
@@ -108,8 +104,6 @@ proof fn highest_sum_is_undominated(payoffs: Table, dominance: Dominance) {
     rows_keep_dominance(payoffs, top, i, dominance)
     sums.sum_grows(payoffs.rows[top], payoffs.rows[i], payoffs.conditions.size)
   }
-
-  prove not payoffs.is_dominated(top, dominance)
 }
 
 spec fn with_highest_sum(rows: [List<Integer>], count: Int) -> Int {

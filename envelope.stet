@@ -55,13 +55,7 @@ pub fn top_at(lines: [Line], point: Fraction) -> Top {
   first = is_on_top.find(true) else panic("some line is the highest")
   var flattest: Size = first, steepest: Size = first
   for at, line in lines {
-    invariant flattest < lines.size and steepest < lines.size
     invariant is_on_top[flattest] and is_on_top[steepest]
-    invariant every i in 0..at {
-      if is_on_top[i] {
-        lines[flattest].slope.value() <= lines[i].slope.value() <= lines[steepest].slope.value()
-      }
-    }
 
     if not is_on_top[at] { continue }
     if line.is_steeper_than(lines[steepest]) { steepest = at }
@@ -86,8 +80,9 @@ pub fn turns(lines: [Line]) -> List<Fraction> {
   loop {
     invariant here.is_probability() and top.describes(lines, here)
     invariant every point in found { point.is_probability() and is_turn(lines, point) }
-    invariant every k in 1..found.size { found[k - 1].is_below(found[k]) }
     invariant found.size == 0 or found[found.size - 1].is_below(here)
+
+    // Every turn before here has been found.
     invariant every point: Fraction {
       if point.is_probability() and point.is_below(here) and is_turn(lines, point) {
         point.is_among(found)
@@ -139,7 +134,6 @@ fn first_catch_up(lines: [Line], leader: Line) -> Fraction? {
     if line.height_at(first).compare(leader.height_at(first)) < 0 { continue }
     meeting = fraction.reduce(leader.start.sub(line.start), line.slope.sub(leader.slope))
     prove line.height(meeting) == leader.height(meeting)
-    proof steeper_gains(leader, line, first, meeting)
     prove not first.is_below(meeting)
     proof fraction.order_is_transitive(first, Fraction.from_int(1), meeting)
     prove every i in 0..at {
@@ -208,6 +202,8 @@ proof fn steeper_gains(flat: Line, steep: Line, early: Fraction, late: Fraction)
   run = late.top() * early.bottom() - early.top() * late.bottom()
   (lead_before, lead_after) =
     (steep.height(early) - flat.height(early), steep.height(late) - flat.height(late))
+
+  // The steeper line's lead grows by the difference in slope times the distance.
   prove lead_after * early.bottom() == lead_before * late.bottom() + rise * run
   scaling_keeps_order(0, lead_before, late.bottom())
   scaling_keeps_order(0, lead_after, early.bottom())

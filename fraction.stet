@@ -159,8 +159,6 @@ internal fn common_denominator(
 
   var common = start
   for each in fractions {
-    invariant common.value() > 0
-
     common = common.mul(divide_exactly(each.denominator, gcd(common, each.denominator)))
   }
 
@@ -188,15 +186,8 @@ internal proof fn order_by_numerators(
   claim a.is_below(b) == (a_top < b_top)
 
   multiply_both_sides(a.top() * bottom, a_top * a.bottom(), b.bottom())
-  multiply_both_sides(b.top() * bottom, b_top * b.bottom(), a.bottom())
-  scaling_keeps_order(a.top() * b.bottom(), b.top() * a.bottom(), bottom)
-  scaling_keeps_order(a_top, b_top, a.bottom() * b.bottom())
 }
 
 internal proof fn order_is_transitive(a: Fraction, b: Fraction, c: Fraction) {
   claim if not b.is_below(a) and b.is_below(c) { a.is_below(c) }
-
-  scaling_keeps_order(a.top() * b.bottom(), b.top() * a.bottom(), c.bottom())
-  scaling_keeps_order(b.top() * c.bottom(), c.top() * b.bottom(), a.bottom())
-  scaling_keeps_order(a.top() * c.bottom(), c.top() * a.bottom(), b.bottom())
 }

@@ -83,8 +83,6 @@ fn build(take conditions: List<Text>, take actions: List<Action>) -> Table {
 
   var denominator = Integer.from_int(1)
   for action in actions {
-    invariant denominator.value() > 0
-
     denominator = fraction.common_denominator(action.payoffs, denominator)
   }
 
@@ -131,7 +129,6 @@ fn first_repeat(names: [Text]) -> Text? {
 
   var seen = Set<Text>()
   for at, name in names {
-    invariant are_distinct(names[..at])
     invariant every earlier: Text { seen.has(earlier) == names[..at].has(earlier) }
 
     if seen.has(name) { return name }

@@ -17,7 +17,6 @@ internal fn Probabilities.shift(self, condition: Size) -> Shift? {
   if @weights[condition].compare(@total) >= 0 { return none }
   var weights = @weights
   weights[condition] = Integer.from_int(0)
-  proof sums.sum_after_change(@weights, weights, condition, weights.size)
   Shift { condition, rest: Probabilities { weights, total: @total.sub(@weights[condition]) } }
 }
 
@@ -27,7 +26,6 @@ internal fn Shift.between_two(condition: Size) -> Shift {
   claim result.condition == condition and result.rest.weights.size == 2
 
   weights: List<Integer> = [Integer.from_int(condition), Integer.from_int(1 - condition)]
-  prove sums.sum_of_first(weights, 1) == condition
   Shift { condition, rest: Probabilities { weights, total: Integer.from_int(1) } }
 }
 

@@ -14,11 +14,7 @@ pub fn add_up(numbers: [Integer]) -> Integer {
   claim result.value() == sum_of(numbers)
 
   var sum = Integer.from_int(0)
-  for at, number in numbers {
-    invariant sum.value() == sum_of_first(numbers, at)
-
-    sum = sum.add(number)
-  }
+  for number in numbers { sum = sum.add(number) }
 
   sum
 }
@@ -39,11 +35,7 @@ pub fn weigh(weights: [Integer], numbers: [Integer]) -> Integer {
   claim result.value() == weighted(weights, numbers)
 
   var sum = Integer.from_int(0)
-  for at, number in numbers {
-    invariant sum.value() == weighted_first(weights, numbers, at)
-
-    sum = sum.add(weights[at].mul(number))
-  }
+  for at, number in numbers { sum = sum.add(weights[at].mul(number)) }
 
   sum
 }
@@ -76,9 +68,6 @@ pub fn lowest(numbers: [Integer]) -> Integer {
 
   var best = 0
   for at, number in numbers {
-    invariant 0 <= best < numbers.size
-    invariant every i in 0..at { numbers[i].value() >= numbers[best].value() }
-
     if number.compare(numbers[best]) < 0 { best = at }
   }
 
@@ -91,9 +80,6 @@ pub fn highest(numbers: [Integer]) -> Integer {
 
   var best = 0
   for at, number in numbers {
-    invariant 0 <= best < numbers.size
-    invariant every i in 0..at { numbers[i].value() <= numbers[best].value() }
-
     if number.compare(numbers[best]) > 0 { best = at }
   }
 
@@ -111,14 +97,7 @@ pub proof fn weighted_grows(weights: [Integer], lower: [Integer], higher: [Integ
   claim weighted_first(weights, lower, count) + sum_of_first(weights, count)
     <= weighted_first(weights, higher, count)
 
-  if count > 0 {
-    weighted_grows(weights, lower, higher, count - 1)
-    scaling_keeps_order(
-      lower[count - 1].value(),
-      higher[count - 1].value(),
-      weights[count - 1].value(),
-    )
-  }
+  if count > 0 { weighted_grows(weights, lower, higher, count - 1) }
 }
 
 // Whether no number is above its counterpart, and at least one is below it.

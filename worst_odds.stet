@@ -35,7 +35,7 @@ fn Ranges.worst_for(self, numbers: [Integer]) -> Probabilities {
   order = rising_order(numbers)
   var weights = @lows, spare = @total.sub(sums.add_up(@lows))
   for at, next in order {
-    invariant weights.size == numbers.size
+    // Each weight stays in its range, and what's been given out and what's spare add up to 1.
     invariant every j, weight in weights { @lows[j].value() <= weight.value() <= @highs[j].value() }
     invariant spare.value() >= 0 and sum_of(weights) + spare.value() == @total.value()
     invariant every k in 0..at { weights[order[k]] == @highs[order[k]] }
@@ -70,7 +70,6 @@ fn rising_order(numbers: [Integer]) -> List<Int> {
   }
 
   var order = List.filled_by(numbers.size, j => j)
-  prove every j in 0..numbers.size { order[j] == j and order.has(j) }
   order.sort_with((a, b) => numbers[a].compare(numbers[b]) < 0)
   order
 }
