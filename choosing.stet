@@ -115,12 +115,20 @@ fn Table.score(self, criterion: Criterion, merit: Integer) -> Fraction {
   claim @is_score(criterion, merit.value(), result)
 
   match criterion {
-    :expected_value(probabilities) => fraction.reduce(merit, @denominator.mul(probabilities.total))
+    :expected_value(probabilities) => @mean(merit, probabilities.total)
     :worst_case => fraction.reduce(merit, @denominator)
     :least_regret => fraction.reduce(merit.neg(), @denominator)
-    :worst_expected_value(ranges) => fraction.reduce(merit, @denominator.mul(ranges.total))
-    :least_expected_regret(ranges) => fraction.reduce(merit.neg(), @denominator.mul(ranges.total))
+    :worst_expected_value(ranges) => @mean(merit, ranges.total)
+    :least_expected_regret(ranges) => @mean(merit.neg(), ranges.total)
   }
+}
+
+// Returns the expected value that a weighted sum of a row stands for.
+fn Table.mean(self, sum: Integer, total_weight: Integer) -> Fraction {
+  proved require total_weight.value() > 0
+  claim result.is_ratio(sum.value(), @denominator.value() * total_weight.value())
+
+  fraction.reduce(sum, fraction.multiply_denominators(@denominator, total_weight))
 }
 
 fn Table.check_odds(self, count: Size) fails OddsMismatch {

@@ -115,7 +115,7 @@ fn Table.flip_at(self, shift: Shift, lines: [Line], point: Fraction) -> Flip {
   Flip {
     probability: point,
     tied: @names_where(top.is_on_top),
-    payoff: fraction.reduce(top.height, @denominator.mul(probabilities.total)),
+    payoff: @mean(top.height, probabilities.total),
     below: if point.numerator.is_zero() { [] } else { @names_on_line(lines, top.flattest) },
     above: if point.numerator == point.denominator {
       []

@@ -72,7 +72,7 @@ pub fn Fraction.add(self, other: Fraction) -> Fraction {
   )
 
   numerator = @numerator.mul(other.denominator).add(other.numerator.mul(@denominator))
-  reduce(numerator, @denominator.mul(other.denominator))
+  reduce(numerator, multiply_denominators(@denominator, other.denominator))
 }
 
 pub fn Fraction.sub(self, other: Fraction) -> Fraction {
@@ -82,13 +82,13 @@ pub fn Fraction.sub(self, other: Fraction) -> Fraction {
   )
 
   numerator = @numerator.mul(other.denominator).sub(other.numerator.mul(@denominator))
-  reduce(numerator, @denominator.mul(other.denominator))
+  reduce(numerator, multiply_denominators(@denominator, other.denominator))
 }
 
 pub fn Fraction.mul(self, other: Fraction) -> Fraction {
   claim result.is_ratio(@top() * other.top(), @bottom() * other.bottom())
 
-  reduce(@numerator.mul(other.numerator), @denominator.mul(other.denominator))
+  reduce(@numerator.mul(other.numerator), multiply_denominators(@denominator, other.denominator))
 }
 
 // Returns none if the divisor is 0.
@@ -132,6 +132,14 @@ internal fn reduce(numerator: Integer, denominator: Integer) -> Fraction {
   // A positive denominator stays positive when it's divided by a positive number.
   proof scaling_keeps_order(bottom.value(), 0, common.value())
   Fraction { numerator: top, denominator: bottom }
+}
+
+// Saying once that the product is positive saves each caller's proof a long search.
+internal fn multiply_denominators(a: Integer, b: Integer) -> Integer {
+  proved require a.value() > 0 and b.value() > 0
+  claim result.value() == a.value() * b.value() and result.value() > 0
+
+  a.mul(b)
 }
 
 fn gcd(a: Integer, b: Integer) -> Integer {
