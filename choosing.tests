@@ -1,5 +1,6 @@
-import ./helpers { Sample, chances, number, numbers, ranges_of, table_of }
+import ./helpers { chances, number, numbers, ranges_of, table_of }
 import ./model
+import ./samples { Draw }
 
 fn picks(actions: [Str], score: Str) -> Choice {
   Choice { actions: actions.map(name => "{name}"), score: number(score) }
@@ -78,8 +79,9 @@ fn expect_highest(payoffs: Table, criterion: Criterion, scores: List<Fraction>) 
   expect payoffs.choose(criterion) == model.choice(payoffs.actions, scores, model.most(scores))
 }
 
-test "expected value and worst case agree with the model" (sample: Sample) {
-  (payoffs, probabilities) = (sample.payoffs(), sample.probabilities())
+test "expected value and worst case agree with the model" (draw: Draw) {
+  sample = draw.sample()
+  (payoffs, probabilities) = (sample.payoffs, sample.probabilities)
   means = payoffs.actions.map(action => model.mean(probabilities, action.payoffs))
   expect_highest(payoffs, :expected_value(Probabilities(probabilities)), means)
   expect_highest(payoffs, :worst_case, payoffs.actions.map(action => model.least(action.payoffs)))
@@ -90,16 +92,18 @@ fn expect_lowest(payoffs: Table, criterion: Criterion, scores: List<Fraction>) {
   expect payoffs.choose(criterion) == model.choice(payoffs.actions, scores, model.least(scores))
 }
 
-test "least regret agrees with the model" (sample: Sample) {
-  payoffs = sample.payoffs()
+test "least regret agrees with the model" (draw: Draw) {
+  sample = draw.sample()
+  payoffs = sample.payoffs
   regrets = model.regrets(payoffs.actions)
   expect payoffs.regrets() == regrets
   expect_lowest(payoffs, :least_regret, regrets.map(row => model.most(row)))
 }
 
-test "the criteria for ranges agree with the model" (sample: Sample) {
-  (payoffs, ranges) = (sample.payoffs(), Ranges(sample.bounds()))
-  corners = model.corners(sample.bounds())
+test "the criteria for ranges agree with the model" (draw: Draw) {
+  sample = draw.sample()
+  (payoffs, ranges) = (sample.payoffs, Ranges(sample.bounds))
+  corners = model.corners(sample.bounds)
   worst_means = payoffs.actions.map(
     action => model.least(corners.map(corner => model.mean(corner, action.payoffs)))
   )

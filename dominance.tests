@@ -1,5 +1,6 @@
-import ./helpers { Sample, table_of }
+import ./helpers { table_of }
 import ./model
+import ./samples { Draw }
 
 fn names(payoffs: Table) -> List<Text> { payoffs.actions.map(action => action.name) }
 
@@ -15,11 +16,13 @@ test "a weakly dominated action still ties until it's removed" {
   expect routes().without_dominated(:weak).choose(:worst_case).actions == ["fast", "twin"]
 }
 
-test "removal agrees with the model" (sample: Sample) {
-  payoffs = sample.payoffs()
+test "removal agrees with the model" (draw: Draw) {
+  sample = draw.sample()
+  payoffs = sample.payoffs
   all = payoffs.actions
-  expect payoffs.without_dominated(:strict).actions
-    == all.filter(action => not all.any(other => model.losses(action, other) == sample.width))
+  expect payoffs.without_dominated(:strict).actions == all.filter(
+    action => not all.any(other => model.losses(action, other) == payoffs.conditions.size)
+  )
   expect payoffs.without_dominated(:weak).actions == all.filter(
     action => not all.any(
       other => model.losses(action, other) > 0 and model.losses(other, action) == 0
@@ -27,8 +30,9 @@ test "removal agrees with the model" (sample: Sample) {
   )
 }
 
-test "removal changes no best score, and strict removal no choice" (sample: Sample) {
-  payoffs = sample.payoffs()
+test "removal changes no best score, and strict removal no choice" (draw: Draw) {
+  sample = draw.sample()
+  payoffs = sample.payoffs
   for criterion in sample.criteria() {
     choice = payoffs.choose(criterion)
     expect payoffs.without_dominated(:strict).choose(criterion) == choice

@@ -1,5 +1,6 @@
-import ./helpers { Sample, chances, number, numbers, table_of }
+import ./helpers { chances, number, numbers, table_of }
 import ./model
+import ./samples { Draw }
 
 fn outline(flips: [Flip]) -> List<Text> {
   flips.map(
@@ -55,8 +56,9 @@ test "a shift that has no one meaning is refused" {
   expect batches().flips("c0", chances("0 0 1")) fails OddsMismatch { conditions: 2, odds: 3 }
 }
 
-test "the flips are just where the model's choice changes" (sample: Sample) {
-  (payoffs, given) = (sample.payoffs(), sample.probabilities())
+test "the flips are just where the model's choice changes" (draw: Draw) {
+  sample = draw.sample()
+  (payoffs, given) = (sample.payoffs, sample.probabilities)
   for column, condition in payoffs.conditions {
     if not model.can_shift(given, column) {
       expect payoffs.flips(condition, Probabilities(given)) fails ShiftError(_)

@@ -1,5 +1,6 @@
-import ./helpers { Sample, chances, number, table_of }
+import ./helpers { chances, number, table_of }
 import ./model
+import ./samples { Draw }
 
 fn limits(given: Str) -> Text {
   payoffs = table_of(["ship: -900 100", "inspect: -60 60", "scrap: 0 0"])
@@ -15,8 +16,9 @@ expect limits("1 0") == "scrap at 1, from 1/2 to none"
 expect limits("1/2 1/2") == "inspect+scrap at 1/2, from 1/2 to 1/2"
 expect limits("1/3 1/3 1/3") fails OddsMismatch { conditions: 2, odds: 3 }
 
-test "the choice holds all through its leeway, and no further" (sample: Sample) {
-  (payoffs, given) = (sample.payoffs(), sample.probabilities())
+test "the choice holds all through its leeway, and no further" (draw: Draw) {
+  sample = draw.sample()
+  (payoffs, given) = (sample.payoffs, sample.probabilities)
   for column, condition in payoffs.conditions {
     if not model.can_shift(given, column) { continue }
 

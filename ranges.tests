@@ -1,4 +1,5 @@
-import ./helpers { Sample, ranges_of }
+import ./helpers { ranges_of }
+import ./samples { Draw }
 
 fn range_refusal(text: Str) -> Text {
   _ = ranges_of(text) catch e { return "{e}" }
@@ -14,6 +15,7 @@ expect range_refusal("0.5..1 0.6..1") == "the ranges' lows add up to 11/10, whic
 expect range_refusal("0..0.3 0..2/3") == "the ranges' highs add up to 29/30, which is less than 1"
 expect range_refusal("") == "the ranges' highs add up to 0, which is less than 1"
 
-test "ranges around any probabilities are accepted" (sample: Sample) {
-  expect Ranges(sample.bounds()) succeeds
+test "ranges around any probabilities are accepted" (draw: Draw) {
+  sample = draw.sample()
+  expect Ranges(sample.bounds) succeeds
 }
