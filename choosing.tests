@@ -74,6 +74,15 @@ test "odds for another number of conditions are refused" {
   expect investments().scores(criterion) fails OddsMismatch { conditions: 3, odds: 2 }
 }
 
+expect "{OddsMismatch { conditions: 1, odds: 2 }}"
+  == "the table has 1 condition, but the odds are for 2"
+
+test "a range from 0 to 0 leaves a condition out" {
+  (payoffs, no_slump) = (investments(), ranges_of("0..1 0..1 0"))
+  expect payoffs.choose(:worst_expected_value(no_slump)) == picks(["fund"], "45")
+  expect payoffs.choose(:least_expected_regret(no_slump)) == picks(["stocks"], "15")
+}
+
 fn expect_highest(payoffs: Table, criterion: Criterion, scores: List<Fraction>) {
   expect payoffs.scores(criterion) == scores
   expect payoffs.choose(criterion) == model.choice(payoffs.actions, scores, model.most(scores))

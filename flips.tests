@@ -56,6 +56,13 @@ test "a shift that has no one meaning is refused" {
   expect batches().flips("c0", chances("0 0 1")) fails OddsMismatch { conditions: 2, odds: 3 }
 }
 
+test "a refusal says what's wrong with the shift" {
+  expect "{ShiftError.unknown_condition("fog")}" == `the table has no condition named "fog"`
+  expect "{ShiftError.only_condition}" == "the probability of a table's only condition can't shift"
+  expect "{ShiftError.needs_proportions}"
+    == "the other conditions need probabilities, and these can't all be 0"
+}
+
 test "the flips are just where the model's choice changes" (draw: Draw) {
   sample = draw.sample()
   (payoffs, given) = (sample.payoffs, sample.probabilities)

@@ -22,6 +22,13 @@ test "anything else is refused" {
   expect Fraction.parse(text) fails :not_a_number(text)
 }
 
+test "a refusal says what's wrong with the number" {
+  expect "{NumberError.not_a_number("one")}"
+    == `"one" isn't a number such as -12, 0.25, 1/3, 1e-6 or 30%`
+  expect "{NumberError.divides_by_zero("1/0")}" == `"1/0" divides by 0`
+  expect "{NumberError.too_long(3)}" == "a number has more digits than max_digits, which is 3"
+}
+
 test "max_digits counts the digits of the number written out in full" {
   expect Fraction.parse(each("999", "1e2", "1e-3", "1.25"), max_digits: 3) succeeds
   expect Fraction.parse(

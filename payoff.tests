@@ -16,3 +16,18 @@ test "a table that can't be read one way is refused" {
   misfit = Action("run", numbers(each("", "1", "1 2 3")))
   expect Table(["wet", "dry"], [wait, misfit]) fails :wrong_payoff_count("run")
 }
+
+test "a refusal says what's wrong with the table" {
+  expect "{TableError.no_conditions}" == "the table has no conditions"
+  expect "{TableError.no_actions}" == "the table has no actions"
+  expect "{TableError.repeated_condition("wet")}" == `two conditions are named "wet"`
+  expect "{TableError.repeated_action("go")}" == `two actions are named "go"`
+  expect "{TableError.wrong_payoff_count("go")}"
+    == `"go" doesn't have one payoff for each condition`
+}
+
+test "names that differ only in case are different" {
+  actions: List<Action> = [Action("Go", numbers("1 0")), Action("go", numbers("0 1"))]
+  flips = Table(["Rain", "rain"], actions).flips("rain")
+  expect flips.size == 1 and flips[0].below == ["Go"] and flips[0].above == ["go"]
+}
