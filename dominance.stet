@@ -17,6 +17,7 @@ pub fn Table.without_dominated(self, dominance: Dominance = :strict) -> Table {
     result.actions.has(action) == not @is_dominated(i, dominance)
   }
 
+  digests = @rows.map(row => Digest.of(row))
   var kept = List<Action>()
   for at, action in @actions {
     invariant every each in kept {
@@ -27,15 +28,39 @@ pub fn Table.without_dominated(self, dominance: Dominance = :strict) -> Table {
       kept.has(each) == (i < at and not @is_dominated(i, dominance))
     }
 
-    if not @has_dominator(at, dominance) { kept.push(action) }
+    if not @has_dominator(at, digests, dominance) { kept.push(action) }
   }
 
   proof highest_sum_is_undominated(self, dominance)
   build(@conditions, kept)
 }
 
-fn Table.has_dominator(self, action: Size, dominance: Dominance) -> Bool {
-  require action < @actions.size
+// Every pair of rows may have to be compared all the way along, so each row is first put in a form
+// that makes this quick: its sum, and its numbers as Ints if they all fit.
+data Digest { sum: Integer, ints: List<Int>? }
+
+fn Digest.of(row: [Integer]) -> Digest {
+  claim result.describes(row)
+
+  Digest { sum: sums.add_up(row), ints: to_ints(row) }
+}
+
+fn to_ints(row: [Integer]) -> List<Int>? {
+  claim if result is some(ints) { are_same_numbers(ints, row) }
+
+  var ints = List<Int>()
+  for at, number in row {
+    invariant are_same_numbers(ints, row[..at])
+
+    ints.push(try number.to_int())
+  }
+
+  ints
+}
+
+fn Table.has_dominator(self, action: Size, digests: [Digest], dominance: Dominance) -> Bool {
+  proved require action < @actions.size and digests.size == @rows.size
+  proved require every i, digest in digests { digest.describes(@rows[i]) }
   claim result == @is_dominated(action, dominance)
 
   prove every i, other in @actions {
@@ -45,24 +70,49 @@ fn Table.has_dominator(self, action: Size, dominance: Dominance) -> Bool {
     rows_keep_dominance(self, action, i, dominance)
   }
 
-  @rows.any(other => dominates(other, @rows[action], dominance))
-}
+  for other, digest in digests {
+    invariant every i in 0..other { not is_row_dominated(@rows[action], @rows[i], dominance) }
 
-fn dominates(higher: [Integer], lower: [Integer], dominance: Dominance) -> Bool {
-  require higher.size == lower.size
-  claim result == is_row_dominated(lower, higher, dominance)
-
-  var is_ahead = false
-  for at, payoff in higher {
-    invariant every j in 0..at { lower[j].value() <= higher[j].value() }
-    invariant is_ahead == any j in 0..at { lower[j].value() < higher[j].value() }
-
-    order = payoff.compare(lower[at])
-    if order < 0 or (order == 0 and dominance == :strict) { return false }
-    if order > 0 { is_ahead = true }
+    if dominates(@rows[other], digest, @rows[action], digests[action], dominance) { return true }
   }
 
-  is_ahead
+  false
+}
+
+fn dominates(
+  higher: [Integer],
+  higher_digest: Digest,
+  lower: [Integer],
+  lower_digest: Digest,
+  dominance: Dominance,
+) -> Bool {
+  proved require higher.size == lower.size
+  proved require higher_digest.describes(higher) and lower_digest.describes(lower)
+  claim result == is_row_dominated(lower, higher, dominance)
+
+  // A row that's never behind is ahead somewhere just if it has the higher sum.
+  proof sums.sum_keeps_order(lower, higher, lower.size)
+  if higher_digest.sum.compare(lower_digest.sum) <= 0 { return false }
+
+  if higher_digest.ints is some(high) and lower_digest.ints is some(low) {
+    return match dominance {
+      :strict => every j in 0..high.size { high[j] > low[j] }
+      :weak => every j in 0..high.size { high[j] >= low[j] }
+    }
+  }
+
+  match dominance {
+    :strict => every j in 0..higher.size { higher[j].compare(lower[j]) > 0 }
+    :weak => every j in 0..higher.size { higher[j].compare(lower[j]) >= 0 }
+  }
+}
+
+spec fn Digest.describes(self, row: [Integer]) -> Bool {
+  @sum.value() == sums.sum_of(row) and if @ints is some(ints) { are_same_numbers(ints, row) }
+}
+
+spec fn are_same_numbers(ints: [Int], row: [Integer]) -> Bool {
+  ints.size == row.size and every j, number in row { ints[j] == number.value() }
 }
 
 spec fn Table.is_dominated(self, action: Int, dominance: Dominance) -> Bool {
@@ -102,7 +152,7 @@ proof fn highest_sum_is_undominated(payoffs: Table, dominance: Dominance) {
     not payoffs.actions[top].is_dominated_by(other, dominance)
   } by {
     rows_keep_dominance(payoffs, top, i, dominance)
-    sums.sum_grows(payoffs.rows[top], payoffs.rows[i], payoffs.conditions.size)
+    sums.sum_keeps_order(payoffs.rows[top], payoffs.rows[i], payoffs.conditions.size)
   }
 }
 

@@ -16,6 +16,17 @@ test "a weakly dominated action still ties until it's removed" {
   expect routes().without_dominated(:weak).choose(:worst_case).actions == ["fast", "twin"]
 }
 
+test "payoffs that fit in an Int are compared exactly with those that don't" {
+  payoffs = table_of([
+    "least: 9223372036854775806 -9223372036854775809",
+    "fits: 9223372036854775807 -9223372036854775808",
+    "over: 9223372036854775808 -9223372036854775808",
+  ])
+
+  expect names(payoffs.without_dominated(:strict)) == ["fits", "over"]
+  expect names(payoffs.without_dominated(:weak)) == ["over"]
+}
+
 test "removal agrees with the model" (draw: Draw) {
   sample = draw.sample()
   payoffs = sample.payoffs

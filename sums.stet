@@ -107,14 +107,15 @@ pub spec fn is_weakly_below(lower: [Integer], higher: [Integer]) -> Bool {
     and any i in 0..lower.size { lower[i].value() < higher[i].value() }
 }
 
-pub proof fn sum_grows(lower: [Integer], higher: [Integer], count: Int) {
-  require is_weakly_below(lower, higher), 0 <= count <= lower.size
-  claim sum_of_first(lower, count) <= sum_of_first(higher, count)
-  claim if any i in 0..count { lower[i].value() < higher[i].value() } {
-    sum_of_first(lower, count) < sum_of_first(higher, count)
+pub proof fn sum_keeps_order(lower: [Integer], higher: [Integer], count: Int) {
+  require lower.size == higher.size, 0 <= count <= lower.size
+  claim if every i in 0..count { lower[i].value() <= higher[i].value() } {
+    sum_of_first(lower, count) <= sum_of_first(higher, count)
+      and (sum_of_first(lower, count) < sum_of_first(higher, count))
+        == any i in 0..count { lower[i].value() < higher[i].value() }
   }
 
-  if count > 0 { sum_grows(lower, higher, count - 1) }
+  if count > 0 { sum_keeps_order(lower, higher, count - 1) }
 }
 
 pub proof fn sum_after_change(before: [Integer], after: [Integer], at: Int, count: Int) {
