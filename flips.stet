@@ -33,7 +33,7 @@ pub ShiftError is Shown {
 // in `probabilities`, which a table with two conditions doesn't need.
 pub fn Table.flips(self, condition: Str, probabilities: Probabilities? = none) -> List<Flip>
     fails ShiftError | OddsMismatch {
-  claim succeeds == (@shift(condition, probabilities) succeeds)
+  claim succeeds == @can_shift(condition, probabilities)
   claim if succeeds {
     every flip in result { @is_exact_tie(flip) }
   }
@@ -67,6 +67,7 @@ pub fn Table.flips(self, condition: Str, probabilities: Probabilities? = none) -
 
 fn Table.shift(self, condition: Str, probabilities: Probabilities?) -> Shift
     fails ShiftError | OddsMismatch {
+  claim succeeds == @can_shift(condition, probabilities)
   claim if succeeds {
     result.rest.weights.size == @conditions.size and @conditions[result.condition] == condition
   }
@@ -132,6 +133,21 @@ fn Table.names_on_line(self, lines: [Line], action: Size) -> List<Text> {
   claim every i, each in @actions { result.has(each.name) == (lines[i] == lines[action]) }
 
   @names_where(lines.map(line => line == lines[action]))
+}
+
+// The table has the condition and at least one other, and any probabilities are for this table. Two
+// or more other conditions need probabilities that leave them some chance.
+spec fn Table.can_shift(self, condition: Str, probabilities: Probabilities?) -> Bool {
+  any column, name in @conditions {
+    name == condition
+      and if probabilities is some(given) {
+        given.weights.size == @conditions.size
+          and (@conditions.size == 2
+            or (@conditions.size > 2 and given.weights[column].value() < given.total.value()))
+      } else {
+        @conditions.size == 2
+      }
+  }
 }
 
 spec fn Table.has_lines(self, shift: Shift, lines: [Line]) -> Bool {

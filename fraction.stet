@@ -2,8 +2,9 @@
 
 import big { Integer }
 import decimal
+import ./sums
 
-part notation
+part notation, scaling
 
 // A fraction is always in its lowest terms, so `==` compares values. It isn't Ordered, because `<`
 // would compare the numerators alone. Use `compare`.
@@ -155,45 +156,6 @@ fn divide_exactly(multiple: Integer, divisor: Integer) -> Integer {
   division = multiple.div_rem_truncated(divisor) else panic("a common divisor is never 0")
   if not division.remainder.is_zero() { panic("a common divisor leaves no remainder") }
   division.quotient
-}
-
-// Returns the least multiple of `start` that each fraction's denominator divides.
-internal fn common_denominator(
-  fractions: [Fraction],
-  take start: Integer = Integer.from_int(1),
-) -> Integer {
-  proved require start.value() > 0
-  claim result.value() > 0
-
-  var common = start
-  for each in fractions {
-    common = common.mul(divide_exactly(each.denominator, gcd(common, each.denominator)))
-  }
-
-  common
-}
-
-// Returns the numerators that the fractions have over a common denominator.
-internal fn numerators_over(fractions: [Fraction], common: Integer) -> List<Integer> {
-  proved require common.value() > 0
-  claim result.size == fractions.size
-  claim every i, each in fractions { each.is_ratio(result[i].value(), common.value()) }
-
-  fractions.map(each => divide_exactly(each.numerator.mul(common), each.denominator))
-}
-
-// Over one denominator, fractions are in the same order as their numerators.
-internal proof fn order_by_numerators(
-  a: Fraction,
-  b: Fraction,
-  a_top: Int,
-  b_top: Int,
-  bottom: Int,
-) {
-  require bottom > 0, a.is_ratio(a_top, bottom), b.is_ratio(b_top, bottom)
-  claim a.is_below(b) == (a_top < b_top)
-
-  multiply_both_sides(a.top() * bottom, a_top * a.bottom(), b.bottom())
 }
 
 internal proof fn order_is_transitive(a: Fraction, b: Fraction, c: Fraction) {

@@ -16,6 +16,7 @@ pub data Leeway {
 // probability. The other conditions keep their proportions, as in `flips`.
 pub fn Table.leeway(self, condition: Str, probabilities: Probabilities) -> Leeway
     fails ShiftError | OddsMismatch {
+  claim succeeds == @can_shift(condition, probabilities)
   claim if succeeds and result.down is some(flip) {
     @is_exact_tie(flip) and not result.probability.is_below(flip.probability)
   }

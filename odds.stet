@@ -38,11 +38,16 @@ pub type Probabilities {
 // Fails unless each is from 0 to 1, and they add up to exactly 1.
 pub fn Probabilities.new(probabilities: [Fraction]) -> Probabilities fails OddsError {
   claim if succeeds { result.is_exactly(probabilities) }
+  claim succeeds
+    == (probabilities.all(each => each.is_probability())
+      and fraction.total_of(probabilities).is_one())
 
   for probability in probabilities { check_probability(probability) }
   total = fraction.common_denominator(probabilities)
   weights = fraction.numerators_over(probabilities, total)
   sum = sums.add_up(weights)
+  proof fraction.total_by_numerators(probabilities, weights, total.value())
+  proof sum.equals_by_value(total)
   if sum != total { fail :wrong_total(fraction.reduce(sum, total)) }
   Probabilities { weights, total }
 }

@@ -20,6 +20,7 @@ pub type Ranges {
 
 // Fails unless each range is within 0 to 1, and together they allow probabilities that add up to 1.
 pub fn Ranges.new(bounds: [Bounds]) -> Ranges fails OddsError {
+  claim succeeds == are_possible(bounds)
   claim if succeeds { result.lows.size == bounds.size }
   claim if succeeds {
     every j, each in bounds {
@@ -29,9 +30,7 @@ pub fn Ranges.new(bounds: [Bounds]) -> Ranges fails OddsError {
   }
 
   for at, each in bounds {
-    invariant every j in 0..at {
-      bounds[j].low.top() >= 0 and not bounds[j].high.is_below(bounds[j].low)
-    }
+    invariant every j in 0..at { bounds[j].is_range() }
 
     check_probability(each.low)
     check_probability(each.high)
@@ -53,9 +52,23 @@ pub fn Ranges.new(bounds: [Bounds]) -> Ranges fails OddsError {
   }
 
   (least, most) = (sums.add_up(lows), sums.add_up(highs))
+  proof fraction.total_by_numerators(given_lows, lows, total.value())
+  proof fraction.total_by_numerators(given_highs, highs, total.value())
   if least.compare(total) > 0 { fail :lows_too_high(fraction.reduce(least, total)) }
   if most.compare(total) < 0 { fail :highs_too_low(fraction.reduce(most, total)) }
   Ranges { lows, highs, total }
+}
+
+// Each range runs forward within 0 to 1, and 1 is between the total of the lows and that of the
+// highs.
+pub spec fn are_possible(bounds: [Bounds]) -> Bool {
+  bounds.all(each => each.is_range())
+    and not fraction.total_of(bounds.map(each => each.low)).is_above_one()
+    and not fraction.total_of(bounds.map(each => each.high)).is_below_one()
+}
+
+pub spec fn Bounds.is_range(self) -> Bool {
+  @low.is_probability() and @high.is_probability() and not @high.is_below(@low)
 }
 
 // Whether each of the probabilities is within its range.
