@@ -42,9 +42,9 @@ pub fn Table.choose(self, criterion: Criterion) -> Choice fails OddsMismatch {
     }
   }
 
-  claim if succeeds { result.actions.size > 0 }
-  claim if succeeds {
-    every name in result.actions { @actions.any(action => action.name == name) }
+  claim if succeeds { result.actions.size > 0 and @is_selection(result.actions) }
+  claim if succeeds and criterion is :expected_value(probabilities) {
+    @is_choice(result.actions, probabilities)
   }
 
   // An action that's worse than another under every condition is never picked.
@@ -140,16 +140,40 @@ fn Table.check_odds(self, count: Size) fails OddsMismatch {
 fn Table.names_where(self, is_wanted: [Bool]) -> List<Text> {
   require is_wanted.size == @actions.size
   claim every i, action in @actions { result.has(action.name) == is_wanted[i] }
-  claim every name in result { @actions.any(action => action.name == name) }
+  claim @is_selection(result)
 
   var names = List<Text>()
   for at, action in @actions {
     invariant every i, each in @actions { names.has(each.name) == (i < at and is_wanted[i]) }
+    invariant @is_selection(names)
 
     if is_wanted[at] { names.push(action.name) }
   }
 
   names
+}
+
+// The names are those of some actions, once each and in the table's order.
+spec fn Table.is_selection(self, names: [Text]) -> Bool {
+  (every name in names { @actions.any(action => action.name == name) })
+    and every k in 1..names.size {
+      every i, earlier in @actions {
+        every j, later in @actions {
+          if earlier.name == names[k - 1] and later.name == names[k] { i < j }
+        }
+      }
+    }
+}
+
+// The names are those of the actions with the highest expected payoff.
+spec fn Table.is_choice(self, names: [Text], probabilities: Probabilities) -> Bool {
+  every i, action in @actions { names.has(action.name) == @is_best(i, probabilities) }
+}
+
+spec fn Table.is_best(self, action: Int, probabilities: Probabilities) -> Bool {
+  0 <= action < @rows.size and every row in @rows {
+    sums.weighted(probabilities.weights, row) <= sums.weighted(probabilities.weights, @rows[action])
+  }
 }
 
 // What each criterion means.

@@ -13,6 +13,7 @@ pub type Dominance =
 pub fn Table.without_dominated(self, dominance: Dominance = :strict) -> Table {
   claim result.conditions == @conditions and result.actions.size > 0
   claim every action in result.actions { @actions.has(action) }
+  claim @is_selection(result.actions.map(action => action.name))
   claim every i, action in @actions {
     result.actions.has(action) == not @is_dominated(i, dominance)
   }
@@ -24,6 +25,7 @@ pub fn Table.without_dominated(self, dominance: Dominance = :strict) -> Table {
       any i in 0..at { @actions[i] == each }
     }
 
+    invariant @is_selection(kept.map(each => each.name))
     invariant every i, each in @actions {
       kept.has(each) == (i < at and not @is_dominated(i, dominance))
     }

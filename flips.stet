@@ -35,7 +35,7 @@ pub fn Table.flips(self, condition: Str, probabilities: Probabilities? = none) -
     fails ShiftError | OddsMismatch {
   claim succeeds == @can_shift(condition, probabilities)
   claim if succeeds {
-    every flip in result { @is_exact_tie(flip) }
+    every flip in result { @is_exact_tie(flip) and @names_actions(flip) }
   }
 
   claim if succeeds {
@@ -102,7 +102,7 @@ fn Table.flip_at(self, shift: Shift, lines: [Line], point: Fraction) -> Flip {
     and point.is_probability()
     and envelope.is_turn(lines, point)
   claim result.probability == point and shift.is_at(result.probabilities, point)
-  claim @is_exact_tie(result)
+  claim @is_exact_tie(result) and @names_actions(result)
 
   probabilities = shift.at(point)
   top = envelope.top_at(lines, point)
@@ -131,6 +131,7 @@ fn Table.flip_at(self, shift: Shift, lines: [Line], point: Fraction) -> Flip {
 fn Table.names_on_line(self, lines: [Line], action: Size) -> List<Text> {
   require lines.size == @actions.size, action < lines.size
   claim every i, each in @actions { result.has(each.name) == (lines[i] == lines[action]) }
+  claim @is_selection(result)
 
   @names_where(lines.map(line => line == lines[action]))
 }
@@ -170,4 +171,8 @@ spec fn Table.is_exact_tie(self, flip: Flip) -> Bool {
         and (if flip.tied.has(action.name) { flip.payoff.is_ratio(mean, denominator) })
         and (if is_below or is_above { flip.tied.has(action.name) and is_below != is_above })
     }
+}
+
+spec fn Table.names_actions(self, flip: Flip) -> Bool {
+  @is_selection(flip.tied) and @is_selection(flip.below) and @is_selection(flip.above)
 }
