@@ -4,6 +4,8 @@ import big { Integer }
 import ./fraction { Fraction }
 import ./sums
 
+part proofs/envelope
+
 pub data Line { start: Integer, slope: Integer }
 
 // The line's height at a point, times the point's denominator.
@@ -23,6 +25,47 @@ pub spec fn is_turn(lines: [Line], point: Fraction) -> Bool {
         and is_on_top(lines, a, point)
         and is_on_top(lines, b, point)
     }
+  }
+}
+
+// Whether the line is the flattest of those on top, which makes it lead just before the point.
+pub spec fn leads_before(lines: [Line], line: Line, point: Fraction) -> Bool {
+  is_on_top(lines, line, point) and every other in lines {
+    if is_on_top(lines, other, point) { line.slope.value() <= other.slope.value() }
+  }
+}
+
+pub spec fn leads_after(lines: [Line], line: Line, point: Fraction) -> Bool {
+  is_on_top(lines, line, point) and every other in lines {
+    if is_on_top(lines, other, point) { other.slope.value() <= line.slope.value() }
+  }
+}
+
+// Whether one line is on top at both points, and so all the way between them.
+pub spec fn has_one_leader(lines: [Line], early: Fraction, late: Fraction) -> Bool {
+  any line in lines {
+    is_on_top(lines, line, early) and is_on_top(lines, line, late)
+  }
+}
+
+// From 0 up to `end`, the lead only changes at these points.
+pub spec fn changes_only_at(lines: [Line], points: [Fraction], end: Fraction) -> Bool {
+  opaque
+  every early: Fraction {
+    every late: Fraction {
+      if early.top() >= 0
+          and early.is_below(late)
+          and not end.is_below(late)
+          and fraction.none_between(points, early, late) {
+        has_one_leader(lines, early, late)
+      }
+    }
+  }
+}
+
+pub spec fn has_every_turn(lines: [Line], points: [Fraction]) -> Bool {
+  changes_only_at(lines, points, Fraction.from_int(1)) and every point: Fraction {
+    if point.is_probability() and is_turn(lines, point) { point.is_among(points) }
   }
 }
 
@@ -71,9 +114,7 @@ pub fn turns(lines: [Line]) -> List<Fraction> {
   require lines.size > 0
   claim every point in result { point.is_probability() and is_turn(lines, point) }
   claim every k in 1..result.size { result[k - 1].is_below(result[k]) }
-  claim every point: Fraction {
-    if point.is_probability() and is_turn(lines, point) { point.is_among(result) }
-  }
+  claim has_every_turn(lines, result)
 
   var found = List<Fraction>(), here = Fraction.from_int(0)
   var top = top_at(lines, here)
@@ -89,9 +130,12 @@ pub fn turns(lines: [Line]) -> List<Fraction> {
       }
     }
 
+    invariant here.top() == 0 or is_turn(lines, here)
+    invariant changes_only_at(lines, found, here)
     decreases slope_limit(lines) - lines[top.steepest].slope.value()
 
     leader = lines[top.steepest]
+    spec earlier = found
     if leader.is_steeper_than(lines[top.flattest]) { found.push(copy here) }
     prove every point: Fraction {
       if point.is_probability() and not here.is_below(point) and is_turn(lines, point) {
@@ -110,12 +154,15 @@ pub fn turns(lines: [Line]) -> List<Fraction> {
       no_turn_is_skipped(lines, top, here, next, point)
     }
 
+    proof turn_is_at_top(lines, top, here, here)
+    proof lead_lasts(lines, top, here, next, earlier, found)
     meeting = next else return found
     proof catch_up_is_later(lines, top, here, meeting)
     if found.size > 0 {
       proof fraction.order_is_transitive(found[found.size - 1], here, meeting)
     }
 
+    prove is_turn(lines, meeting)
     here = meeting
     top = top_at(lines, here)
   }
@@ -179,99 +226,4 @@ spec fn is_first_catch_up(lines: [Line], leader: Line, first: Fraction?) -> Bool
       }
     }
   }
-}
-
-// From one point to a later one, the steeper of two lines never loses ground.
-proof fn steeper_gains(flat: Line, steep: Line, early: Fraction, late: Fraction) {
-  spec applies = flat.slope.value() <= steep.slope.value() and not late.is_below(early)
-  claim if applies and flat.height(early) <= steep.height(early) {
-    flat.height(late) <= steep.height(late)
-  }
-
-  claim if applies and flat.height(early) < steep.height(early) {
-    flat.height(late) < steep.height(late)
-  }
-
-  claim if flat.slope.value() < steep.slope.value()
-      and early.is_below(late)
-      and flat.height(early) <= steep.height(early) {
-    flat.height(late) < steep.height(late)
-  }
-
-  rise = steep.slope.value() - flat.slope.value()
-  run = late.top() * early.bottom() - early.top() * late.bottom()
-  (lead_before, lead_after) =
-    (steep.height(early) - flat.height(early), steep.height(late) - flat.height(late))
-
-  // The steeper line's lead grows by the difference in slope times the distance.
-  prove lead_after * early.bottom() == lead_before * late.bottom() + rise * run
-  scaling_keeps_order(0, lead_before, late.bottom())
-  scaling_keeps_order(0, lead_after, early.bottom())
-  if rise >= 0 { scaling_keeps_order(0, run, rise) }
-}
-
-proof fn turn_is_at_top(lines: [Line], top: Top, here: Fraction, point: Fraction) {
-  require top.describes(lines, here)
-  claim if not point.is_below(here) and not here.is_below(point) and is_turn(lines, point) {
-    lines[top.flattest].slope.value() < lines[top.steepest].slope.value()
-  } by {
-    prove every i, line in lines {
-      if is_on_top(lines, line, point) { top.is_on_top[i] }
-    } by {
-      steeper_gains(lines[top.steepest], line, point, here)
-      steeper_gains(line, lines[top.steepest], here, point)
-    }
-  }
-}
-
-// Until a steeper line catches up, only lines with the leader's slope are on top.
-proof fn no_turn_is_skipped(
-  lines: [Line],
-  top: Top,
-  here: Fraction,
-  next: Fraction?,
-  point: Fraction,
-) {
-  require top.describes(lines, here), is_first_catch_up(lines, lines[top.steepest], next)
-  claim if point.is_probability()
-      and here.is_below(point)
-      and (if next is some(meeting) { point.is_below(meeting) }) {
-    not is_turn(lines, point)
-  } by {
-    leader = lines[top.steepest]
-    prove every line in lines {
-      line.slope.value() == leader.slope.value() or line.height(point) < leader.height(point)
-    } by {
-      steeper_gains(line, leader, here, point)
-      steeper_gains(leader, line, point, next else Fraction.from_int(1))
-    }
-  }
-}
-
-proof fn catch_up_is_later(lines: [Line], top: Top, here: Fraction, meeting: Fraction) {
-  require top.describes(lines, here), is_first_catch_up(lines, lines[top.steepest], meeting)
-  require here.is_probability()
-  claim here.is_below(meeting) and meeting.is_probability()
-  claim is_on_top(lines, lines[top.steepest], meeting)
-
-  leader = lines[top.steepest]
-  prove every line in lines {
-    if leader.slope.value() < line.slope.value()
-        and line.height(meeting) == leader.height(meeting) {
-      here.is_below(meeting)
-    }
-  } by {
-    steeper_gains(leader, line, meeting, here)
-  }
-
-  prove every line in lines { line.height(meeting) <= leader.height(meeting) } by {
-    steeper_gains(line, leader, here, meeting)
-  }
-}
-
-spec fn slope_limit(lines: [Line]) -> Int {
-  claim every line in lines { line.slope.value() <= result }
-
-  last = lines.last() else return 0
-  max(slope_limit(lines[..lines.size - 1]), last.slope.value())
 }

@@ -39,6 +39,19 @@ pub spec fn Fraction.is_among(self, others: [Fraction]) -> Bool {
   any other in others { not @is_below(other) and not other.is_below(self) }
 }
 
+// Whether none of the points is strictly between the two.
+pub spec fn none_between(points: [Fraction], low: Fraction, high: Fraction) -> Bool {
+  every point in points { not (low.is_below(point) and point.is_below(high)) }
+}
+
+// Whether none of the points is at either of the two, or between them.
+pub spec fn share_a_gap(points: [Fraction], a: Fraction, b: Fraction) -> Bool {
+  not a.is_among(points)
+    and not b.is_among(points)
+    and none_between(points, a, b)
+    and none_between(points, b, a)
+}
+
 pub fn Fraction.from_int(whole: Int) -> Fraction {
   claim result.top() == whole and result.bottom() == 1
 

@@ -5,7 +5,7 @@ import ./envelope { Line }
 import ./fraction { Fraction }
 import ./sums { sum_of }
 
-part ranges, worst_odds, shift
+part ranges, worst_odds, shift, proofs/shift
 
 pub type OddsError =
   | not_a_probability(Fraction)

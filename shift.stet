@@ -32,7 +32,7 @@ internal fn Shift.between_two(condition: Size) -> Shift {
 // Returns all the probabilities when the moving condition's is `point`.
 internal fn Shift.at(self, point: Fraction) -> Probabilities {
   proved require point.is_probability()
-  claim @is_at(result, point)
+  claim @is_at(result, point) and @passes_through(result, point)
 
   others = point.denominator.sub(point.numerator)
   var weights = @rest.weights.map(weight => weight.mul(others))
@@ -51,8 +51,41 @@ internal fn Shift.line(self, numbers: [Integer]) -> Line {
   Line { slope: numbers[@condition].mul(@rest.total).sub(start), start }
 }
 
+// Whether the condition's probability is this point.
+internal spec fn Probabilities.gives(self, condition: Int, point: Fraction) -> Bool {
+  0 <= condition < @weights.size and point.is_ratio(@weights[condition].value(), @total.value())
+}
+
+// Whether each other condition has the same share of what this condition leaves as it has in
+// `given`.
+internal spec fn Probabilities.has_proportions_of(
+  self,
+  given: Probabilities,
+  condition: Int,
+) -> Bool {
+  @weights.size == given.weights.size and every j, weight in @weights {
+    j == condition
+      or weight.value() * given.weight_apart_from(condition)
+        == given.weights[j].value() * @weight_apart_from(condition)
+  }
+}
+
+internal spec fn Probabilities.weight_apart_from(self, condition: Int) -> Int {
+  if 0 <= condition < @weights.size {
+    @total.value() - @weights[condition].value()
+  } else {
+    @total.value()
+  }
+}
+
+// Whether the shift has these probabilities at the point, however they're written.
+internal spec fn Shift.passes_through(self, probabilities: Probabilities, point: Fraction) -> Bool {
+  probabilities.gives(@condition, point) and probabilities.has_proportions_of(@rest, @condition)
+}
+
 internal spec fn Shift.keeps_proportions(self, given: Probabilities) -> Bool {
   @rest.weights.size == given.weights.size
+    and @rest.total.value() == given.weight_apart_from(@condition)
     and every j, weight in given.weights { j == @condition or @rest.weights[j] == weight }
 }
 
@@ -77,48 +110,4 @@ internal spec fn Shift.is_line(self, line: Line, numbers: [Integer]) -> Bool {
   numbers.size == @rest.weights.size
     and line.start.value() == sums.weighted(@rest.weights, numbers)
     and line.start.value() + line.slope.value() == numbers[@condition].value() * @rest.total.value()
-}
-
-// A line's height at a point is the mean under the probabilities at that point.
-internal proof fn Shift.height_is_mean(
-  self,
-  line: Line,
-  numbers: [Integer],
-  probabilities: Probabilities,
-  point: Fraction,
-) {
-  require @is_line(line, numbers), @is_at(probabilities, point)
-  claim line.height(point) == sums.weighted(probabilities.weights, numbers)
-
-  shifted_mean(self, probabilities.weights, numbers, point, numbers.size)
-}
-
-proof fn shifted_sum(shift: Shift, weights: [Integer], point: Fraction, count: Int) {
-  require shift.has_weights(weights, point), 0 <= count <= weights.size
-  claim sums.sum_of_first(weights, count)
-    == sums.sum_of_first(shift.rest.weights, count) * (point.bottom() - point.top())
-      + if shift.condition < count { shift.rest.total.value() * point.top() } else { 0 }
-
-  if count > 0 { shifted_sum(shift, weights, point, count - 1) }
-}
-
-proof fn shifted_mean(
-  shift: Shift,
-  weights: [Integer],
-  numbers: [Integer],
-  point: Fraction,
-  count: Int,
-) {
-  require shift.has_weights(weights, point),
-    numbers.size == weights.size,
-    0 <= count <= weights.size
-  claim sums.weighted_first(weights, numbers, count)
-    == sums.weighted_first(shift.rest.weights, numbers, count) * (point.bottom() - point.top())
-      + if shift.condition < count {
-        shift.rest.total.value() * point.top() * numbers[shift.condition].value()
-      } else {
-        0
-      }
-
-  if count > 0 { shifted_mean(shift, weights, numbers, point, count - 1) }
 }
