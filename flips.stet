@@ -42,6 +42,16 @@ pub fn Table.flips(self, condition: Str, probabilities: Probabilities? = none) -
     every k in 1..result.size { result[k - 1].probability.is_below(result[k].probability) }
   }
 
+  claim if succeeds {
+    every flip in result {
+      @is_shifted(condition, probabilities, flip.probability, flip.probabilities)
+        and @changes_choice(flip)
+        and @has_true_sides(condition, probabilities, result, flip)
+    }
+  }
+
+  claim if succeeds { @misses_no_change(condition, probabilities, result) }
+
   claim if succeeds and @shift(condition, probabilities) returns shift {
     every flip in result { shift.is_at(flip.probabilities, flip.probability) }
   }
@@ -52,7 +62,7 @@ pub fn Table.flips(self, condition: Str, probabilities: Probabilities? = none) -
       and @lines(shift) returns lines {
     every point: Fraction {
       if point.is_probability() and envelope.is_turn(lines, point) {
-        point.is_among(result.map(flip => flip.probability))
+        point.is_among(points_of(result))
       }
     }
   }
@@ -61,7 +71,12 @@ pub fn Table.flips(self, condition: Str, probabilities: Probabilities? = none) -
   lines = @lines(shift)
   turns = envelope.turns(lines)
   flips = turns.map(point => @flip_at(shift, lines, point))
-  prove flips.map(flip => flip.probability) == turns
+  prove points_of(flips) == turns
+  proof choice_stays(self, condition, probabilities, shift, lines, flips)
+  prove every flip in flips { @has_true_sides(condition, probabilities, flips, flip) } by {
+    sides_are_choices(self, condition, probabilities, shift, lines, flips, flip)
+  }
+
   flips
 }
 
@@ -76,13 +91,18 @@ fn Table.shift(self, condition: Str, probabilities: Probabilities?) -> Shift
     probabilities is some(given) and result.keeps_proportions(given)
   }
 
+  claim if succeeds { @is_shift(condition, probabilities, result) }
+
   column = @column_of(condition)
   if probabilities is some(given) { @check_odds(given.weights.size) }
-  match @conditions.size {
+  shift = match @conditions.size {
     1 => fail ShiftError.only_condition
     2 => Shift.between_two(column)
     else => probabilities?.shift(column) else fail ShiftError.needs_proportions
   }
+
+  proof shift_is_right(self, condition, probabilities, shift)
+  shift
 }
 
 fn Table.column_of(self, condition: Str) -> Size fails ShiftError {
@@ -102,7 +122,9 @@ fn Table.flip_at(self, shift: Shift, lines: [Line], point: Fraction) -> Flip {
     and point.is_probability()
     and envelope.is_turn(lines, point)
   claim result.probability == point and shift.is_at(result.probabilities, point)
-  claim @is_exact_tie(result) and @names_actions(result)
+  claim shift.passes_through(result.probabilities, point)
+  claim @is_exact_tie(result) and @names_actions(result) and @changes_choice(result)
+  claim @lists_leaders(lines, result)
 
   probabilities = shift.at(point)
   top = envelope.top_at(lines, point)
@@ -112,6 +134,8 @@ fn Table.flip_at(self, shift: Shift, lines: [Line], point: Fraction) -> Flip {
     shift.height_is_mean(line, @rows[i], probabilities, point)
   }
 
+  proof envelope.leaders_are_twins(lines, top, point)
+  proof point.numerator.equals_by_value(point.denominator)
   prove lines[top.flattest].slope.value() < lines[top.steepest].slope.value()
   Flip {
     probability: point,
@@ -176,3 +200,77 @@ spec fn Table.is_exact_tie(self, flip: Flip) -> Bool {
 spec fn Table.names_actions(self, flip: Flip) -> Bool {
   @is_selection(flip.tied) and @is_selection(flip.below) and @is_selection(flip.above)
 }
+
+// The choice at the flip isn't the one on either side, and only the outer side of 0 or 1 is empty.
+spec fn Table.changes_choice(self, flip: Flip) -> Bool {
+  (any action in @actions {
+    flip.tied.has(action.name) and not flip.below.has(action.name)
+  })
+    and (any action in @actions {
+      flip.tied.has(action.name) and not flip.above.has(action.name)
+    })
+    and (flip.below.size == 0) == (flip.probability.top() == 0)
+    and (flip.above.size == 0) == (flip.probability.top() == flip.probability.bottom())
+}
+
+// Whether `shifted` gives the condition this probability, and keeps any given proportions among the
+// others.
+spec fn Table.is_shifted(
+  self,
+  condition: Str,
+  given: Probabilities?,
+  point: Fraction,
+  shifted: Probabilities,
+) -> Bool {
+  shifted.weights.size == @conditions.size and any column, name in @conditions {
+    name == condition
+      and shifted.gives(column, point)
+      and if given is some(original) { shifted.has_proportions_of(original, column) }
+  }
+}
+
+// Each side's actions are the choice all the way to the next flip on that side, or else to 0 or 1.
+spec fn Table.has_true_sides(
+  self,
+  condition: Str,
+  given: Probabilities?,
+  flips: [Flip],
+  flip: Flip,
+) -> Bool {
+  opaque
+  points = points_of(flips)
+  every point: Fraction {
+    every shifted: Probabilities {
+      if @is_shifted(condition, given, point, shifted) and not point.is_among(points) {
+        (if point.is_below(flip.probability)
+            and fraction.none_between(points, point, flip.probability) {
+          @is_choice(flip.below, shifted)
+        })
+          and if flip.probability.is_below(point)
+              and fraction.none_between(points, flip.probability, point) {
+                @is_choice(flip.above, shifted)
+              }
+      }
+    }
+  }
+}
+
+// The same actions are best at any two points that no flip separates.
+spec fn Table.misses_no_change(self, condition: Str, given: Probabilities?, flips: [Flip]) -> Bool {
+  opaque
+  every here: Fraction {
+    every odds_here: Probabilities {
+      every there: Fraction {
+        every odds_there: Probabilities {
+          if @is_shifted(condition, given, here, odds_here)
+              and @is_shifted(condition, given, there, odds_there)
+              and fraction.share_a_gap(points_of(flips), here, there) {
+            every i in 0..@actions.size { @is_best(i, odds_here) == @is_best(i, odds_there) }
+          }
+        }
+      }
+    }
+  }
+}
+
+spec fn points_of(flips: [Flip]) -> [Fraction] { flips.map(flip => flip.probability) }

@@ -8,7 +8,7 @@ import ./fraction
 import ./odds { Shift }
 import ./sums
 
-part choosing, dominance, flips, leeway
+part choosing, dominance, flips, leeway, proofs/flips
 
 pub type Fraction = fraction.Fraction
 pub type NumberError = fraction.NumberError

@@ -1,0 +1,152 @@
+// Lemmas that carry what's known of lines over to actions and their probabilities.
+
+part of payoff
+
+// The shift passes through just the probabilities that the caller asked about.
+spec fn Table.is_shift(self, condition: Str, given: Probabilities?, shift: Shift) -> Bool {
+  every point: Fraction {
+    every shifted: Probabilities {
+      @is_shifted(condition, given, point, shifted) == shift.passes_through(shifted, point)
+    }
+  }
+}
+
+spec fn Table.lists_leaders(self, lines: [Line], flip: Flip) -> Bool {
+  point = flip.probability
+  lines.size == @actions.size and every i, action in @actions {
+    flip.below.has(action.name)
+        == (point.top() > 0 and envelope.leads_before(lines, lines[i], point))
+      and flip.above.has(action.name)
+        == (point.top() < point.bottom() and envelope.leads_after(lines, lines[i], point))
+  }
+}
+
+proof fn shift_is_right(payoffs: Table, condition: Str, given: Probabilities?, shift: Shift) {
+  require shift.rest.weights.size == payoffs.conditions.size
+  require payoffs.conditions[shift.condition] == condition
+  require if given is some(original) {
+    original.weights.size == payoffs.conditions.size
+      and (payoffs.conditions.size == 2 or shift.keeps_proportions(original))
+  } else {
+    payoffs.conditions.size == 2
+  }
+
+  claim payoffs.is_shift(condition, given, shift)
+
+  prove every point: Fraction {
+    every shifted: Probabilities {
+      payoffs.is_shifted(condition, given, point, shifted) == shift.passes_through(shifted, point)
+    }
+  } by {
+    shifted.pair_keeps_proportions(shift.rest, shift.condition)
+    if given is some(original) {
+      shifted.pair_keeps_proportions(original, shift.condition)
+      prove shifted.has_proportions_of(original, shift.condition)
+        == shifted.has_proportions_of(shift.rest, shift.condition)
+    }
+  }
+}
+
+proof fn best_is_on_top(
+  payoffs: Table,
+  shift: Shift,
+  lines: [Line],
+  point: Fraction,
+  shifted: Probabilities,
+) {
+  require payoffs.has_lines(shift, lines), shift.passes_through(shifted, point)
+  claim point.is_probability()
+  claim every i, line in lines {
+    payoffs.is_best(i, shifted) == envelope.is_on_top(lines, line, point)
+  }
+
+  shifted.gives_probability(shift.condition, point)
+  prove every i, line in lines {
+    every k, other in lines {
+      (other.height(point) <= line.height(point))
+        == (sums.weighted(shifted.weights, payoffs.rows[k])
+          <= sums.weighted(shifted.weights, payoffs.rows[i]))
+    }
+  } by {
+    shift.heights_order_means(other, payoffs.rows[k], line, payoffs.rows[i], shifted, point)
+  }
+}
+
+proof fn sides_are_choices(
+  payoffs: Table,
+  condition: Str,
+  given: Probabilities?,
+  shift: Shift,
+  lines: [Line],
+  flips: [Flip],
+  flip: Flip,
+) {
+  require payoffs.is_shift(condition, given, shift), payoffs.has_lines(shift, lines)
+  require envelope.has_every_turn(lines, points_of(flips))
+  require flip.probability.is_probability(), payoffs.lists_leaders(lines, flip)
+  claim payoffs.has_true_sides(condition, given, flips, flip)
+
+  points = points_of(flips)
+  prove every point: Fraction {
+    every shifted: Probabilities {
+      if shift.passes_through(shifted, point)
+          and not point.is_among(points)
+          and point.is_below(flip.probability)
+          and fraction.none_between(points, point, flip.probability) {
+        payoffs.is_choice(flip.below, shifted)
+      }
+    }
+  } by {
+    best_is_on_top(payoffs, shift, lines, point, shifted)
+    envelope.lead_carries(lines, points, point, flip.probability)
+    prove flip.probability.top() > 0
+  }
+
+  prove every point: Fraction {
+    every shifted: Probabilities {
+      if shift.passes_through(shifted, point)
+          and not point.is_among(points)
+          and flip.probability.is_below(point)
+          and fraction.none_between(points, flip.probability, point) {
+        payoffs.is_choice(flip.above, shifted)
+      }
+    }
+  } by {
+    best_is_on_top(payoffs, shift, lines, point, shifted)
+    envelope.lead_carries(lines, points, flip.probability, point)
+    prove flip.probability.top() < flip.probability.bottom()
+  }
+}
+
+proof fn choice_stays(
+  payoffs: Table,
+  condition: Str,
+  given: Probabilities?,
+  shift: Shift,
+  lines: [Line],
+  flips: [Flip],
+) {
+  require payoffs.is_shift(condition, given, shift), payoffs.has_lines(shift, lines)
+  require envelope.has_every_turn(lines, points_of(flips))
+  claim payoffs.misses_no_change(condition, given, flips)
+
+  prove every here: Fraction {
+    every odds_here: Probabilities {
+      every there: Fraction {
+        every odds_there: Probabilities {
+          if shift.passes_through(odds_here, here)
+              and shift.passes_through(odds_there, there)
+              and fraction.share_a_gap(points_of(flips), here, there) {
+            every i in 0..payoffs.actions.size {
+              payoffs.is_best(i, odds_here) == payoffs.is_best(i, odds_there)
+            }
+          }
+        }
+      }
+    }
+  } by {
+    best_is_on_top(payoffs, shift, lines, here, odds_here)
+    best_is_on_top(payoffs, shift, lines, there, odds_there)
+    envelope.top_stays(lines, points_of(flips), here, there)
+  }
+}
