@@ -39,7 +39,9 @@ pub fn Table.flips(self, condition: Str, probabilities: Probabilities? = none) -
   }
 
   claim if succeeds {
-    every k in 1..result.size { result[k - 1].probability.is_below(result[k].probability) }
+    every k in 0..result.size {
+      every i in 0..k { result[i].probability.is_below(result[k].probability) }
+    }
   }
 
   claim if succeeds {
@@ -72,6 +74,7 @@ pub fn Table.flips(self, condition: Str, probabilities: Probabilities? = none) -
   turns = envelope.turns(lines)
   flips = turns.map(point => @flip_at(shift, lines, point))
   prove points_of(flips) == turns
+  proof fraction.rises_throughout(turns, turns.size)
   proof choice_stays(self, condition, probabilities, shift, lines, flips)
   prove every flip in flips { @has_true_sides(condition, probabilities, flips, flip) } by {
     sides_are_choices(self, condition, probabilities, shift, lines, flips, flip)
