@@ -41,7 +41,13 @@ pub fn gcd(a: Integer, b: Integer) -> Integer {
 fn small_gcd(a: Integer, b: Integer) -> Int? {
   claim if result is some(found) { found == gcd_of(a.value(), b.value()) }
 
-  (x, y) = (try a.to_int(), try b.to_int())
+  int_gcd(try a.to_int(), try b.to_int())
+}
+
+// Returns none if either is the lowest Int, which has no opposite.
+pub fn int_gcd(x: Int, y: Int) -> Int? {
+  claim if result is some(found) { found == gcd_of(x, y) }
+
   if x == Int.min_value() or y == Int.min_value() { return none }
   found = x.gcd(y)
   proof gcd_divides(x, y)
@@ -82,32 +88,55 @@ fn Pair.step(take self) -> Pair {
 fn Pair.leap(self) -> Pair? {
   claim if result is some(next) { next.gcd() == @gcd() }
 
-  dropped = try Size.of(@high.magnitude.bit_length() - 62)
-  var x = bits_from(@high.magnitude, dropped), y = bits_from(@low.magnitude, dropped)
+  dropped = max(@high.magnitude.bit_length() - 124, 0)
+  (high, low) = (wide_bits_from(@high.magnitude, dropped), wide_bits_from(@low.magnitude, dropped))
+  var mix = Mix { a: 1, b: 0, c: 0, d: 1 }
+  for _ in 0..2 { mix = mix.advanced(high, low) else break }
+  if mix.b == 0 { return none }
 
-  // The steps so far lead to a * high + b * low and c * high + d * low.
-  var a = 1, b = 0, c = 0, d = 1
-  while y > 1 << 31 {
-    invariant (a * d - b * c).abs() == 1
+  proof gcd_survives_mixing(@high.value(), @low.value(), mix.a, mix.b, mix.c, mix.d)
+  Pair.of(
+    @high.mul_int(mix.a).add(@low.mul_int(mix.b)),
+    @high.mul_int(mix.c).add(@low.mul_int(mix.d)),
+  )
+}
+
+// Some steps of Euclid's algorithm, which lead to a * high + b * low and c * high + d * low.
+type Mix { a: Int, b: Int, c: Int, d: Int }
+  claim (@a * @d - @b * @c).abs() == 1
+
+// Adds the steps that drop about 31 more bits. Returns none if they wouldn't fit.
+fn Mix.advanced(self, high: i128, low: i128) -> Mix? {
+  // The products overflow, but what's left of them fits.
+  wide_x = (i128(@a) *% high) +% (i128(@b) *% low)
+  wide_y = (i128(@c) *% high) +% (i128(@d) *% low)
+  dropped = 64 - (try u64.of(wide_x >> 63)).leading_zeros()
+  var x = try Int.of(wide_x >> dropped), y = try Int.of(wide_y >> dropped)
+  var a = @a, b = @b, c = @c, d = @d
+  while y > 1 << 32 {
+    invariant x >= 0 and (a * d - b * c).abs() == 1
     decreases y
 
-    quotient = x / y
+    (quotient, remainder) = (x / y, x % y)
     next_c = try a.checked_sub(try quotient.checked_mul(c))
     next_d = try b.checked_sub(try quotient.checked_mul(d))
     a = replace(edit c, next_c)
     b = replace(edit d, next_d)
-    remainder = x % y
     x = replace(edit y, remainder)
   }
 
-  if b == 0 { return none }
-  proof gcd_survives_mixing(@high.value(), @low.value(), a, b, c, d)
-  Pair.of(@high.mul_int(a).add(@low.mul_int(b)), @high.mul_int(c).add(@low.mul_int(d)))
+  Mix { a, b, c, d }
+}
+
+// Returns the 124 bits that start at this one.
+fn wide_bits_from(number: Nat, first: Size) -> i128 {
+  (i128(bits_from(number, first + 62)) << 62) + bits_from(number, first)
 }
 
 // Returns the 62 bits that start at this one.
-fn bits_from(number: Nat, first: Size) -> Int {
-  claim result >= 0
+fn bits_from(number: Nat, first: Int) -> Int {
+  require first >= 0
+  claim 0 <= result < 1 << 62
 
   (limb, bit) = (first / 64, first % 64)
   (lower, upper) = (number.limbs.get(limb) else 0, number.limbs.get(limb + 1) else 0)

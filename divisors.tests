@@ -19,10 +19,10 @@ test "it agrees with big's gcd on numbers that share a factor" (seed: u64, bits:
 }
 
 // The proof would allow a leap that got nowhere, and `gcd` would then be several times as slow.
-test "a leap drops about 30 bits" {
+test "a leap drops about 60 bits" {
   pair = Pair.of(Integer.from_int(3).pow(each(100, 121, 500)), Integer.from_int(1))
   bits = pair.high.magnitude.bit_length()
   next =
     Pair.of(pair.high, Integer.from_int(7).pow(1000).magnitude.low_bits(bits).to_integer()).leap()
-  expect next is some(smaller) and smaller.low.magnitude.bit_length() <= bits - 28
+  expect next is some(smaller) and smaller.low.magnitude.bit_length() <= bits - 56
 }

@@ -2,6 +2,7 @@
 
 import big { Integer }
 import decimal
+import ./divisors { divides, gcd, gcd_of }
 import ./sums
 
 part notation, scaling
@@ -9,9 +10,19 @@ part notation, scaling
 // A fraction is always in its lowest terms, so `==` compares values. It isn't Ordered, because `<`
 // would compare the numerators alone. Use `compare`.
 pub type Fraction { pub readonly numerator: Integer, pub readonly denominator: Integer }
-  claim @denominator.value() > 0
+  claim @denominator.value() > 0 and gcd_of(@numerator.value(), @denominator.value()) == 1
 
 Fraction is Equal
+
+// Two fractions are `==` just if they have the same value.
+pub proof fn Fraction.equals_by_value(self, other: Fraction) {
+  claim (self == other) == @is_ratio(other.top(), other.bottom())
+
+  divisors.gcd_scales(@top(), @bottom(), other.bottom())
+  divisors.gcd_scales(other.top(), other.bottom(), @bottom())
+  @numerator.equals_by_value(other.numerator)
+  @denominator.equals_by_value(other.denominator)
+}
 
 // Prints as "3" or "-1/4".
 pub Fraction is Shown {
@@ -55,6 +66,7 @@ pub spec fn share_a_gap(points: [Fraction], a: Fraction, b: Fraction) -> Bool {
 pub fn Fraction.from_int(whole: Int) -> Fraction {
   claim result.top() == whole and result.bottom() == 1
 
+  proof divisors.gcd_divides(whole, 1)
   Fraction { numerator: Integer.from_int(whole), denominator: Integer.from_int(1) }
 }
 
@@ -140,12 +152,30 @@ internal fn reduce(numerator: Integer, denominator: Integer) -> Fraction {
   proved require denominator.value() > 0
   claim result.is_ratio(numerator.value(), denominator.value())
 
-  common = gcd(numerator, denominator)
-  (top, bottom) = (divide_exactly(numerator, common), divide_exactly(denominator, common))
+  spec common = gcd_of(numerator.value(), denominator.value())
+  (top, bottom) = cancel(numerator, denominator)
 
   // A positive denominator stays positive when it's divided by a positive number.
-  proof scaling_keeps_order(bottom.value(), 0, common.value())
+  proof scaling_keeps_order(bottom.value(), 0, common)
+  proof divisors.gcd_scales(top.value(), bottom.value(), common)
   Fraction { numerator: top, denominator: bottom }
+}
+
+// Divides both numbers by their greatest common divisor. Most fit in an Int, which is quicker.
+fn cancel(a: Integer, b: Integer) -> (Integer, Integer) {
+  proved require b.value() > 0
+  spec divisor = gcd_of(a.value(), b.value())
+  claim divisor > 0
+    and result.0.value() * divisor == a.value()
+    and result.1.value() * divisor == b.value()
+
+  proof divisors.gcd_divides(a.value(), b.value())
+  if a.to_int() is some(x) and b.to_int() is some(y) and divisors.int_gcd(x, y) is some(small) {
+    return (Integer.from_int(x / small), Integer.from_int(y / small))
+  }
+
+  common = gcd(a, b)
+  (divide_exactly(a, common), divide_exactly(b, common))
 }
 
 // Saying once that the product is positive saves each caller's proof a long search.
@@ -156,18 +186,19 @@ internal fn multiply_denominators(a: Integer, b: Integer) -> Integer {
   a.mul(b)
 }
 
-fn gcd(a: Integer, b: Integer) -> Integer {
-  claim result.value() >= 0
-
-  a.magnitude.gcd(b.magnitude).to_integer()
-}
-
-// The library's `gcd` isn't proved, so the remainder is checked here and not taken on trust.
 fn divide_exactly(multiple: Integer, divisor: Integer) -> Integer {
-  claim divisor.value() != 0 and result.value() * divisor.value() == multiple.value()
+  proved require divides(divisor.value(), multiple.value())
+  claim result.value() * divisor.value() == multiple.value()
 
-  division = multiple.div_rem_truncated(divisor) else panic("a common divisor is never 0")
-  if not division.remainder.is_zero() { panic("a common divisor leaves no remainder") }
+  division = multiple.div_rem_truncated(divisor) else panic("a divisor is never 0")
+  proof divisors.divides_mix(
+    divisor.value(),
+    multiple.value(),
+    divisor.value(),
+    1,
+    -division.quotient.value(),
+  )
+  proof divisors.divisor_is_no_larger(divisor.value(), division.remainder.value())
   division.quotient
 }
 

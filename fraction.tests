@@ -1,5 +1,7 @@
 import big { Integer }
+import random
 import ./helpers { ratio }
+import ./samples
 
 expect "{ratio(6, -8)}" == "-3/4"
 expect "{ratio(-6, -3)}" == "2"
@@ -34,4 +36,11 @@ test "equal values are the same fraction" (numerator: Int, denominator: Int, fac
   )
 
   expect scaled == if factor == 0 { none } else { Fraction.of(numerator, denominator) }
+}
+
+test "large equal values are the same fraction" (seed: u64, bits: [u8; 3]) {
+  var rng = random.new(seed)
+  (top, bottom) = (samples.whole(edit rng, bits[0]).neg(), samples.whole(edit rng, bits[1]))
+  factor = samples.whole(edit rng, bits[2]).add_int(1)
+  expect Fraction.of_big(top.mul(factor), bottom.mul(factor)) == Fraction.of_big(top, bottom)
 }

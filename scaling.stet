@@ -8,23 +8,77 @@ internal fn common_denominator(
   take start: Integer = Integer.from_int(1),
 ) -> Integer {
   proved require start.value() > 0
-  claim result.value() > 0
+  claim result.value() > 0 and is_common_denominator(fractions, result.value())
+  claim divides((old start).value(), result.value())
 
+  spec first = start.value()
   var common = start
-  for each in fractions {
-    common = common.mul(divide_exactly(each.denominator, gcd(common, each.denominator)))
+  for at, each in fractions {
+    invariant common.value() > 0 and divides(first, common.value())
+    invariant is_common_denominator(fractions[..at], common.value())
+
+    next = common_multiple(common, each.denominator)
+    proof divisors.divides_is_transitive(first, common.value(), next.value())
+    proof multiple_is_common(fractions[..at], common.value(), next.value())
+    common = next
   }
 
   common
 }
 
+fn common_multiple(a: Integer, b: Integer) -> Integer {
+  proved require a.value() > 0 and b.value() > 0
+  claim result.value() > 0
+    and divides(a.value(), result.value())
+    and divides(b.value(), result.value())
+
+  overlap = gcd(a, b)
+  proof divisors.gcd_divides(a.value(), b.value())
+  missing = divide_exactly(b, overlap)
+  proof scaling_keeps_order(missing.value(), 0, overlap.value())
+  proof multiply_both_sides(
+    a.value(),
+    a.value() / overlap.value() * overlap.value(),
+    missing.value(),
+  )
+  proof multiply_both_sides(
+    b.value(),
+    missing.value() * overlap.value(),
+    a.value() / overlap.value(),
+  )
+  proof divisors.divides_multiple(a.value(), missing.value())
+  proof divisors.divides_multiple(b.value(), a.value() / overlap.value())
+  multiply_denominators(a, missing)
+}
+
 // Returns the numerators that the fractions have over a common denominator.
 internal fn numerators_over(fractions: [Fraction], common: Integer) -> List<Integer> {
-  proved require common.value() > 0
+  proved require common.value() > 0 and is_common_denominator(fractions, common.value())
   claim result.size == fractions.size
   claim every i, each in fractions { each.is_ratio(result[i].value(), common.value()) }
 
-  fractions.map(each => divide_exactly(each.numerator.mul(common), each.denominator))
+  fractions.map(each => each.numerator_over(common))
+}
+
+fn Fraction.numerator_over(self, common: Integer) -> Integer {
+  proved require common.value() > 0 and divides(@bottom(), common.value())
+  claim @is_ratio(result.value(), common.value())
+
+  proof divisors.divides_mix(@bottom(), common.value(), 0, @top(), 0)
+  divide_exactly(@numerator.mul(common), @denominator)
+}
+
+internal spec fn is_common_denominator(fractions: [Fraction], common: Int) -> Bool {
+  every each in fractions { divides(each.bottom(), common) }
+}
+
+internal proof fn multiple_is_common(fractions: [Fraction], common: Int, multiple: Int) {
+  require is_common_denominator(fractions, common), divides(common, multiple)
+  claim is_common_denominator(fractions, multiple)
+
+  prove every each in fractions { divides(each.bottom(), multiple) } by {
+    divisors.divides_is_transitive(each.bottom(), common, multiple)
+  }
 }
 
 // Over one denominator, fractions are in the same order as their numerators.
