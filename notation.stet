@@ -19,8 +19,8 @@ pub NumberError is Shown {
 pub fn Fraction.parse(text: Str, max_digits: Size = big.max_decimal_digits) -> Fraction
     fails NumberError {
   (over, under) = split_ratio(text.trim())
-  dividend = decimal.split(over.trim()) else fail :not_a_number(text)
-  divisor = decimal.split(under.trim()) else fail :not_a_number(text)
+  dividend = split_decimal(over) else fail :not_a_number(text)
+  divisor = split_decimal(under) else fail :not_a_number(text)
   value_of(dividend, max_digits).div(value_of(divisor, max_digits)) else fail :divides_by_zero(text)
 }
 
@@ -37,8 +37,17 @@ fn split_ratio(text: Str) -> (Str, Str) {
   (over, under else "1")
 }
 
+fn split_decimal(text: Str) -> decimal.Written? {
+  claim if result is some(written) { has_only_digits(written) }
+
+  decimal.split(text.trim())
+}
+
 fn value_of(written: decimal.Written, max_digits: Size) -> Fraction fails NumberError {
+  proved require has_only_digits(written)
+
   (digits, exponent) = written.significant()
+  prove are_digits(digits.bytes)
   if digits.is_empty() { return Fraction.from_int(0) }
 
   written_out = if exponent >= 0 { digits.size + exponent } else { max(digits.size, -exponent) }
@@ -48,4 +57,12 @@ fn value_of(written: decimal.Written, max_digits: Size) -> Fraction fails Number
   units = Integer.from_sign_and_magnitude(written.is_negative, magnitude)
   ten = Integer.from_int(10)
   reduce(units.mul(ten.pow(max(exponent, 0))), ten.pow(max(-exponent, 0)))
+}
+
+spec fn has_only_digits(written: decimal.Written) -> Bool {
+  are_digits(written.whole.bytes) and are_digits(written.fraction.bytes)
+}
+
+spec fn are_digits(text: [u8]) -> Bool {
+  every c in text { '0' <= c <= '9' }
 }

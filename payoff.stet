@@ -2,6 +2,11 @@
 
 pub module
 
+// These cover every module here, and the libraries that they call.
+must not panic
+must terminate
+must be proved
+
 import big { Integer }
 import ./envelope { Line }
 import ./fraction

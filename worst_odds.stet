@@ -43,6 +43,8 @@ fn Ranges.worst_for(self, numbers: [Integer]) -> Probabilities {
       weight == @lows[j] or any k in 0..at { order[k] == j }
     }
 
+    invariant at == 0 or spare.value() > 0
+
     room = @highs[next].sub(weights[next])
     is_last = spare.compare(room) <= 0
     spec before = weights
@@ -58,6 +60,8 @@ fn Ranges.worst_for(self, numbers: [Integer]) -> Probabilities {
     spare = spare.sub(room)
   }
 
+  prove weights == @highs
+  prove @lows.size > 0
   panic("the highs add up to at least 1")
 }
 
