@@ -5,7 +5,7 @@ import decimal
 import ./divisors { divides, gcd, gcd_of }
 import ./sums
 
-part notation, scaling
+part notation, scaling, proofs/notation
 
 // A fraction is always in its lowest terms, so `==` compares values. It isn't Ordered, because `<`
 // would compare the numerators alone. Use `compare`.

@@ -18,10 +18,29 @@ pub NumberError is Shown {
 // that it stands for, so that a short text such as "1e999999999" can't fill the memory.
 pub fn Fraction.parse(text: Str, max_digits: Size = big.max_decimal_digits) -> Fraction
     fails NumberError {
+  // The result is exactly the written dividend over the written divisor.
+  claim if succeeds
+      and split_ratio(text.trim()) returns parts
+      and split_decimal(parts.0) returns some(above)
+      and split_decimal(parts.1) returns some(below) {
+    result.is_ratio(top_of(above) * bottom_of(below), bottom_of(above) * top_of(below))
+  }
+
   (over, under) = split_ratio(text.trim())
   dividend = split_decimal(over) else fail :not_a_number(text)
   divisor = split_decimal(under) else fail :not_a_number(text)
-  value_of(dividend, max_digits).div(value_of(divisor, max_digits)) else fail :divides_by_zero(text)
+  (a, b) = (value_of(dividend, max_digits), value_of(divisor, max_digits))
+  quotient = a.div(b) else fail :divides_by_zero(text)
+  proof ratios_divide(
+    quotient,
+    a,
+    top_of(dividend),
+    bottom_of(dividend),
+    b,
+    top_of(divisor),
+    bottom_of(divisor),
+  )
+  quotient
 }
 
 // Reads each text as `parse` does.
@@ -45,9 +64,9 @@ fn split_decimal(text: Str) -> decimal.Written? {
 
 fn value_of(written: decimal.Written, max_digits: Size) -> Fraction fails NumberError {
   proved require has_only_digits(written)
+  claim if succeeds { result.is_ratio(top_of(written), bottom_of(written)) }
 
-  (digits, exponent) = written.significant()
-  prove are_digits(digits.bytes)
+  (digits, exponent) = significant(written)
   if digits.is_empty() { return Fraction.from_int(0) }
 
   written_out = if exponent >= 0 { digits.size + exponent } else { max(digits.size, -exponent) }
@@ -56,8 +75,46 @@ fn value_of(written: decimal.Written, max_digits: Size) -> Fraction fails Number
   magnitude = big.Nat.parse_decimal(digits, max_digits) else panic("split returns only digits")
   units = Integer.from_sign_and_magnitude(written.is_negative, magnitude)
   ten = Integer.from_int(10)
-  reduce(units.mul(ten.pow(max(exponent, 0))), ten.pow(max(-exponent, 0)))
+  exact = reduce(units.mul(ten.pow(max(exponent, 0))), ten.pow(max(-exponent, 0)))
+  proof zeros_move_to_exponent(exact, units.value(), exponent, scale_of(written))
+  exact
 }
+
+// Returns the digits without the zeros at either end, and the power of ten that the last stands
+// for.
+fn significant(written: decimal.Written) -> (Text, Int) {
+  proved require has_only_digits(written)
+  claim are_digits(result.0.bytes) and result.1.abs() <= 1 << 57
+  claim result.0.size == 0 or result.1 >= scale_of(written)
+  claim units_of(written)
+    == value_of_digits(result.0.bytes, 10) * big.power(10, result.1 - scale_of(written))
+
+  found = written.significant()
+  spec all = written.whole.bytes + written.fraction.bytes
+  spec end = all.size - (found.1 - scale_of(written))
+  if found.0.is_empty() {
+    proof zeros_around(all, 0, 0)
+  } else {
+    prove all[end - found.0.size..end] == found.0.bytes
+    proof zeros_around(all, end - found.0.size, end)
+  }
+
+  found
+}
+
+// A written number is its digits, read without the point, times 10 to the power of its scale.
+spec fn units_of(written: decimal.Written) -> Int {
+  value_of_digits(written.whole.bytes + written.fraction.bytes, 10)
+}
+
+spec fn scale_of(written: decimal.Written) -> Int { written.exponent - written.fraction.size }
+
+spec fn top_of(written: decimal.Written) -> Int {
+  size = units_of(written) * big.power(10, scale_of(written))
+  if written.is_negative { -size } else { size }
+}
+
+spec fn bottom_of(written: decimal.Written) -> Int { big.power(10, -scale_of(written)) }
 
 spec fn has_only_digits(written: decimal.Written) -> Bool {
   are_digits(written.whole.bytes) and are_digits(written.fraction.bytes)
