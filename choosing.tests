@@ -122,3 +122,10 @@ test "the criteria for ranges agree with the model" (draw: Draw) {
     .map(row => model.most(corners.map(corner => model.mean(corner, row))))
   expect_lowest(payoffs, :least_expected_regret(ranges), worst_regrets)
 }
+
+test "with exact probabilities, least expected regret picks as expected value does" (draw: Draw) {
+  sample = draw.sample()
+  pinned = Ranges(sample.probabilities.map(probability => Bounds(probability, probability)))
+  expect sample.payoffs.choose(:least_expected_regret(pinned)).actions
+    == sample.payoffs.choose(:expected_value(Probabilities(sample.probabilities))).actions
+}

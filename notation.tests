@@ -51,3 +51,13 @@ test "a decimal reads as its exact value" (units: i32, places: u8) {
   expect Fraction.parse("{units}e-{places}") == exact
   expect exact.map(value => Fraction.parse(value.to_fixed(places))) == exact
 }
+
+test "to_fixed gives the nearest decimal, and a half goes away from 0" (top: i32, bottom: u8) {
+  exact = Fraction.of(top, bottom) else return
+  places = each(0, 1, 3, 25)
+  half = Fraction.parse("0.5e-{places}")
+  error = Fraction.parse(exact.to_fixed(places)).sub(exact)
+  outward = error.mul(Fraction.from_int(if top < 0 { -1 } else { 1 }))
+  expect outward.compare(half) <= 0 and outward.add(half).compare(Fraction.from_int(0)) > 0
+  expect (exact.to_fixed(places).cut('.').1 else "").size == places
+}
