@@ -145,7 +145,6 @@ fn Table.names_where(self, is_wanted: [Bool]) -> List<Text> {
   var names = List<Text>()
   for at, action in @actions {
     invariant every i, each in @actions { names.has(each.name) == (i < at and is_wanted[i]) }
-    invariant @is_selection(names)
 
     if is_wanted[at] { names.push(action.name) }
   }

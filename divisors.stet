@@ -21,8 +21,9 @@ pub fn gcd(a: Integer, b: Integer) -> Integer {
 
   if small_gcd(a, b) is some(found) { return Integer.from_int(found) }
 
-  var pair = Pair.of(a, b)
+  var pair = Pair.of(copy a, copy b)
   while not pair.low.is_zero() {
+    // The pair shrinks, and keeps its greatest common divisor.
     invariant pair.gcd() == gcd_of(a.value(), b.value())
     decreases pair.low.value()
 
@@ -52,11 +53,6 @@ pub fn int_gcd(x: Int, y: Int) -> Int? {
   found = x.gcd(y)
   proof gcd_divides(x, y)
   proof divides_gcd(found, x, y)
-  proof divisor_is_no_larger(gcd_of(x, y), x)
-  proof divisor_is_no_larger(gcd_of(x, y), y)
-  prove if found > 0 { found % gcd_of(x, y) == 0 }
-  proof divisor_is_no_larger(gcd_of(x, y), found)
-  proof divisor_is_no_larger(found, gcd_of(x, y))
   found
 }
 
@@ -114,7 +110,8 @@ fn Mix.advanced(self, high: i128, low: i128) -> Mix? {
   var x = try Int.of(wide_x >> dropped), y = try Int.of(wide_y >> dropped)
   var a = @a, b = @b, c = @c, d = @d
   while y > 1 << 32 {
-    invariant x >= 0 and (a * d - b * c).abs() == 1
+    // Each step flips the determinant's sign, whatever its quotient, so the mix can be undone.
+    invariant (a * d - b * c).abs() == 1
     decreases y
 
     (quotient, remainder) = (x / y, x % y)

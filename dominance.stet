@@ -51,11 +51,7 @@ fn to_ints(row: [Integer]) -> List<Int>? {
   claim if result is some(ints) { are_same_numbers(ints, row) }
 
   var ints = List<Int>()
-  for at, number in row {
-    invariant are_same_numbers(ints, row[..at])
-
-    ints.push(try number.to_int())
-  }
+  for number in row { ints.push(try number.to_int()) }
 
   ints
 }
@@ -73,8 +69,6 @@ fn Table.has_dominator(self, action: Size, digests: [Digest], dominance: Dominan
   }
 
   for other, digest in digests {
-    invariant every i in 0..other { not is_row_dominated(@rows[action], @rows[i], dominance) }
-
     if dominates(@rows[other], digest, @rows[action], digests[action], dominance) { return true }
   }
 

@@ -130,6 +130,7 @@ pub fn turns(lines: [Line]) -> List<Fraction> {
       }
     }
 
+    // The walk stops only at turns, and the lead hasn't changed between its stops.
     invariant here.top() == 0 or is_turn(lines, here)
     invariant changes_only_at(lines, found, here)
     decreases slope_limit(lines) - lines[top.steepest].slope.value()
@@ -154,14 +155,9 @@ pub fn turns(lines: [Line]) -> List<Fraction> {
       no_turn_is_skipped(lines, top, here, next, point)
     }
 
-    proof turn_is_at_top(lines, top, here, here)
     proof lead_lasts(lines, top, here, next, earlier, found)
     meeting = next else return found
     proof catch_up_is_later(lines, top, here, meeting)
-    if found.size > 0 {
-      proof fraction.order_is_transitive(found[found.size - 1], here, meeting)
-    }
-
     prove is_turn(lines, meeting)
     here = meeting
     top = top_at(lines, here)

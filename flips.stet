@@ -38,12 +38,9 @@ pub fn Table.flips(self, condition: Str, probabilities: Probabilities? = none) -
     every flip in result { @is_exact_tie(flip) and @names_actions(flip) }
   }
 
-  claim if succeeds {
-    every k in 0..result.size {
-      every i in 0..k { result[i].probability.is_below(result[k].probability) }
-    }
-  }
+  claim if succeeds { are_rising(result) }
 
+  // The choice changes at each flip, from the actions below it to those above, and nowhere else.
   claim if succeeds {
     every flip in result {
       @is_shifted(condition, probabilities, flip.probability, flip.probabilities)
@@ -58,7 +55,7 @@ pub fn Table.flips(self, condition: Str, probabilities: Probabilities? = none) -
     every flip in result { shift.is_at(flip.probabilities, flip.probability) }
   }
 
-  // None is missed.
+  // Each tie for best is reported, unless those actions tie at every point.
   claim if succeeds
       and @shift(condition, probabilities) returns shift
       and @lines(shift) returns lines {
@@ -273,6 +270,12 @@ spec fn Table.misses_no_change(self, condition: Str, given: Probabilities?, flip
         }
       }
     }
+  }
+}
+
+spec fn are_rising(flips: [Flip]) -> Bool {
+  every k in 0..flips.size {
+    every i in 0..k { flips[i].probability.is_below(flips[k].probability) }
   }
 }
 

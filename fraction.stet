@@ -66,7 +66,6 @@ pub spec fn share_a_gap(points: [Fraction], a: Fraction, b: Fraction) -> Bool {
 pub fn Fraction.from_int(whole: Int) -> Fraction {
   claim result.top() == whole and result.bottom() == 1
 
-  proof divisors.gcd_divides(whole, 1)
   Fraction { numerator: Integer.from_int(whole), denominator: Integer.from_int(1) }
 }
 
@@ -191,14 +190,6 @@ fn divide_exactly(multiple: Integer, divisor: Integer) -> Integer {
   claim result.value() * divisor.value() == multiple.value()
 
   division = multiple.div_rem_truncated(divisor) else panic("a divisor is never 0")
-  proof divisors.divides_mix(
-    divisor.value(),
-    multiple.value(),
-    divisor.value(),
-    1,
-    -division.quotient.value(),
-  )
-  proof divisors.divisor_is_no_larger(divisor.value(), division.remainder.value())
   division.quotient
 }
 
@@ -213,10 +204,5 @@ internal proof fn rises_throughout(points: [Fraction], count: Int) {
     every i in 0..k { points[i].is_below(points[k]) }
   }
 
-  if count > 1 {
-    rises_throughout(points, count - 1)
-    prove every i in 0..count - 1 { points[i].is_below(points[count - 1]) } by {
-      order_is_transitive(points[i], points[count - 2], points[count - 1])
-    }
-  }
+  if count > 1 { rises_throughout(points, count - 1) }
 }

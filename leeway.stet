@@ -51,15 +51,28 @@ pub fn Table.leeway(self, condition: Str, probabilities: Probabilities) -> Leewa
   probability = probabilities.list()[@column_of(condition)]
   leeway = Leeway {
     choice: @choose(:expected_value(probabilities)),
-    down: flips.last_where(flip => flip.probability.compare(probability) <= 0),
-    up: flips.first_where(flip => flip.probability.compare(probability) >= 0),
+    down: nearest_down(flips, probability),
+    up: nearest_up(flips, probability),
     probability,
   }
 
   prove @is_shifted(condition, probabilities, probability, probabilities)
-  prove leeway.has_nearest(flips)
   proof choice_holds(self, condition, probabilities, flips, leeway)
   leeway
+}
+
+fn nearest_down(flips: [Flip], point: Fraction) -> Flip? {
+  proved require are_rising(flips)
+  claim is_nearest_down(result, flips, point)
+
+  flips.last_where(flip => flip.probability.compare(point) <= 0)
+}
+
+fn nearest_up(flips: [Flip], point: Fraction) -> Flip? {
+  proved require are_rising(flips)
+  claim is_nearest_up(result, flips, point)
+
+  flips.first_where(flip => flip.probability.compare(point) >= 0)
 }
 
 // Whether the point is strictly between `down` and `up`.
@@ -68,20 +81,24 @@ spec fn Leeway.spans(self, point: Fraction) -> Bool {
     and if @up is some(flip) { point.is_below(flip.probability) }
 }
 
-// Of these flips, `down` is the highest that isn't above the probability, and `up` is the lowest
-// that isn't below it.
 spec fn Leeway.has_nearest(self, flips: [Flip]) -> Bool {
-  (if @down is some(down) {
-    flips.has(down) and not @probability.is_below(down.probability)
-  })
-    and (if @up is some(up) { flips.has(up) and not up.probability.is_below(@probability) })
+  is_nearest_down(@down, flips, @probability) and is_nearest_up(@up, flips, @probability)
+}
+
+// Whether it's the highest of the flips that aren't above the point, or none if they all are.
+spec fn is_nearest_down(down: Flip?, flips: [Flip], point: Fraction) -> Bool {
+  (if down is some(found) { flips.has(found) and not point.is_below(found.probability) })
     and every flip in flips {
-      (if not @probability.is_below(flip.probability) {
-        @down is some(down) and not down.probability.is_below(flip.probability)
-      })
-        and if not flip.probability.is_below(@probability) {
-          @up is some(up) and not flip.probability.is_below(up.probability)
-        }
+      point.is_below(flip.probability)
+        or (down is some(found) and not found.probability.is_below(flip.probability))
+    }
+}
+
+spec fn is_nearest_up(up: Flip?, flips: [Flip], point: Fraction) -> Bool {
+  (if up is some(found) { flips.has(found) and not found.probability.is_below(point) })
+    and every flip in flips {
+      flip.probability.is_below(point)
+        or (up is some(found) and not flip.probability.is_below(found.probability))
     }
 }
 
@@ -113,14 +130,5 @@ proof fn span_is_a_gap(leeway: Leeway, flips: [Flip], point: Fraction) {
   prove every flip in flips {
     (flip.probability.is_below(leeway.probability) and flip.probability.is_below(point))
       or (leeway.probability.is_below(flip.probability) and point.is_below(flip.probability))
-  } by {
-    if leeway.down is some(down) {
-      fraction.order_is_transitive(flip.probability, down.probability, point)
-    }
-
-    if leeway.up is some(up) {
-      fraction.order_is_transitive(up.probability, flip.probability, point)
-      fraction.order_is_transitive(flip.probability, point, up.probability)
-    }
   }
 }

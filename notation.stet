@@ -95,7 +95,6 @@ fn significant(written: decimal.Written) -> (Text, Int) {
   if found.0.is_empty() {
     proof zeros_around(all, 0, 0)
   } else {
-    prove all[end - found.0.size..end] == found.0.bytes
     proof zeros_around(all, end - found.0.size, end)
   }
 

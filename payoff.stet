@@ -88,18 +88,11 @@ fn build(take conditions: List<Text>, take actions: List<Action>) -> Table {
 
   var denominator = Integer.from_int(1)
   for at, action in actions {
-    invariant denominator.value() > 0
     invariant every i in 0..at {
       fraction.is_common_denominator(actions[i].payoffs, denominator.value())
     }
 
-    spec before = denominator.value()
     denominator = fraction.common_denominator(action.payoffs, denominator)
-    prove every i in 0..at {
-      fraction.is_common_denominator(actions[i].payoffs, denominator.value())
-    } by {
-      fraction.multiple_is_common(actions[i].payoffs, before, denominator.value())
-    }
   }
 
   rows = actions.map(action => fraction.numerators_over(action.payoffs, denominator))

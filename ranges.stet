@@ -38,9 +38,7 @@ pub fn Ranges.new(bounds: [Bounds]) -> Ranges fails OddsError {
   }
 
   (given_lows, given_highs) = (bounds.map(each => each.low), bounds.map(each => each.high))
-  for_highs = fraction.common_denominator(given_highs)
-  total = fraction.common_denominator(given_lows, copy for_highs)
-  proof fraction.multiple_is_common(given_highs, for_highs.value(), total.value())
+  total = fraction.common_denominator(given_lows, fraction.common_denominator(given_highs))
   lows = fraction.numerators_over(given_lows, total)
   highs = fraction.numerators_over(given_highs, total)
   prove every j, each in bounds { 0 <= lows[j].value() <= highs[j].value() } by {

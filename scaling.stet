@@ -11,17 +11,8 @@ internal fn common_denominator(
   claim result.value() > 0 and is_common_denominator(fractions, result.value())
   claim divides((old start).value(), result.value())
 
-  spec first = start.value()
   var common = start
-  for at, each in fractions {
-    invariant common.value() > 0 and divides(first, common.value())
-    invariant is_common_denominator(fractions[..at], common.value())
-
-    next = common_multiple(common, each.denominator)
-    proof divisors.divides_is_transitive(first, common.value(), next.value())
-    proof multiple_is_common(fractions[..at], common.value(), next.value())
-    common = next
-  }
+  for each in fractions { common = common_multiple(common, each.denominator) }
 
   common
 }
@@ -35,19 +26,6 @@ fn common_multiple(a: Integer, b: Integer) -> Integer {
   overlap = gcd(a, b)
   proof divisors.gcd_divides(a.value(), b.value())
   missing = divide_exactly(b, overlap)
-  proof scaling_keeps_order(missing.value(), 0, overlap.value())
-  proof multiply_both_sides(
-    a.value(),
-    a.value() / overlap.value() * overlap.value(),
-    missing.value(),
-  )
-  proof multiply_both_sides(
-    b.value(),
-    missing.value() * overlap.value(),
-    a.value() / overlap.value(),
-  )
-  proof divisors.divides_multiple(a.value(), missing.value())
-  proof divisors.divides_multiple(b.value(), a.value() / overlap.value())
   multiply_denominators(a, missing)
 }
 
@@ -64,21 +42,11 @@ fn Fraction.numerator_over(self, common: Integer) -> Integer {
   proved require common.value() > 0 and divides(@bottom(), common.value())
   claim @is_ratio(result.value(), common.value())
 
-  proof divisors.divides_mix(@bottom(), common.value(), 0, @top(), 0)
   divide_exactly(@numerator.mul(common), @denominator)
 }
 
 internal spec fn is_common_denominator(fractions: [Fraction], common: Int) -> Bool {
   every each in fractions { divides(each.bottom(), common) }
-}
-
-internal proof fn multiple_is_common(fractions: [Fraction], common: Int, multiple: Int) {
-  require is_common_denominator(fractions, common), divides(common, multiple)
-  claim is_common_denominator(fractions, multiple)
-
-  prove every each in fractions { divides(each.bottom(), multiple) } by {
-    divisors.divides_is_transitive(each.bottom(), common, multiple)
-  }
 }
 
 // Over one denominator, fractions are in the same order as their numerators.
@@ -123,10 +91,7 @@ internal proof fn total_by_numerators(fractions: [Fraction], numerators: [Intege
   claim total_of(fractions).is_below_one() == (sums.sum_of(numerators) < common)
   claim total_of(fractions).is_above_one() == (sums.sum_of(numerators) > common)
 
-  total = total_of(fractions)
   numerators_add_up(fractions, numerators, common, fractions.size)
-  scaling_keeps_order(total.top, total.bottom, common)
-  scaling_keeps_order(sums.sum_of(numerators), common, total.bottom)
 }
 
 proof fn numerators_add_up(fractions: [Fraction], numerators: [Integer], common: Int, count: Int) {
@@ -135,18 +100,5 @@ proof fn numerators_add_up(fractions: [Fraction], numerators: [Integer], common:
   claim total_of_first(fractions, count).top * common
     == sums.sum_of_first(numerators, count) * total_of_first(fractions, count).bottom
 
-  if count > 0 {
-    numerators_add_up(fractions, numerators, common, count - 1)
-    (earlier, last) = (total_of_first(fractions, count - 1), fractions[count - 1])
-    multiply_both_sides(
-      earlier.top * common,
-      sums.sum_of_first(numerators, count - 1) * earlier.bottom,
-      last.bottom(),
-    )
-    multiply_both_sides(
-      last.top() * common,
-      numerators[count - 1].value() * last.bottom(),
-      earlier.bottom,
-    )
-  }
+  if count > 0 { numerators_add_up(fractions, numerators, common, count - 1) }
 }

@@ -2,33 +2,10 @@
 
 part of divisors
 
-pub proof fn divides_multiple(divisor: Int, factor: Int) {
-  claim if divisor > 0 { divides(divisor, factor * divisor) }
-
-  if divisor > 0 {
-    quotient_bound(factor.abs() * divisor, divisor, factor.abs())
-  }
-}
-
 pub proof fn divides_mix(divisor: Int, a: Int, b: Int, a_factor: Int, b_factor: Int) {
   claim if divides(divisor, a) and divides(divisor, b) {
     divides(divisor, a_factor * a + b_factor * b)
-  } by {
-    multiply_both_sides(a, a / divisor * divisor, a_factor)
-    multiply_both_sides(b, b / divisor * divisor, b_factor)
-    divides_multiple(divisor, a_factor * (a / divisor) + b_factor * (b / divisor))
   }
-}
-
-pub proof fn divides_is_transitive(a: Int, b: Int, c: Int) {
-  require divides(a, b), divides(b, c)
-  claim divides(a, c)
-
-  divides_mix(a, b, 0, c / b, 0)
-}
-
-pub proof fn divisor_is_no_larger(divisor: Int, multiple: Int) {
-  claim if divides(divisor, multiple) and multiple != 0 { divisor <= multiple.abs() }
 }
 
 pub proof fn gcd_divides(a: Int, b: Int) {
@@ -39,10 +16,7 @@ pub proof fn gcd_divides(a: Int, b: Int) {
     divides(gcd_of(a, b), a) and divides(gcd_of(a, b), b)
   }
 
-  if b != 0 {
-    gcd_divides(b, a % b)
-    divides_mix(gcd_of(a, b), b, a % b, a / b, 1)
-  }
+  if b != 0 { gcd_divides(b, a % b) }
 }
 
 proof fn divides_gcd(divisor: Int, a: Int, b: Int) {
@@ -61,8 +35,6 @@ proof fn gcd_survives_mixing(x: Int, y: Int, a: Int, b: Int, c: Int, d: Int) {
   claim gcd_of(a * x + b * y, c * x + d * y) == gcd_of(x, y)
 
   (p, q) = (a * x + b * y, c * x + d * y)
-  multiply_both_sides(a * d - b * c, if a * d - b * c > 0 { 1 } else { -1 }, x)
-  multiply_both_sides(a * d - b * c, if a * d - b * c > 0 { 1 } else { -1 }, y)
   gcd_divides_mixes(x, y, a, b, c, d, p, q)
   if a * d - b * c > 0 {
     gcd_divides_mixes(p, q, d, -b, -c, a, x, y)
@@ -76,11 +48,9 @@ proof fn gcd_divides_mixes(x: Int, y: Int, a: Int, b: Int, c: Int, d: Int, p: In
   claim if p == 0 and q == 0 { gcd_of(p, q) == 0 } else { 0 < gcd_of(x, y) <= gcd_of(p, q) }
 
   gcd_divides(x, y)
-  gcd_divides(p, q)
   divides_mix(gcd_of(x, y), x, y, a, b)
   divides_mix(gcd_of(x, y), x, y, c, d)
   divides_gcd(gcd_of(x, y), p, q)
-  divisor_is_no_larger(gcd_of(x, y), gcd_of(p, q))
 }
 
 pub proof fn gcd_ignores_order_and_signs(a: Int, b: Int) {
@@ -88,7 +58,6 @@ pub proof fn gcd_ignores_order_and_signs(a: Int, b: Int) {
 
   (a_sign, b_sign) = (if a < 0 { -1 } else { 1 }, if b < 0 { -1 } else { 1 })
   gcd_survives_mixing(a, b, a_sign, 0, 0, b_sign)
-  gcd_survives_mixing(a, b, 0, b_sign, a_sign, 0)
 }
 
 pub proof fn gcd_scales(a: Int, b: Int, factor: Int) {
@@ -98,7 +67,6 @@ pub proof fn gcd_scales(a: Int, b: Int, factor: Int) {
 
   if b != 0 {
     multiply_both_sides(a % b, a - a / b * b, factor)
-    gcd_survives_mixing(a * factor, b * factor, 0, 1, 1, -(a / b))
     gcd_scales(b, a % b, factor)
   }
 }

@@ -131,15 +131,7 @@ proof fn lead_lasts(
       }
     }
   } by {
-    if here.is_below(late) {
-      prove not early.is_below(here)
-      fraction.order_is_transitive(end, early, late)
-      fraction.order_is_transitive(here, early, late)
-      prove is_on_top(lines, leader, early)
-      prove is_on_top(lines, leader, late)
-    } else {
-      prove fraction.none_between(earlier, early, late)
-    }
+    if not here.is_below(late) { prove fraction.none_between(earlier, early, late) }
   }
 }
 

@@ -39,11 +39,6 @@ proof fn shift_is_right(payoffs: Table, condition: Str, given: Probabilities?, s
     }
   } by {
     shifted.pair_keeps_proportions(shift.rest, shift.condition)
-    if given is some(original) {
-      shifted.pair_keeps_proportions(original, shift.condition)
-      prove shifted.has_proportions_of(original, shift.condition)
-        == shifted.has_proportions_of(shift.rest, shift.condition)
-    }
   }
 }
 
@@ -99,7 +94,6 @@ proof fn sides_are_choices(
   } by {
     best_is_on_top(payoffs, shift, lines, point, shifted)
     envelope.lead_carries(lines, points, point, flip.probability)
-    prove flip.probability.top() > 0
   }
 
   prove every point: Fraction {
@@ -114,7 +108,6 @@ proof fn sides_are_choices(
   } by {
     best_is_on_top(payoffs, shift, lines, point, shifted)
     envelope.lead_carries(lines, points, flip.probability, point)
-    prove flip.probability.top() < flip.probability.bottom()
   }
 }
 

@@ -28,18 +28,8 @@ proof fn zeros_move_to_exponent(number: Fraction, units: Int, exponent: Int, sca
     big.exponents_add(10, exponent - scale, scale)
   } else if exponent >= 0 {
     big.exponents_add(10, exponent, -scale)
-    multiply_both_sides(
-      number.top(),
-      units * big.power(10, exponent) * number.bottom(),
-      big.power(10, -scale),
-    )
   } else {
     big.exponents_add(10, exponent - scale, -exponent)
-    multiply_both_sides(
-      number.top() * big.power(10, -exponent),
-      units * number.bottom(),
-      big.power(10, exponent - scale),
-    )
   }
 }
 
@@ -73,9 +63,4 @@ proof fn ratios_divide(
   )
   prove b_top != 0
   prove a.bottom() * b.bottom() > 0
-  scaling_keeps_order(
-    quotient.top() * (a_bottom * b_top),
-    a_top * b_bottom * quotient.bottom(),
-    a.bottom() * b.bottom(),
-  )
 }

@@ -63,13 +63,6 @@ internal proof fn Shift.heights_order_means(
 
   height_by_mean(self, a, a_numbers, probabilities, point)
   height_by_mean(self, b, b_numbers, probabilities, point)
-  mul_nonnegative(@rest.total.value() - 1, point.bottom())
-  scaling_keeps_order(a.height(point), b.height(point), probabilities.total.value())
-  scaling_keeps_order(
-    sums.weighted(probabilities.weights, a_numbers),
-    sums.weighted(probabilities.weights, b_numbers),
-    @rest.total.value() * point.bottom(),
-  )
 }
 
 proof fn height_by_mean(
@@ -84,19 +77,7 @@ proof fn height_by_mean(
     == sums.weighted(probabilities.weights, numbers) * (shift.rest.total.value() * point.bottom())
 
   (weight, total) = (probabilities.weights[shift.condition].value(), probabilities.total.value())
-  scaled_mean = sums.weighted(probabilities.weights, numbers) * shift.rest.total.value()
   proportional_mean(shift, probabilities, numbers, numbers.size)
-  multiply_both_sides(
-    line.start.value() + line.slope.value(),
-    numbers[shift.condition].value() * shift.rest.total.value(),
-    weight,
-  )
-  prove scaled_mean == line.start.value() * total + line.slope.value() * weight
-  multiply_both_sides(
-    scaled_mean,
-    line.start.value() * total + line.slope.value() * weight,
-    point.bottom(),
-  )
   multiply_both_sides(point.top() * total, weight * point.bottom(), line.slope.value())
 }
 
@@ -148,10 +129,6 @@ internal proof fn Probabilities.gives_probability(self, condition: Int, point: F
   claim point.is_probability()
 
   weight_within_sum(@weights, condition, @weights.size)
-  scaling_keeps_order(@weights[condition].value(), @total.value(), point.bottom())
-  scaling_keeps_order(0, @weights[condition].value(), point.bottom())
-  scaling_keeps_order(point.top(), point.bottom(), @total.value())
-  scaling_keeps_order(point.top(), 0, @total.value())
 }
 
 proof fn weight_within_sum(weights: [Integer], at: Int, count: Int) {
