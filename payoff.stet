@@ -25,7 +25,11 @@ pub type OddsError = odds.OddsError
 // An action has a payoff for each condition. Higher is better, so a cost is negative.
 pub data Action { name: Text, payoffs: List<Fraction> }
 
-pub fn Action.new(name: Str, take payoffs: List<Fraction>) -> Action { Action { name, payoffs } }
+pub fn Action.new(name: Str, take payoffs: List<Fraction>) -> Action {
+  claim result.name == name and result.payoffs == old payoffs
+
+  Action { name, payoffs }
+}
 
 pub type TableError =
   | no_conditions

@@ -5,7 +5,11 @@ part of odds
 // The lowest and the highest probability that a condition may have.
 pub data Bounds { low: Fraction, high: Fraction }
 
-pub fn Bounds.new(take low: Fraction, take high: Fraction) -> Bounds { Bounds { low, high } }
+pub fn Bounds.new(take low: Fraction, take high: Fraction) -> Bounds {
+  claim result.low == old low and result.high == old high
+
+  Bounds { low, high }
+}
 
 // A range for each condition, in the order of a table's conditions. They allow any probabilities
 // that are within the ranges and add up to 1.
