@@ -34,6 +34,13 @@ fn main() {
     weak: side,
     flips: side - 1,
   })
+
+  // The same near the limit of an Int, so that the flips have to be reduced as large numbers.
+  run(
+    "steep curve",
+    (i, j) => drawn[i * side + j] - (if j == 0 { i } else { side - i }).pow(2) * 9_000_000_000_000,
+    Counts { strict: side, weak: side, flips: side - 1 },
+  )
 }
 
 // How many actions each kind of removal keeps, and how many flips the first condition has.
