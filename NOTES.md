@@ -18,8 +18,10 @@
 4. Removing dominated actions removes just those, and never leaves me with none.
 5. At a reported flipping point, the actions on its two sides have exactly equal expected payoffs,
    and no action does better there.
-6. No flipping point is missed.
+6. No flipping point is missed, so my choice holds all through its leeway.
 7. Probabilities that don't add up to 1, and ranges that can't, are refused and never adjusted.
+   Valid ones are always accepted.
+8. No input makes a call panic or run forever.
 
 ## Other rules
 - Worst case and least regret count every condition, however unlikely. To leave one out, use a

@@ -50,7 +50,7 @@ With exact probabilities, the least expected regret picks the same actions as ex
 |-|-|
 | `Table(conditions, actions)` | Fails if either list is empty or repeats a name, or an action has the wrong number of payoffs. |
 | `Probabilities(fractions)` | Fails unless each is from 0 to 1 and they add up to exactly 1. So write `1/3`, and not `0.333`. |
-| `Ranges([Bounds(low, high), …])` | Fails unless some probabilities within the ranges add up to 1. |
+| `Ranges([Bounds(low, high), …])` | Fails unless each has 0 ≤ low ≤ high ≤ 1, and some probabilities within them add up to 1. |
 | `choose(criterion)` | Returns the best `actions`, in the table's order, and their `score`. |
 | `scores(criterion)` | Returns every action's score. For a regret, lower is better. |
 | `regrets()` | Returns every action's regret under every condition. |
@@ -65,30 +65,48 @@ As one condition's probability moves, the others keep their proportions. With ju
 `max_digits`. There are also `Fraction.from_int`, `Fraction.of(1, 3)` and `Fraction.of_big`. A
 fraction has `==`, `compare`, `add`, `sub`, `mul`, `div`, `to_fixed` and `to_float`.
 
-Each call takes under a second on 1,000 actions by 1,000 conditions, with payoffs in cents. A table
-keeps its payoffs over one denominator, so thousands of large, unrelated denominators cost much more
-time and memory.
+Each call takes under a second on 1,000 actions by 1,000 conditions, with payoffs in cents that fit
+in an Int. bench/main.stet times them on awkward tables, where the slowest took about 0.3 seconds.
+Beyond an Int, `without_dominated` can take a few seconds. A table keeps its payoffs over one
+denominator, so thousands of large, unrelated denominators cost much more time and memory.
 
 ## What's proved
-These hold for every call that returns, on tables and numbers of any size.
-- Arithmetic and comparisons of fractions are exact.
-- Under each criterion, the scores are exact, and `choose` returns every action with the best score
+These hold on tables and numbers of any size.
+- **No call panics or runs forever.** A call can still run out of memory.
+- **Fractions.** Arithmetic and comparisons are exact. Fractions are in their lowest terms, so two
+  are `==` just if they have the same value. When `parse` accepts a number, it returns the exact
+  value of the digits and exponents that it found. Finding those in the text is only tested.
+- **Input.** `Table`, `Probabilities` and `Ranges` accept just what the table of calls says, and keep
+  it as given. `choose` and `scores` refuse only odds for another number of conditions. `flips` and
+  `leeway` refuse only those, an unknown condition, a table's only condition, and a shift among
+  three or more conditions where the others have no probabilities, or only zeros.
+- **Choosing.** Regrets and scores are exact, and `choose` returns every action with the best score
   and no other. For ranges, some allowed probabilities give the score, and none give a worse one.
-- An action that's worse than another under every condition is never picked.
-- `without_dominated` keeps exactly the actions that aren't dominated, and there's always one.
-- At each flip, two or more actions tie with exactly the reported expected payoff, and none does
-  better. The actions below and above it are among those.
-- `flips` is in rising order, and has every probability at which two actions tie for best, unless
-  those two tie at every probability.
-- Probabilities that are accepted are kept as given, and add up to 1. Ranges that are accepted are
-  kept as given, and allow such probabilities.
+  An action that's worse than another under every condition is never picked.
+- **Removing.** `without_dominated` keeps exactly the actions that aren't dominated, and there's
+  always one.
+- **Flips.** At each flip, the `tied` actions, of which there are two or more, have exactly the
+  reported expected payoff, and every other has less. The actions `below` and `above` are some of
+  those, but not all, and are exactly the choice all the way to the next flip on that side, or else
+  to 0 or 1. A side is empty only below 0 or above 1. The flips are in rising order, and the choice
+  changes nowhere else.
+- **Leeway.** It gives the current choice and probability, and the nearest flip on each side, if
+  there is one. The same actions are picked at every probability strictly between `down` and `up`.
+- **Order.** Every list of actions has each at most once, in the table's order.
 
-The proofs rely on the claims of Stet's `big` package. Its greatest common divisor isn't proved, so
-each division by one is checked for a remainder on every call.
+The proofs take the claims of Stet's `big` package and standard library as given. `stet prove` also
+reports that it assumes some unproved library code works as its authors say. `stet add` checks the
+proof that nothing panics, which can take half a minute. It still counts the calls of `panic` and
+two loops, though the claims rule those out.
 
 ## What's only tested
-- Which of the tied actions a flip lists as below and above, and that `leeway` gives the current
-  choice and the nearest flips. These and the five criteria are compared with a plain model.
-- That valid probabilities and ranges are accepted, which shifts are refused, and that actions stay
-  in the table's order.
-- Reading and printing numbers, and that fractions are in their lowest terms, which `==` relies on.
+- Which texts `parse` and `parse_all` accept, and how they split one into a sign, digits, an
+  exponent and a divisor.
+- Printing a fraction, `to_fixed` and `to_float`.
+- Which error a refusal gives, and its message.
+- That least expected regret picks as expected value does when the probabilities are exact, and that
+  removing dominated actions changes no best score.
+- Speed, by test/large.sh. Memory use isn't tested.
+
+The criteria, removal, flips and leeway are also compared with a plain model, on generated tables of
+up to 7 conditions whose numbers have up to 130 bits and unrelated denominators.
