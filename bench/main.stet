@@ -41,6 +41,29 @@ fn main() {
     (i, j) => drawn[i * side + j] - (if j == 0 { i } else { side - i }).pow(2) * 9_000_000_000_000,
     Counts { strict: side, weak: side, flips: side - 1 },
   )
+
+  Console.print("stock")
+  shop = Table(
+    List.filled_by(side, j => "c{j}"),
+    List.filled_by(side, i => Action("a{i}", List.filled_by(side, j => ratio(profit(i, j), 100)))),
+  )
+
+  demand = Probabilities(binomial())
+  time("flips", 2s, () => shop.flips("c0", demand).size == 703)
+}
+
+// A shop buys its stock at $4.99 each, and sells what's in demand at $12.50.
+fn profit(stock: Int, demand: Int) -> Int { min(stock, demand) * 1250 - stock * 499 }
+
+// The chance of each number of sales, if 999 customers each buy with a chance of 70%.
+fn binomial() -> List<Fraction> {
+  var chances: List<Fraction> = [Fraction.from_int(1)]
+  for _ in 1..side { chances[0] = chances[0].mul(ratio(3, 10)) }
+  for sales in 1..side {
+    chances.push(chances[sales - 1].mul(ratio((side - sales) * 7, sales * 3)))
+  }
+
+  chances
 }
 
 // How many actions each kind of removal keeps, and how many flips the first condition has.
