@@ -1,55 +1,134 @@
-// Times each call on tables of 1,000 actions by 1,000 conditions, with payoffs in cents, and checks
-// the answers. The tables are shaped to give the calls as much work as they can.
+// Times each call on tables of 1,000 actions by 1,000 conditions, with payoffs in cents and odds of
+// up to 1,000 digits, and times flips among 100,000 actions. The tables are shaped to give the
+// calls as much work as they can.
 
-import payoff { Action, Bounds, Criterion, Dominance, Fraction, Probabilities, Ranges, Table }
+import big { Nat }
+import payoff { Action, Bounds, Criterion, Fraction, Probabilities, Ranges, Table }
 import random
 
 const side = 1000
+const tall = 100_000
 
 data Wrong { what: Text }
 
 fn main() {
   var rng = random.new(1)
   drawn = List.filled_by(side * side, _ => rng.below(2_000_000) - 1_000_000)
-  run("random", (i, j) => drawn[i * side + j], Counts { strict: side, weak: side, flips: 4 })
+  all_odds: List<Odds> = [
+    Odds { title: "even", chances: List.filled(side, ratio(1, side)) },
+    Odds { title: "binomial", chances: binomial() },
+    Odds { title: "drawn", chances: long_chances(edit rng) },
+  ]
+
+  run("random", (i, j) => drawn[i * side + j], all_odds, Counts {
+    strict: side,
+    weak: side,
+    flips: [4, 4, 5],
+  })
 
   // Only the last condition shows whether one action dominates another.
-  run("last differs", (i, j) => if j == side - 1 { -i } else { i }, Counts {
+  run("last differs", (i, j) => if j == side - 1 { -i } else { i }, all_odds, Counts {
     strict: side,
     weak: side,
-    flips: 0,
+    flips: [0, 0, 0],
   })
 
-  run("last ties", (i, j) => if j == side - 1 { 0 } else { i }, Counts {
+  run("last ties", (i, j) => if j == side - 1 { 0 } else { i }, all_odds, Counts {
     strict: side,
     weak: 1,
-    flips: 0,
+    flips: [0, 0, 0],
   })
 
-  run("all equal", (_, _) => 7, Counts { strict: side, weak: side, flips: 0 })
+  run("all equal", (_, _) => 7, all_odds, Counts { strict: side, weak: side, flips: [0, 0, 0] })
 
   // Every action is the best somewhere, and each is nearer to the first flip than the one before.
-  run("curve", (i, j) => if j == 0 { -i * i } else { -(side - i) * (side - i) }, Counts {
-    strict: side,
-    weak: side,
-    flips: side - 1,
-  })
+  always_flips = Counts { strict: side, weak: side, flips: [side - 1; 3] }
+  run("curve", (i, j) => -(if j == 0 { i } else { side - i }).pow(2), all_odds, always_flips)
 
   // The same near the limit of an Int, so that the flips have to be reduced as large numbers.
   run(
     "steep curve",
     (i, j) => drawn[i * side + j] - (if j == 0 { i } else { side - i }).pow(2) * 9_000_000_000_000,
-    Counts { strict: side, weak: side, flips: side - 1 },
+    all_odds,
+    always_flips,
   )
 
-  Console.print("stock")
-  shop = Table(
-    List.filled_by(side, j => "c{j}"),
-    List.filled_by(side, i => Action("a{i}", List.filled_by(side, j => ratio(profit(i, j), 100)))),
-  )
+  run("stock", profit, all_odds, Counts { strict: side, weak: side, flips: [601, 703, 598] })
 
-  demand = Probabilities(binomial())
-  time("flips", 2s, () => shop.flips("c0", demand).size == 703)
+  run_tall("tall curve", i => (-i * i, -(tall - i) * (tall - i)), tall - 1)
+  run_tall("tall twins", i => (-(i / 2).pow(2), -(tall - i / 2).pow(2)), tall / 2 - 1)
+  run_tall("all tie at one point", i => (i, -i), 1)
+}
+
+data Odds { title: Text, chances: List<Fraction> }
+
+// How many actions each kind of removal keeps, and how many flips the first condition has under
+// each of the odds.
+data Counts { strict: Size, weak: Size, flips: [Size; 3] }
+
+fn run(title: Str, cents: fn(Int, Int) -> Int, all_odds: [Odds], expected: Counts) {
+  Console.print(title)
+  actions =
+    List.filled_by(side, i => Action("a{i}", List.filled_by(side, j => ratio(cents(i, j), 100))))
+
+  start = Clock.monotonic()
+  payoffs = Table(List.filled_by(side, j => "c{j}"), actions)
+  building = Clock.monotonic() - start
+  Console.print("  Table: {building.ms()} ms")
+
+  // README.md promises a second. A machine that's slow to build the table gets longer.
+  limit = max(1s, building * 10)
+  time("worst case", limit, () => not payoffs.choose(:worst_case).actions.is_empty())
+  time("least regret", limit, () => not payoffs.choose(:least_regret).actions.is_empty())
+  time("regrets", limit, () => payoffs.regrets().size == side)
+  time("strict", limit, () => payoffs.without_dominated(:strict).actions.size == expected.strict)
+  time("weak", limit, () => payoffs.without_dominated(:weak).actions.size == expected.weak)
+  for at, odds in all_odds { run_with_odds(payoffs, odds, limit, expected.flips[at]) }
+}
+
+fn run_with_odds(payoffs: Table, odds: Odds, limit: Duration, flips: Size) {
+  exact = Probabilities(odds.chances)
+
+  // There's little to spare in these, so the worst odds within them involve nearly every condition.
+  ranges =
+    Ranges(odds.chances.map(chance => Bounds(ratio(0, 1), chance.mul(ratio(side, side - 1)))))
+
+  criteria: List<(Text, Criterion)> = [
+    ("expected value", :expected_value(exact)),
+    ("worst expected value", :worst_expected_value(ranges)),
+    ("least expected regret", :least_expected_regret(ranges)),
+  ]
+
+  for (name, criterion) in criteria {
+    time("{name}, {odds.title}", limit, () => not payoffs.choose(criterion).actions.is_empty())
+  }
+
+  time("flips, {odds.title}", limit, () => payoffs.flips("c0", exact).size == flips)
+  time(
+    "leeway, {odds.title}",
+    limit,
+    () => payoffs.leeway("c0", exact).probability == odds.chances[0],
+  )
+}
+
+// The table has two conditions, and its actions come in rising, falling and shuffled order.
+fn run_tall(title: Str, cents: fn(Int) -> (Int, Int), flips: Size) {
+  Console.print(title)
+  rising = List.filled_by(tall, i => {
+    (first, second) = cents(i)
+    Action("a{i}", [ratio(first, 100), ratio(second, 100)])
+  })
+
+  var shuffled = copy rising, rng = random.new(2)
+  rng.shuffle(edit shuffled)
+  odds = Probabilities([ratio(1, 3), ratio(2, 3)])
+  for actions in [rising, rising.reversed(), shuffled] {
+    payoffs = Table(["c0", "c1"], actions)
+
+    // Work that grew with the square of the actions would take minutes.
+    time("flips", 5s, () => payoffs.flips("c0").size == flips)
+    time("leeway", 5s, () => payoffs.leeway("c0", odds).probability == ratio(1, 3))
+  }
 }
 
 // A shop buys its stock at $4.99 each, and sells what's in demand at $12.50.
@@ -66,40 +145,17 @@ fn binomial() -> List<Fraction> {
   chances
 }
 
-// How many actions each kind of removal keeps, and how many flips the first condition has.
-data Counts { strict: Size, weak: Size, flips: Size }
+// Random shares of a whole that has nearly 1,000 digits.
+fn long_chances(edit rng: random.Rng) -> List<Fraction> {
+  shares = List.filled_by(
+    side,
+    _ => Nat.from_bytes(List.filled_by(414, _ => u8(rng.below(256)))).to_integer(),
+  )
 
-fn run(title: Str, cents: fn(Int, Int) -> Int, expected: Counts) {
-  Console.print(title)
-  actions =
-    List.filled_by(side, i => Action("a{i}", List.filled_by(side, j => ratio(cents(i, j), 100))))
+  var whole = big.Integer.from_int(0)
+  for share in shares { whole = whole.add(share) }
 
-  start = Clock.monotonic()
-  payoffs = Table(List.filled_by(side, j => "c{j}"), actions)
-  building = Clock.monotonic() - start
-  Console.print("  Table: {building.ms()} ms")
-
-  // README.md promises a second. A machine that's slow to build the table gets longer.
-  limit = max(1s, building * 10)
-  odds = Probabilities(List.filled(side, ratio(1, side)))
-  ranges = Ranges(List.filled(side, Bounds(ratio(0, 1), ratio(1, side - 1))))
-  criteria: List<(Text, Criterion)> = [
-    ("expected value", :expected_value(odds)),
-    ("worst case", :worst_case),
-    ("least regret", :least_regret),
-    ("worst expected value", :worst_expected_value(ranges)),
-    ("least expected regret", :least_expected_regret(ranges)),
-  ]
-
-  for (name, criterion) in criteria {
-    time(name, limit, () => not payoffs.choose(criterion).actions.is_empty())
-  }
-
-  time("regrets", limit, () => payoffs.regrets().size == side)
-  time("strict", limit, () => payoffs.without_dominated(:strict).actions.size == expected.strict)
-  time("weak", limit, () => payoffs.without_dominated(:weak).actions.size == expected.weak)
-  time("flips", limit, () => payoffs.flips("c0", odds).size == expected.flips)
-  time("leeway", limit, () => payoffs.leeway("c0", odds).probability == ratio(1, side))
+  shares.map(share => Fraction.of_big(share, whole) else panic("the benchmark divides by 0"))
 }
 
 // A slow call is tried again, since the machine may only have been busy.
