@@ -66,10 +66,8 @@ pub fn Table.choose(self, criterion: Criterion) -> Choice fails OddsMismatch {
     worse_has_less_merit(self, criterion, i, k, merits[i].value(), merits[k].value())
   }
 
-  Choice {
-    actions: @names_where(merits.map(merit => merit.compare(best) == 0)),
-    score: @score(criterion, best),
-  }
+  winners = List.filled_by(merits.size, i => i).filter(i => merits[i].compare(best) == 0)
+  Choice { actions: @names_at(winners), score: @score(criterion, best) }
 }
 
 // Returns each action's score by the criterion, in the table's order. That's a payoff, or for a
@@ -137,19 +135,12 @@ fn Table.check_odds(self, count: Size) fails OddsMismatch {
   }
 }
 
-fn Table.names_where(self, is_wanted: [Bool]) -> List<Text> {
-  require is_wanted.size == @actions.size
-  claim every i, action in @actions { result.has(action.name) == is_wanted[i] }
+fn Table.names_at(self, positions: [Int]) -> List<Text> {
+  proved require envelope.are_positions(positions, @actions.size)
+  claim every i, action in @actions { result.has(action.name) == positions.has(i) }
   claim @is_selection(result)
 
-  var names = List<Text>()
-  for at, action in @actions {
-    invariant every i, each in @actions { names.has(each.name) == (i < at and is_wanted[i]) }
-
-    if is_wanted[at] { names.push(action.name) }
-  }
-
-  names
+  positions.map(i => @actions[i].name)
 }
 
 // The names are those of some actions, once each and in the table's order.

@@ -4,7 +4,7 @@ import big { Integer }
 import ./fraction { Fraction }
 import ./sums
 
-part proofs/envelope
+part stretches, proofs/envelope, proofs/stretches
 
 pub data Line { start: Integer, slope: Integer }
 
@@ -48,14 +48,14 @@ pub spec fn has_one_leader(lines: [Line], early: Fraction, late: Fraction) -> Bo
   }
 }
 
-// From 0 up to `end`, the lead only changes at these points.
-pub spec fn changes_only_at(lines: [Line], points: [Fraction], end: Fraction) -> Bool {
+// From 0 to 1, the lead only changes at these points.
+pub spec fn changes_only_at(lines: [Line], points: [Fraction]) -> Bool {
   opaque
   every early: Fraction {
     every late: Fraction {
-      if early.top() >= 0
+      if early.is_probability()
+          and late.is_probability()
           and early.is_below(late)
-          and not end.is_below(late)
           and fraction.none_between(points, early, late) {
         has_one_leader(lines, early, late)
       }
@@ -64,137 +64,129 @@ pub spec fn changes_only_at(lines: [Line], points: [Fraction], end: Fraction) ->
 }
 
 pub spec fn has_every_turn(lines: [Line], points: [Fraction]) -> Bool {
-  changes_only_at(lines, points, Fraction.from_int(1)) and every point: Fraction {
+  changes_only_at(lines, points) and every point: Fraction {
     if point.is_probability() and is_turn(lines, point) { point.is_among(points) }
   }
 }
 
-// The lines that are highest at a point: how high, which they are, and where two of them are. The
-// flattest leads just before the point, and the steepest just after it.
-pub data Top { height: Integer, is_on_top: List<Bool>, flattest: Size, steepest: Size }
+// The positions of the lines that are highest at a point, in rising order. The flattest of them
+// leads just before the point, and the steepest just after it.
+pub data Top { point: Fraction, positions: List<Int>, flattest: Size, steepest: Size }
 
-pub spec fn Top.describes(self, lines: [Line], point: Fraction) -> Bool {
-  @is_on_top.size == lines.size
+pub spec fn Top.describes(self, lines: [Line]) -> Bool {
+  are_positions(@positions, lines.size)
+    and (every i, line in lines { @positions.has(i) == is_on_top(lines, line, @point) })
     and @flattest < lines.size
     and @steepest < lines.size
-    and @is_on_top[@flattest]
-    and @is_on_top[@steepest]
-    and every i, line in lines {
-      line.height(point) <= @height.value()
-        and @is_on_top[i] == (line.height(point) == @height.value())
-        and if @is_on_top[i] {
-          lines[@flattest].slope.value() <= line.slope.value() <= lines[@steepest].slope.value()
-        }
-    }
+    and leads_before(lines, lines[@flattest], @point)
+    and leads_after(lines, lines[@steepest], @point)
 }
 
-pub fn top_at(lines: [Line], point: Fraction) -> Top {
+// Whether these are some of the positions in a list of this size, in rising order.
+pub spec fn are_positions(positions: [Int], size: Int) -> Bool {
+  every k, position in positions {
+    0 <= position < size and every i in 0..k { positions[i] < position }
+  }
+}
+
+pub spec fn points_of(tops: [Top]) -> [Fraction] { tops.map(top => top.point) }
+
+// Returns the top at every turn from 0 to 1, in rising order.
+pub fn turns(lines: [Line]) -> List<Top> {
   require lines.size > 0
-  claim result.describes(lines, point)
-
-  heights = lines.map(line => line.height_at(point))
-  height = sums.highest(heights)
-  is_on_top = heights.map(each => each.compare(height) == 0)
-  first = is_on_top.find(true) else panic("some line is the highest")
-  var flattest: Size = first, steepest: Size = first
-  for at, line in lines {
-    invariant is_on_top[flattest] and is_on_top[steepest]
-
-    if not is_on_top[at] { continue }
-    if line.is_steeper_than(lines[steepest]) { steepest = at }
-    if lines[flattest].is_steeper_than(line) { flattest = at }
+  claim every top in result {
+    top.describes(lines) and top.point.is_probability() and is_turn(lines, top.point)
   }
 
-  Top { height, is_on_top, flattest, steepest }
-}
-
-// Returns every turn from 0 to 1, in rising order. It follows the leading line until a steeper one
-// catches up.
-pub fn turns(lines: [Line]) -> List<Fraction> {
-  require lines.size > 0
-  claim every point in result { point.is_probability() and is_turn(lines, point) }
-  claim every k in 1..result.size { result[k - 1].is_below(result[k]) }
-  claim has_every_turn(lines, result)
-
-  var found = List<Fraction>(), here = Fraction.from_int(0)
-  var top = top_at(lines, here)
-  loop {
-    invariant here.is_probability() and top.describes(lines, here)
-    invariant every point in found { point.is_probability() and is_turn(lines, point) }
-    invariant found.size == 0 or found[found.size - 1].is_below(here)
-
-    // Every turn before here has been found.
-    invariant every point: Fraction {
-      if point.is_probability() and point.is_below(here) and is_turn(lines, point) {
-        point.is_among(found)
-      }
-    }
-
-    // The walk stops only at turns, and the lead hasn't changed between its stops.
-    invariant here.top() == 0 or is_turn(lines, here)
-    invariant changes_only_at(lines, found, here)
-    decreases slope_limit(lines) - lines[top.steepest].slope.value()
-
-    leader = lines[top.steepest]
-    spec earlier = found
-    if leader.is_steeper_than(lines[top.flattest]) { found.push(copy here) }
-    prove every point: Fraction {
-      if point.is_probability() and not here.is_below(point) and is_turn(lines, point) {
-        point.is_among(found)
-      }
-    } by {
-      turn_is_at_top(lines, top, here, point)
-    }
-
-    next = first_catch_up(lines, leader)
-    prove every point: Fraction {
-      if point.is_probability() and here.is_below(point) and is_turn(lines, point) {
-        next is some(meeting) and not point.is_below(meeting)
-      }
-    } by {
-      no_turn_is_skipped(lines, top, here, next, point)
-    }
-
-    proof lead_lasts(lines, top, here, next, earlier, found)
-    meeting = next else return found
-    proof catch_up_is_later(lines, top, here, meeting)
-    prove is_turn(lines, meeting)
-    here = meeting
-    top = top_at(lines, here)
-  }
-}
-
-// Returns the first point, up to 1, at which a steeper line meets the leader.
-fn first_catch_up(lines: [Line], leader: Line) -> Fraction? {
-  claim is_first_catch_up(lines, leader, result)
-
-  var first = Fraction.from_int(1), is_found = false
-  for at, line in lines {
-    invariant is_first_catch_up(lines[..at], leader, if is_found { some(first) } else { none })
-    invariant is_found or first.top() == first.bottom() == 1
-
-    if not line.is_steeper_than(leader) { continue }
-    if line.height_at(first).compare(leader.height_at(first)) < 0 { continue }
-    meeting = fraction.reduce(leader.start.sub(line.start), line.slope.sub(leader.slope))
-    prove line.height(meeting) == leader.height(meeting)
-    prove not first.is_below(meeting)
-    proof fraction.order_is_transitive(first, Fraction.from_int(1), meeting)
-    prove every i in 0..at {
-      if leader.slope.value() < lines[i].slope.value() {
-        lines[i].height(meeting) <= leader.height(meeting)
-      }
-    } by {
-      steeper_gains(leader, lines[i], meeting, first)
-    }
-
-    first = meeting
-    is_found = true
+  claim every k in 0..result.size {
+    every i in 0..k { result[i].point.is_below(result[k].point) }
   }
 
-  if is_found { first } else { none }
+  claim has_every_turn(lines, points_of(result))
+
+  order = sums.rising_order(lines.map(line => line.slope))
+  stretches = stretches_of(lines, order)
+  proof stops_rise(stretches)
+  var found = List<Top>()
+  for stop in 0..stretches.size + 1 {
+    // The turns so far are just those of the earlier stops.
+    invariant every top in found {
+      top.describes(lines)
+        and top.point.is_probability()
+        and is_turn(lines, top.point)
+        and any k in 0..stop { top.point == stop_at(stretches, k) }
+    }
+
+    invariant every k in 0..found.size {
+      every i in 0..k { found[i].point.is_below(found[k].point) }
+    }
+
+    invariant every k in 0..stop {
+      if is_turn(lines, stop_at(stretches, k)) {
+        any top in found { top.point == stop_at(stretches, k) }
+      }
+    }
+
+    top = top_at_stop(lines, order, stretches, stop)
+    prove is_turn(lines, top.point)
+      == (lines[top.flattest].slope.value() < lines[top.steepest].slope.value())
+    if lines[top.steepest].is_steeper_than(lines[top.flattest]) { found.push(top) }
+  }
+
+  proof turns_are_stops(lines, stretches, points_of(found))
+  found
 }
 
-fn Line.height_at(self, point: Fraction) -> Integer {
+// Where two stretches meet, only the lines whose slopes are between theirs can be on top. So each
+// line is looked at once or twice, however many stops there are.
+fn top_at_stop(lines: [Line], order: [Int], stretches: [Stretch], stop: Size) -> Top {
+  proved require is_by_slope(order, lines) and are_leaders(stretches, lines)
+  proved require stop <= stretches.size
+  claim result.point == stop_at(stretches, stop) and result.describes(lines)
+
+  first = if stop == 0 { 0 } else { count_flatter(lines, order, stretches[stop - 1].line.slope) }
+  end = if stop == stretches.size {
+    order.size
+  } else {
+    count_flatter(lines, order, stretches[stop].line.slope.add_int(1))
+  }
+
+  stretch = stretches[min(stop, stretches.size - 1)]
+  point = if stop < stretches.size { stretch.from } else { stretch.to }
+  prove every k, i in order {
+    if is_on_top(lines, lines[i], point) { first <= k < end }
+  } by {
+    slope_is_between_leaders(lines, stretches, stop, lines[i])
+  }
+
+  top_among(lines, order[first..end], stretch.line, point)
+}
+
+fn count_flatter(lines: [Line], order: [Int], slope: Integer) -> Size {
+  proved require rises_by_slope(order, lines)
+  claim result <= order.size
+  claim every k, i in order { (k < result) == (lines[i].slope.value() < slope.value()) }
+
+  order.partition_point(i => lines[i].slope.compare(slope) < 0)
+}
+
+fn top_among(lines: [Line], candidates: [Int], leader: Line, point: Fraction) -> Top {
+  proved require rises_by_slope(candidates, lines)
+  proved require lines.has(leader) and is_on_top(lines, leader, point)
+  proved require every i, line in lines {
+    if is_on_top(lines, line, point) { candidates.has(i) }
+  }
+
+  claim result.point == point and result.describes(lines)
+
+  height = leader.height_at(point)
+  tied = candidates.filter(i => lines[i].height_at(point).compare(height) == 0)
+  prove every i, line in lines { tied.has(i) == is_on_top(lines, line, point) }
+  prove rises_by_slope(tied, lines)
+  Top { point, positions: tied.sorted(), flattest: tied[0], steepest: tied[tied.size - 1] }
+}
+
+pub fn Line.height_at(self, point: Fraction) -> Integer {
   claim result.value() == @height(point)
 
   @start.mul(point.denominator).add(@slope.mul(point.numerator))
@@ -206,20 +198,16 @@ fn Line.is_steeper_than(self, other: Line) -> Bool {
   @slope.compare(other.slope) > 0
 }
 
-spec fn is_first_catch_up(lines: [Line], leader: Line, first: Fraction?) -> Bool {
-  if first is some(point) {
-    point.top() <= point.bottom()
-      and (any line in lines {
-        leader.slope.value() < line.slope.value() and line.height(point) == leader.height(point)
-      })
-      and every line in lines {
-        if leader.slope.value() < line.slope.value() { line.height(point) <= leader.height(point) }
-      }
-  } else {
-    every line in lines {
-      if leader.slope.value() < line.slope.value() {
-        line.start.value() + line.slope.value() < leader.start.value() + leader.slope.value()
-      }
+// Whether these are different lines' positions, with the flattest line's first.
+spec fn rises_by_slope(positions: [Int], lines: [Line]) -> Bool {
+  (every i in positions { 0 <= i < lines.size }) and every k in 0..positions.size {
+    every i in 0..k {
+      positions[i] != positions[k]
+        and lines[positions[i]].slope.value() <= lines[positions[k]].slope.value()
     }
   }
+}
+
+spec fn is_by_slope(order: [Int], lines: [Line]) -> Bool {
+  rises_by_slope(order, lines) and every i in 0..lines.size { order.has(i) }
 }

@@ -5,7 +5,7 @@ fn turns_of(lines: [(Int, Int)]) -> List<Fraction> {
   turns(lines.map(((start, slope)) => Line {
     start: Integer.from_int(start),
     slope: Integer.from_int(slope),
-  }))
+  })).map(top => top.point)
 }
 
 expect turns_of([(1, 2)]) == []

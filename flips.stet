@@ -69,9 +69,8 @@ pub fn Table.flips(self, condition: Str, probabilities: Probabilities? = none) -
   shift = @shift(condition, probabilities)
   lines = @lines(shift)
   turns = envelope.turns(lines)
-  flips = turns.map(point => @flip_at(shift, lines, point))
-  prove points_of(flips) == turns
-  proof fraction.rises_throughout(turns, turns.size)
+  flips = turns.map(top => @flip_at(shift, lines, top))
+  prove points_of(flips) == envelope.points_of(turns)
   proof choice_stays(self, condition, probabilities, shift, lines, flips)
   prove every flip in flips { @has_true_sides(condition, probabilities, flips, flip) } by {
     sides_are_choices(self, condition, probabilities, shift, lines, flips, flip)
@@ -117,47 +116,46 @@ fn Table.lines(self, shift: Shift) -> List<Line> {
   @rows.map(row => shift.line(row))
 }
 
-fn Table.flip_at(self, shift: Shift, lines: [Line], point: Fraction) -> Flip {
-  proved require @has_lines(shift, lines)
-    and point.is_probability()
-    and envelope.is_turn(lines, point)
-  claim result.probability == point and shift.is_at(result.probabilities, point)
-  claim shift.passes_through(result.probabilities, point)
+fn Table.flip_at(self, shift: Shift, lines: [Line], top: Top) -> Flip {
+  proved require @has_lines(shift, lines) and top.describes(lines)
+  proved require top.point.is_probability() and envelope.is_turn(lines, top.point)
+  claim result.probability == top.point and shift.is_at(result.probabilities, top.point)
+  claim shift.passes_through(result.probabilities, top.point)
   claim @is_exact_tie(result) and @names_actions(result) and @changes_choice(result)
   claim @lists_leaders(lines, result)
 
+  point = top.point
   probabilities = shift.at(point)
-  top = envelope.top_at(lines, point)
   prove every i, line in lines {
     line.height(point) == sums.weighted(probabilities.weights, @rows[i])
   } by {
     shift.height_is_mean(line, @rows[i], probabilities, point)
   }
 
-  proof envelope.leaders_are_twins(lines, top, point)
+  proof envelope.leaders_are_twins(lines, top)
   proof point.numerator.equals_by_value(point.denominator)
   prove lines[top.flattest].slope.value() < lines[top.steepest].slope.value()
   Flip {
     probability: point,
-    tied: @names_where(top.is_on_top),
-    payoff: @mean(top.height, probabilities.total),
-    below: if point.numerator.is_zero() { [] } else { @names_on_line(lines, top.flattest) },
+    tied: @names_at(top.positions),
+    payoff: @mean(lines[top.steepest].height_at(point), probabilities.total),
+    below: if point.numerator.is_zero() { [] } else { @names_on_line(lines, top, top.flattest) },
     above: if point.numerator == point.denominator {
       []
     } else {
-      @names_on_line(lines, top.steepest)
+      @names_on_line(lines, top, top.steepest)
     },
     probabilities,
   }
 }
 
 // Returns the actions that tie with this one at every point.
-fn Table.names_on_line(self, lines: [Line], action: Size) -> List<Text> {
-  require lines.size == @actions.size, action < lines.size
+fn Table.names_on_line(self, lines: [Line], top: Top, action: Size) -> List<Text> {
+  proved require lines.size == @actions.size and top.describes(lines) and top.positions.has(action)
   claim every i, each in @actions { result.has(each.name) == (lines[i] == lines[action]) }
   claim @is_selection(result)
 
-  @names_where(lines.map(line => line == lines[action]))
+  @names_at(top.positions.filter(i => lines[i] == lines[action]))
 }
 
 // The table has the condition and at least one other, and any probabilities are for this table. Two

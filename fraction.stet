@@ -196,13 +196,3 @@ fn divide_exactly(multiple: Integer, divisor: Integer) -> Integer {
 internal proof fn order_is_transitive(a: Fraction, b: Fraction, c: Fraction) {
   claim if not b.is_below(a) and b.is_below(c) { a.is_below(c) }
 }
-
-internal proof fn rises_throughout(points: [Fraction], count: Int) {
-  require every k in 1..points.size { points[k - 1].is_below(points[k]) }
-  require 0 <= count <= points.size
-  claim every k in 0..count {
-    every i in 0..k { points[i].is_below(points[k]) }
-  }
-
-  if count > 1 { rises_throughout(points, count - 1) }
-}

@@ -8,7 +8,7 @@ must terminate
 must be proved
 
 import big { Integer }
-import ./envelope { Line }
+import ./envelope { Line, Top }
 import ./fraction
 import ./odds { Shift }
 import ./sums

@@ -1,4 +1,4 @@
-// Plain and weighted sums of whole numbers.
+// Plain and weighted sums of whole numbers, and their order.
 
 import big { Integer }
 
@@ -84,6 +84,21 @@ pub fn highest(numbers: [Integer]) -> Integer {
   }
 
   numbers[best]
+}
+
+// Returns the numbers' positions, from the lowest number's to the highest's.
+pub fn rising_order(numbers: [Integer]) -> List<Int> {
+  claim every j in result { 0 <= j < numbers.size }
+  claim every j in 0..numbers.size { result.has(j) }
+  claim every k in 0..result.size {
+    every i in 0..k {
+      result[i] != result[k] and numbers[result[i]].value() <= numbers[result[k]].value()
+    }
+  }
+
+  var order = List.filled_by(numbers.size, j => j)
+  order.sort_with((a, b) => numbers[a].compare(numbers[b]) < 0)
+  order
 }
 
 pub spec fn is_all_below(lower: [Integer], higher: [Integer]) -> Bool {

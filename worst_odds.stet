@@ -32,7 +32,7 @@ fn Ranges.worst_for(self, numbers: [Integer]) -> Probabilities {
   claim @allows(result) and result.total == @total
   claim @is_floor(numbers, sums.weighted(result.weights, numbers))
 
-  order = rising_order(numbers)
+  order = sums.rising_order(numbers)
   var weights = @lows, spare = @total.sub(sums.add_up(@lows))
   for at, next in order {
     // Each weight stays in its range, and what's been given out and what's spare add up to 1.
@@ -63,19 +63,6 @@ fn Ranges.worst_for(self, numbers: [Integer]) -> Probabilities {
   prove weights == @highs
   prove @lows.size > 0
   panic("the highs add up to at least 1")
-}
-
-// Returns the numbers' positions, from the lowest number's to the highest's.
-fn rising_order(numbers: [Integer]) -> List<Int> {
-  claim every j in result { 0 <= j < numbers.size }
-  claim every j in 0..numbers.size { result.has(j) }
-  claim every k in 0..result.size {
-    every i in 0..k { numbers[result[i]].value() <= numbers[result[k]].value() }
-  }
-
-  var order = List.filled_by(numbers.size, j => j)
-  order.sort_with((a, b) => numbers[a].compare(numbers[b]) < 0)
-  order
 }
 
 // Numbers below the pivot have all the weight that they may, and those above it have the least.

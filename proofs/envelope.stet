@@ -31,110 +31,6 @@ proof fn steeper_gains(flat: Line, steep: Line, early: Fraction, late: Fraction)
   if rise >= 0 { scaling_keeps_order(0, run, rise) }
 }
 
-proof fn turn_is_at_top(lines: [Line], top: Top, here: Fraction, point: Fraction) {
-  require top.describes(lines, here)
-  claim if not point.is_below(here) and not here.is_below(point) and is_turn(lines, point) {
-    lines[top.flattest].slope.value() < lines[top.steepest].slope.value()
-  } by {
-    prove every i, line in lines {
-      if is_on_top(lines, line, point) { top.is_on_top[i] }
-    } by {
-      steeper_gains(lines[top.steepest], line, point, here)
-      steeper_gains(line, lines[top.steepest], here, point)
-    }
-  }
-}
-
-// Until a steeper line catches up, only lines with the leader's slope are on top.
-proof fn no_turn_is_skipped(
-  lines: [Line],
-  top: Top,
-  here: Fraction,
-  next: Fraction?,
-  point: Fraction,
-) {
-  require top.describes(lines, here), is_first_catch_up(lines, lines[top.steepest], next)
-  claim if point.is_probability()
-      and here.is_below(point)
-      and (if next is some(meeting) { point.is_below(meeting) }) {
-    not is_turn(lines, point)
-  } by {
-    leader = lines[top.steepest]
-    prove every line in lines {
-      line.slope.value() == leader.slope.value() or line.height(point) < leader.height(point)
-    } by {
-      steeper_gains(line, leader, here, point)
-      steeper_gains(leader, line, point, next else Fraction.from_int(1))
-    }
-  }
-}
-
-proof fn catch_up_is_later(lines: [Line], top: Top, here: Fraction, meeting: Fraction) {
-  require top.describes(lines, here), is_first_catch_up(lines, lines[top.steepest], meeting)
-  require here.is_probability()
-  claim here.is_below(meeting) and meeting.is_probability()
-  claim is_on_top(lines, lines[top.steepest], meeting)
-
-  leader = lines[top.steepest]
-  prove every line in lines {
-    if leader.slope.value() < line.slope.value()
-        and line.height(meeting) == leader.height(meeting) {
-      here.is_below(meeting)
-    }
-  } by {
-    steeper_gains(leader, line, meeting, here)
-  }
-
-  prove every line in lines { line.height(meeting) <= leader.height(meeting) } by {
-    steeper_gains(line, leader, here, meeting)
-  }
-}
-
-spec fn slope_limit(lines: [Line]) -> Int {
-  claim every line in lines { line.slope.value() <= result }
-
-  last = lines.last() else return 0
-  max(slope_limit(lines[..lines.size - 1]), last.slope.value())
-}
-
-// The leader stays on top until it's caught, or else up to 1.
-proof fn lead_lasts(
-  lines: [Line],
-  top: Top,
-  here: Fraction,
-  next: Fraction?,
-  earlier: [Fraction],
-  found: [Fraction],
-) {
-  require top.describes(lines, here), is_first_catch_up(lines, lines[top.steepest], next)
-  require changes_only_at(lines, earlier, here)
-  require found == earlier + [here] or (found == earlier and here.top() == 0)
-  claim changes_only_at(lines, found, next else Fraction.from_int(1))
-
-  (leader, end) = (lines[top.steepest], next else Fraction.from_int(1))
-  prove every point: Fraction {
-    if not point.is_below(here) and not end.is_below(point) { is_on_top(lines, leader, point) }
-  } by {
-    prove every line in lines { line.height(point) <= leader.height(point) } by {
-      steeper_gains(line, leader, here, point)
-      steeper_gains(leader, line, point, end)
-    }
-  }
-
-  prove every early: Fraction {
-    every late: Fraction {
-      if early.top() >= 0
-          and early.is_below(late)
-          and not end.is_below(late)
-          and fraction.none_between(found, early, late) {
-        has_one_leader(lines, early, late)
-      }
-    }
-  } by {
-    if not here.is_below(late) { prove fraction.none_between(earlier, early, late) }
-  }
-}
-
 // With no turn between two points, the lines on top at one are those that lead away from the other.
 pub proof fn lead_carries(lines: [Line], turns: [Fraction], early: Fraction, late: Fraction) {
   require has_every_turn(lines, turns)
@@ -225,14 +121,14 @@ pub proof fn top_stays(lines: [Line], turns: [Fraction], a: Fraction, b: Fractio
 }
 
 // The lines that lead on each side of a point are the twins of its flattest and its steepest.
-pub proof fn leaders_are_twins(lines: [Line], top: Top, point: Fraction) {
-  require top.describes(lines, point)
+pub proof fn leaders_are_twins(lines: [Line], top: Top) {
+  require top.describes(lines)
   claim every line in lines {
-    leads_before(lines, line, point) == (line == lines[top.flattest])
-      and leads_after(lines, line, point) == (line == lines[top.steepest])
+    leads_before(lines, line, top.point) == (line == lines[top.flattest])
+      and leads_after(lines, line, top.point) == (line == lines[top.steepest])
   } by {
-    line_by_slope(line, lines[top.flattest], point)
-    line_by_slope(line, lines[top.steepest], point)
+    line_by_slope(line, lines[top.flattest], top.point)
+    line_by_slope(line, lines[top.steepest], top.point)
   }
 }
 
