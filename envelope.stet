@@ -186,7 +186,7 @@ fn top_among(lines: [Line], candidates: [Int], leader: Line, point: Fraction) ->
   Top { point, positions: tied.sorted(), flattest: tied[0], steepest: tied[tied.size - 1] }
 }
 
-pub fn Line.height_at(self, point: Fraction) -> Integer {
+fn Line.height_at(self, point: Fraction) -> Integer {
   claim result.value() == @height(point)
 
   @start.mul(point.denominator).add(@slope.mul(point.numerator))

@@ -51,10 +51,6 @@ pub fn Table.flips(self, condition: Str, probabilities: Probabilities? = none) -
 
   claim if succeeds { @misses_no_change(condition, probabilities, result) }
 
-  claim if succeeds and @shift(condition, probabilities) returns shift {
-    every flip in result { shift.is_at(flip.probabilities, flip.probability) }
-  }
-
   // Each tie for best is reported, unless those actions tie at every point.
   claim if succeeds
       and @shift(condition, probabilities) returns shift
@@ -119,26 +115,20 @@ fn Table.lines(self, shift: Shift) -> List<Line> {
 fn Table.flip_at(self, shift: Shift, lines: [Line], top: Top) -> Flip {
   proved require @has_lines(shift, lines) and top.describes(lines)
   proved require top.point.is_probability() and envelope.is_turn(lines, top.point)
-  claim result.probability == top.point and shift.is_at(result.probabilities, top.point)
-  claim shift.passes_through(result.probabilities, top.point)
+  claim result.probability == top.point and shift.passes_through(result.probabilities, top.point)
   claim @is_exact_tie(result) and @names_actions(result) and @changes_choice(result)
   claim @lists_leaders(lines, result)
 
   point = top.point
   probabilities = shift.at(point)
-  prove every i, line in lines {
-    line.height(point) == sums.weighted(probabilities.weights, @rows[i])
-  } by {
-    shift.height_is_mean(line, @rows[i], probabilities, point)
-  }
-
+  proof best_is_on_top(self, shift, lines, point, probabilities)
   proof envelope.leaders_are_twins(lines, top)
   proof point.numerator.equals_by_value(point.denominator)
   prove lines[top.flattest].slope.value() < lines[top.steepest].slope.value()
   Flip {
     probability: point,
     tied: @names_at(top.positions),
-    payoff: @mean(lines[top.steepest].height_at(point), probabilities.total),
+    payoff: @mean(sums.weigh(probabilities.weights, @rows[top.steepest]), probabilities.total),
     below: if point.numerator.is_zero() { [] } else { @names_on_line(lines, top, top.flattest) },
     above: if point.numerator == point.denominator {
       []

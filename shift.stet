@@ -32,13 +32,28 @@ internal fn Shift.between_two(condition: Size) -> Shift {
 // Returns all the probabilities when the moving condition's is `point`.
 internal fn Shift.at(self, point: Fraction) -> Probabilities {
   proved require point.is_probability()
-  claim @is_at(result, point) and @passes_through(result, point)
+  claim @passes_through(result, point)
+
+  (moving, scale) = @factors_at(point)
+  var weights = @rest.weights.map(weight => weight.mul(scale))
+  weights[@condition] = moving
+  proof shifted_sum(self, weights, scale.value(), weights.size)
+  Probabilities { total: @rest.total.mul(scale).add(weights[@condition]), weights }
+}
+
+// Returns the moving condition's weight at the point, and what the others' are multiplied by. They
+// are in lowest terms, since a flip's point has most of `rest.total` in it, which would otherwise
+// double the digits of every weight.
+fn Shift.factors_at(self, point: Fraction) -> (Integer, Integer) {
+  proved require point.is_probability()
+  claim result.0.value() >= 0 and result.1.value() >= 0 and result.0.value() + result.1.value() > 0
+  claim result.0.value() * (point.bottom() - point.top())
+    == @rest.total.value() * point.top() * result.1.value()
 
   others = point.denominator.sub(point.numerator)
-  var weights = @rest.weights.map(weight => weight.mul(others))
-  weights[@condition] = @rest.total.mul(point.numerator)
-  proof shifted_sum(self, weights, point, weights.size)
-  Probabilities { weights, total: @rest.total.mul(point.denominator) }
+  if others.is_zero() { return (Integer.from_int(1), Integer.from_int(0)) }
+  ratio = fraction.reduce(@rest.total.mul(point.numerator), others)
+  (ratio.numerator, ratio.denominator)
 }
 
 // Returns the expected value of the numbers as a line over the moving probability, times
@@ -87,22 +102,6 @@ internal spec fn Shift.keeps_proportions(self, given: Probabilities) -> Bool {
   @rest.weights.size == given.weights.size
     and @rest.total.value() == given.weight_apart_from(@condition)
     and every j, weight in given.weights { j == @condition or @rest.weights[j] == weight }
-}
-
-internal spec fn Shift.is_at(self, probabilities: Probabilities, point: Fraction) -> Bool {
-  probabilities.total.value() == @rest.total.value() * point.bottom()
-    and @has_weights(probabilities.weights, point)
-}
-
-internal spec fn Shift.has_weights(self, weights: [Integer], point: Fraction) -> Bool {
-  weights.size == @rest.weights.size and every j, weight in weights {
-    weight.value()
-      == if j == @condition {
-        @rest.total.value() * point.top()
-      } else {
-        @rest.weights[j].value() * (point.bottom() - point.top())
-      }
-  }
 }
 
 // The line runs from the mean when the condition is impossible to the number when it's certain.

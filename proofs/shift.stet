@@ -2,48 +2,17 @@
 
 part of odds
 
-// A line's height at a point is the mean under the probabilities at that point.
-internal proof fn Shift.height_is_mean(
-  self,
-  line: Line,
-  numbers: [Integer],
-  probabilities: Probabilities,
-  point: Fraction,
-) {
-  require @is_line(line, numbers), @is_at(probabilities, point)
-  claim line.height(point) == sums.weighted(probabilities.weights, numbers)
+proof fn shifted_sum(shift: Shift, weights: [Integer], scale: Int, count: Int) {
+  require weights.size == shift.rest.weights.size, 0 <= count <= weights.size
+  require every j, weight in weights {
+    j == shift.condition or weight.value() == shift.rest.weights[j].value() * scale
+  }
 
-  shifted_mean(self, probabilities.weights, numbers, point, numbers.size)
-}
-
-proof fn shifted_sum(shift: Shift, weights: [Integer], point: Fraction, count: Int) {
-  require shift.has_weights(weights, point), 0 <= count <= weights.size
   claim sums.sum_of_first(weights, count)
-    == sums.sum_of_first(shift.rest.weights, count) * (point.bottom() - point.top())
-      + if shift.condition < count { shift.rest.total.value() * point.top() } else { 0 }
+    == sums.sum_of_first(shift.rest.weights, count) * scale
+      + if shift.condition < count { weights[shift.condition].value() } else { 0 }
 
-  if count > 0 { shifted_sum(shift, weights, point, count - 1) }
-}
-
-proof fn shifted_mean(
-  shift: Shift,
-  weights: [Integer],
-  numbers: [Integer],
-  point: Fraction,
-  count: Int,
-) {
-  require shift.has_weights(weights, point),
-    numbers.size == weights.size,
-    0 <= count <= weights.size
-  claim sums.weighted_first(weights, numbers, count)
-    == sums.weighted_first(shift.rest.weights, numbers, count) * (point.bottom() - point.top())
-      + if shift.condition < count {
-        shift.rest.total.value() * point.top() * numbers[shift.condition].value()
-      } else {
-        0
-      }
-
-  if count > 0 { shifted_mean(shift, weights, numbers, point, count - 1) }
+  if count > 0 { shifted_sum(shift, weights, scale, count - 1) }
 }
 
 // Lines are in the same order as the means, under any probabilities that the shift passes through.
