@@ -37,6 +37,8 @@ test "max_digits counts the digits of the number written out in full" {
   ) fails :too_long(3)
 }
 
+expect Fraction.parse("50%", max_digits: 2) == Fraction.of(1, 2)
+
 test "a huge exponent is refused before it's worked out" {
   expect Fraction.parse(each("1e999999999", "1e-99999999999999999999999")) fails :too_long(5000)
 }
