@@ -39,6 +39,27 @@ test "max_digits counts the digits of the number written out in full" {
 
 expect Fraction.parse("50%", max_digits: 2) == Fraction.of(1, 2)
 
+type Limit = Int where 0 <= it <= 6
+
+test "only the digits that were written count against max_digits" (
+  top: u16,
+  bottom: u16,
+  limit: Limit,
+) {
+  if bottom == 0 { return }
+  (text, parts, value) = match each(0..3) {
+    0 => ("{top}", [top].list(), Fraction.of(top, 1))
+    1 => ("{top}%", [top].list(), Fraction.of(top, 100))
+    else => ("{top}/{bottom}", [top, bottom].list(), Fraction.of(top, bottom))
+  }
+
+  if parts.all(part => part < 10.pow(limit)) {
+    expect Fraction.parse(text, limit) == value
+  } else {
+    expect Fraction.parse(text, limit) fails :too_long(limit)
+  }
+}
+
 test "a huge exponent is refused before it's worked out" {
   expect Fraction.parse(each("1e999999999", "1e-99999999999999999999999")) fails :too_long(5000)
 }
