@@ -29,7 +29,10 @@ pub fn Fraction.parse(text: Str, max_digits: Size = big.max_decimal_digits) -> F
   (over, under) = split_ratio(text.trim())
   dividend = split_decimal(over) else fail :not_a_number(text)
   divisor = split_decimal(under) else fail :not_a_number(text)
-  (a, b) = (value_of(dividend, max_digits), value_of(divisor, max_digits))
+
+  // A divisor that wasn't written, such as the 100 of a percentage, is never too long.
+  divisor_digits = if text.has('/') { max_digits } else { under.size }
+  (a, b) = (value_of(dividend, max_digits), value_of(divisor, divisor_digits))
   quotient = a.div(b) else fail :divides_by_zero(text)
   proof ratios_divide(
     quotient,
