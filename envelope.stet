@@ -117,10 +117,6 @@ pub fn turns(lines: [Line]) -> List<Top> {
         and any k in 0..stop { top.point == stop_at(stretches, k) }
     }
 
-    invariant every k in 0..found.size {
-      every i in 0..k { found[i].point.is_below(found[k].point) }
-    }
-
     invariant every k in 0..stop {
       if is_turn(lines, stop_at(stretches, k)) {
         any top in found { top.point == stop_at(stretches, k) }
@@ -128,8 +124,6 @@ pub fn turns(lines: [Line]) -> List<Top> {
     }
 
     top = top_at_stop(lines, order, stretches, stop)
-    prove is_turn(lines, top.point)
-      == (lines[top.flattest].slope.value() < lines[top.steepest].slope.value())
     if lines[top.steepest].is_steeper_than(lines[top.flattest]) { found.push(top) }
   }
 

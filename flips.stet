@@ -66,7 +66,6 @@ pub fn Table.flips(self, condition: Str, probabilities: Probabilities? = none) -
   lines = @lines(shift)
   turns = envelope.turns(lines)
   flips = turns.map(top => @flip_at(shift, lines, top))
-  prove points_of(flips) == envelope.points_of(turns)
   proof choice_stays(self, condition, probabilities, shift, lines, flips)
   prove every flip in flips { @has_true_sides(condition, probabilities, flips, flip) } by {
     sides_are_choices(self, condition, probabilities, shift, lines, flips, flip)

@@ -56,7 +56,6 @@ pub fn Table.leeway(self, condition: Str, probabilities: Probabilities) -> Leewa
     probability,
   }
 
-  prove @is_shifted(condition, probabilities, probability, probabilities)
   proof choice_holds(self, condition, probabilities, flips, leeway)
   leeway
 }

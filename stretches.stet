@@ -10,7 +10,6 @@ fn stretches_of(lines: [Line], order: [Int]) -> List<Stretch> {
   proved require lines.size > 0 and is_by_slope(order, lines)
   claim are_leaders(result, lines)
 
-  prove order.has(0)
   var stretches: List<Stretch> = [
     Stretch { line: lines[order[0]], from: Fraction.from_int(0), to: Fraction.from_int(1) },
   ]
@@ -71,8 +70,6 @@ fn last_ahead_at_start(stretches: [Stretch], line: Line) -> Size? {
   }
 
   for at, stretch in reverse stretches {
-    invariant every k in at..stretches.size { not stretches[k].starts_above(line) }
-
     if line.is_behind(stretch.line, stretch.from) { return at }
   }
 

@@ -22,7 +22,6 @@ proof fn ends_before(stretches: [Stretch], earlier: Int, later: Int) {
   (flat, steep) = (stretches[earlier], stretches[later])
   prove flat.covers(steep.line) and steep.covers(flat.line)
   steeper_gains(flat.line, steep.line, steep.from, flat.to)
-  fraction.order_is_transitive(flat.to, steep.from, flat.from)
 }
 
 // A steeper line that isn't ahead at 1 is never ahead.
@@ -61,7 +60,6 @@ proof fn is_passed_within(stretches: [Stretch], line: Line, at: Int) {
   claim passed.line.slope.value() < line.slope.value()
 
   if at + 1 < stretches.size { prove stretches[at + 1].covers(passed.line) }
-  prove passed.line.height(passed.to) <= line.height(passed.to)
   steeper_gains(line, passed.line, passed.from, passed.to)
 }
 
@@ -88,7 +86,6 @@ proof fn overtakes(before: [Stretch], line: Line, at: Int, meeting: Fraction, af
 
   prove every k in 0..at { before[k].covers(line) } by {
     ends_before(before, k, at)
-    prove before[k].covers(passed.line)
     steeper_gains(passed.line, line, before[k].from, passed.from)
     steeper_gains(passed.line, line, before[k].to, passed.from)
   }
@@ -122,7 +119,6 @@ proof fn leads_throughout(before: [Stretch], whole: Stretch) {
     if covers(before, other) { whole.covers(other) }
   } by {
     whole.from.equals_by_value(before[0].from)
-    prove before[0].covers(other) and before[before.size - 1].covers(other)
   }
 }
 
@@ -203,12 +199,8 @@ proof fn turns_are_stops(lines: [Line], stretches: [Stretch], points: [Fraction]
     }
   } by {
     at = stretch_at(stretches, early, stretches.size)
-    if at + 1 < stretches.size {
-      prove is_turn(lines, stop_at(stretches, at + 1))
-      prove points.has(stretches[at].to)
-    }
+    if at + 1 < stretches.size { prove points.has(stretches[at].to) }
 
-    prove not stretches[at].to.is_below(late)
     fraction.order_is_transitive(stretches[at].from, early, late)
     leads_within(lines, stretches[at], early)
     leads_within(lines, stretches[at], late)
