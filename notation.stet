@@ -49,6 +49,12 @@ pub fn Fraction.parse(text: Str, max_digits: Size = big.max_decimal_digits) -> F
 // Reads each text as `parse` does.
 pub fn Fraction.parse_all(texts: [Str], max_digits: Size = big.max_decimal_digits) -> List<Fraction>
     fails NumberError {
+  claim if succeeds {
+    result.size == texts.size and every i, text in texts {
+      if Fraction.parse(text, max_digits) returns number { result[i] == number }
+    }
+  }
+
   texts.map(text => Fraction.parse(text, max_digits))
 }
 
