@@ -131,13 +131,14 @@ pub fn turns(lines: [Line]) -> List<Top> {
   found
 }
 
-// Where two stretches meet, only the lines whose slopes are between theirs can be on top. So each
-// line is looked at once or twice, however many stops there are.
+// The stops are 0, each point where two stretches meet, and 1. Only the lines whose slopes are
+// between those stretches' can be on top there, so each line is looked at just once or twice.
 fn top_at_stop(lines: [Line], order: [Int], stretches: [Stretch], stop: Size) -> Top {
   proved require is_by_slope(order, lines) and are_leaders(stretches, lines)
   proved require stop <= stretches.size
   claim result.point == stop_at(stretches, stop) and result.describes(lines)
 
+  // Slopes are whole numbers, so adding 1 takes in the lines with the very same slope.
   first = if stop == 0 { 0 } else { count_flatter(lines, order, stretches[stop - 1].line.slope) }
   end = if stop == stretches.size {
     order.size

@@ -49,7 +49,7 @@ fn add_steepest(edit stretches: List<Stretch>, line: Line) {
   }
 
   spec before = stretches
-  if last_ahead_at_start(stretches, line) is some(at) {
+  if last_starting_above(stretches, line) is some(at) {
     proof is_passed_within(stretches, line, at)
     meeting = stretches[at].line.meeting_with(line)
     stretches.truncate(at + 1)
@@ -62,8 +62,8 @@ fn add_steepest(edit stretches: List<Stretch>, line: Line) {
   }
 }
 
-// Returns the position of the last stretch that starts above the line.
-fn last_ahead_at_start(stretches: [Stretch], line: Line) -> Size? {
+// Searches from the end, so it passes over only the stretches that the line will replace.
+fn last_starting_above(stretches: [Stretch], line: Line) -> Size? {
   claim if result is some(at) { at < stretches.size and stretches[at].starts_above(line) }
   claim every k, stretch in stretches {
     if stretch.starts_above(line) { result is some(at) and k <= at }
