@@ -9,6 +9,10 @@
   action once the condition is known, and not from the best once the probabilities are known.
 - **With three or more conditions, how do the odds shift?** One condition's probability moves, and
   the others keep their proportions.
+- **Do large tables of ratios matter?** The spec speaks of small tables, so a table keeps payoffs
+  over one denominator, which is quick for decimals. But 200 by 200 unrelated ratios take nearly
+  4 GB, and larger ones can run out of memory. Keeping each payoff's own denominator would mend
+  that, and would slow down tables of decimals.
 
 ## Rules that must always hold
 1. Nothing is rounded. Two actions tie only if they're exactly equal, however large or small the
@@ -32,4 +36,5 @@
   there are two or more others, which then have no proportions to keep.
 - Actions with the same payoffs don't dominate each other.
 - Names are compared exactly, so "Rain" isn't "rain".
+- `max_digits` limits each side of a `/` separately. A `%` adds no digits.
 - `to_fixed` rounds a half away from 0.

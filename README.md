@@ -65,17 +65,26 @@ As one condition's probability moves, the others keep their proportions. With ju
 `max_digits`. There are also `Fraction.from_int`, `Fraction.of(1, 3)` and `Fraction.of_big`. A
 fraction has `==`, `compare`, `add`, `sub`, `mul`, `div`, `to_fixed` and `to_float`.
 
+## Speed and memory
 Each call takes under a second on 1,000 actions by 1,000 conditions, with payoffs in cents that fit
-in an Int. bench/main.stet times them on awkward tables, where the slowest took about 0.3 seconds.
-Beyond an Int, `without_dominated` can take a few seconds. A table keeps its payoffs over one
-denominator, so thousands of large, unrelated denominators cost much more time and memory.
+in an Int, and odds whose common denominator has up to 1,000 digits. bench/main.stet times them on
+awkward tables, where the slowest took about 0.6 seconds. `flips` and `leeway` take about 0.2
+seconds on 100,000 actions by 2 conditions.
+
+Two things cost more:
+- **Payoffs with many different denominators,** such as ratios. A table keeps all its payoffs over
+  one denominator. With denominators of up to a million, 100 by 100 takes about 300 MB, and 200 by
+  200 nearly 4 GB. Decimals don't have this cost.
+- **`without_dominated` may compare every pair of actions.** It takes about 4 seconds on 1,000 by
+  1,000 if the cents don't fit in an Int, and about 5 on 30,000 by 2.
 
 ## What's proved
 These hold on tables and numbers of any size.
 - **No call panics or runs forever.** A call can still run out of memory.
 - **Fractions.** Arithmetic and comparisons are exact. Fractions are in their lowest terms, so two
-  are `==` just if they have the same value. When `parse` accepts a number, it returns the exact
-  value of the digits and exponents that it found. Finding those in the text is only tested.
+  are `==` just if they have the same value. When `parse` or `parse_all` accepts a number, it gives
+  the exact value of the digits and exponents that it found. Finding those in the text is only
+  tested.
 - **Input.** `Table`, `Probabilities` and `Ranges` accept just what the table of calls says, and keep
   it as given. `choose` and `scores` refuse only odds for another number of conditions. `flips` and
   `leeway` refuse only those, an unknown condition, a table's only condition, and a shift among
@@ -96,12 +105,12 @@ These hold on tables and numbers of any size.
 
 The proofs take the claims of Stet's `big` package and standard library as given. `stet prove` also
 reports that it assumes some unproved library code works as its authors say. `stet add` checks the
-proof that nothing panics, which can take half a minute. It still counts the calls of `panic` and
-two loops, though the claims rule those out.
+proof that nothing panics, which can take a minute. It still counts the calls of `panic` and
+one loop, though the claims rule those out.
 
 ## What's only tested
 - Which texts `parse` and `parse_all` accept, and how they split one into a sign, digits, an
-  exponent and a divisor.
+  exponent and a divisor, including that `%` divides by 100.
 - Printing a fraction, `to_fixed` and `to_float`.
 - Which error a refusal gives, and its message.
 - That least expected regret picks as expected value does when the probabilities are exact, and that
