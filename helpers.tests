@@ -2,7 +2,7 @@
 
 import ./fraction { Fraction }
 import ./odds { Bounds, Probabilities, Ranges }
-import ./payoff { Action, Table }
+import ./payoff { Action, Inspection, Table }
 
 pub fn number(text: Str) -> Fraction { Fraction.parse(text) }
 
@@ -31,4 +31,10 @@ pub fn table_of(rows: [Str]) -> Table {
 
 pub fn ratio(numerator: Int, denominator: Int) -> Fraction {
   Fraction.of(numerator, denominator) else panic("the test divides by 0")
+}
+
+// Makes an inspection from results such as "wet fine", and a row such as "80% 20%" for each
+// condition.
+pub fn inspection_of(name: Str, cost: Str, results: Str, rows: [Str]) -> Inspection {
+  Inspection(name, number(cost), results.words().map(word => "{word}"), rows.map(numbers))
 }

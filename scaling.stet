@@ -38,7 +38,7 @@ internal fn numerators_over(fractions: [Fraction], common: Integer) -> List<Inte
   fractions.map(each => each.numerator_over(common))
 }
 
-fn Fraction.numerator_over(self, common: Integer) -> Integer {
+internal fn Fraction.numerator_over(self, common: Integer) -> Integer {
   proved require common.value() > 0 and divides(@bottom(), common.value())
   claim @is_ratio(result.value(), common.value())
 
