@@ -9,6 +9,8 @@ pub type InspectionError =
   // These two hold the condition's position, from 0.
   | wrong_chance_count(Size)
   | wrong_chances(Size, OddsError)
+  // This holds the inspection's name.
+  | wrong_condition_count(Text)
 
 pub InspectionError is Shown {
   fn text(self) -> Text {
@@ -18,6 +20,8 @@ pub InspectionError is Shown {
       :repeated_result(name) => "two results are named \"{name}\""
       :wrong_chance_count(at) => "condition {at + 1} doesn't have one chance for each result"
       :wrong_chances(at, problem) => "under condition {at + 1}, {problem}"
+      :wrong_condition_count(name) =>
+        "\"{name}\" doesn't have one row of chances for each of the table's conditions"
     }
   }
 }
@@ -49,6 +53,18 @@ pub fn Inspection.new(
   fee = cost.numerator_over(denominator)
   Inspection { name, cost, results, chances, rows, fee, denominator }
 }
+
+// Returns the chance of each condition together with this result, as a numerator over
+// `total_weight`.
+fn Inspection.weights_with(self, seen: Size, probabilities: Probabilities) -> List<Integer> {
+  sums.multiply(probabilities.weights, @column(seen))
+}
+
+fn Inspection.total_weight(self, probabilities: Probabilities) -> Integer {
+  fraction.multiply_denominators(@denominator, probabilities.total)
+}
+
+fn Inspection.column(self, seen: Size) -> List<Integer> { @rows.map(row => row[seen]) }
 
 fn check_inspection(cost: Fraction, results: [Text], chances: [List<Fraction>])
     fails InspectionError {

@@ -1,7 +1,7 @@
 // The textbook definitions, in plain fractions. They share only Fraction with the package.
 
 import ./fraction { Fraction }
-import ./payoff { Action, Bounds, Choice }
+import ./payoff { Action, Bounds, Choice, Inspection }
 
 pub fn least(numbers: [Fraction]) -> Fraction {
   numbers.first_where(a => numbers.all(b => a.compare(b) <= 0)) else panic("there are no numbers")
@@ -107,4 +107,32 @@ pub fn crossings(actions: [Action], given: [Fraction], condition: Size) -> List<
 
   points.sort_with((a, b) => a.compare(b) < 0)
   points
+}
+
+// The chance of each condition together with this result.
+pub fn joint(inspection: Inspection, seen: Size, given: [Fraction]) -> List<Fraction> {
+  List.filled_by(given.size, j => given[j].mul(inspection.chances[j][seen]))
+}
+
+// The rows that one would write by hand, with one for every plan of what to do after each result.
+// They're before the inspection's cost.
+pub fn plans(actions: [Action], inspection: Inspection) -> List<List<Fraction>> {
+  var rows: List<List<Fraction>> = [inspection.chances.map(_ => Fraction.from_int(0))]
+  for seen in 0..inspection.results.size {
+    rows = rows.flat_map(
+      row => actions.map(
+        action => List.filled_by(
+          row.size,
+          j => row[j].add(action.payoffs[j].mul(inspection.chances[j][seen])),
+        )
+      )
+    )
+  }
+
+  rows
+}
+
+// How much more the best plan is expected to pay than the best action.
+pub fn worth(actions: [Action], inspection: Inspection, given: [Fraction]) -> Fraction {
+  most(plans(actions, inspection).map(plan => mean(given, plan))).sub(best(actions, given).score)
 }

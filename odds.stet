@@ -52,6 +52,15 @@ pub fn Probabilities.new(probabilities: [Fraction]) -> Probabilities fails OddsE
   Probabilities { weights, total }
 }
 
+// Returns the probabilities that are in proportion to the weights, or none if those are all 0.
+internal fn Probabilities.in_proportion(take weights: List<Integer>) -> Probabilities? {
+  proved require every weight in weights { weight.value() >= 0 }
+
+  total = sums.add_up(weights)
+  if total.sign() <= 0 { return none }
+  Probabilities { weights, total }
+}
+
 pub fn Probabilities.list(self) -> List<Fraction> {
   claim @is_exactly(result)
 

@@ -4,8 +4,9 @@ import big { Integer }
 import random { Rng }
 import ./fraction { Fraction }
 import ./helpers { number, ratio }
+import ./model
 import ./odds { Bounds, Probabilities, Ranges }
-import ./payoff { Action, Criterion, Table }
+import ./payoff { Action, Criterion, Inspection, Table }
 
 pub data Sample { payoffs: Table, probabilities: List<Fraction>, bounds: List<Bounds> }
 
@@ -122,4 +123,40 @@ fn sample_of(rows: [List<Fraction>], weights: [Fraction], slack: [(Small, Small)
     probabilities,
     bounds,
   }
+}
+
+// Up to three inspections, of up to three results. So that options tie, some are copies, some tell
+// nothing, and some are free or cost just what they're worth.
+pub fn Sample.inspections(self, seed: u64) -> List<Inspection> {
+  var rng = random.new(seed), found = List<Inspection>()
+  for k in 0..1 + rng.below(3) {
+    chances = if k > 0 and rng.below(4) == 0 {
+      found[rng.below(k)].chances
+    } else {
+      drawn_chances(edit rng, @probabilities.size)
+    }
+
+    results: List<Text> = List.filled_by(chances[0].size, r => "r{r}")
+    free = Inspection("free", number("0"), results, chances)
+    worth = model.worth(@payoffs.actions, free, @probabilities)
+    cost = match rng.below(4) {
+      0 => number("0")
+      1 => worth
+      2 => worth.mul(ratio(rng.below(9), 7))
+      else => ratio(rng.below(3), 6)
+    }
+
+    found.push(Inspection("i{k}", cost, results, chances))
+  }
+
+  found
+}
+
+fn drawn_chances(edit rng: Rng, conditions: Size) -> List<List<Fraction>> {
+  results = if rng.below(8) == 0 { 1 } else { 2 + rng.below(2) }
+  bits = if rng.below(8) == 0 { 64 } else { 2 }
+  List.filled_by(conditions, _ => {
+    weights = List.filled_by(results, _ => over(whole(edit rng, bits), Integer.from_int(1)))
+    weights.map(weight => weight.div(model.total(weights)) else ratio(1, results))
+  })
 }

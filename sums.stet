@@ -52,6 +52,12 @@ pub fn subtract(a: [Integer], b: [Integer]) -> List<Integer> {
   List.filled_by(a.size, i => a[i].sub(b[i]))
 }
 
+pub fn multiply(a: [Integer], b: [Integer]) -> List<Integer> {
+  require a.size == b.size
+
+  List.filled_by(a.size, i => a[i].mul(b[i]))
+}
+
 pub spec fn is_lowest(numbers: [Integer], least: Int) -> Bool {
   (any number in numbers { number.value() == least })
     and every number in numbers { number.value() >= least }
