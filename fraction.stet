@@ -133,6 +133,17 @@ pub fn Fraction.compare(self, other: Fraction) -> Int {
   @numerator.mul(other.denominator).compare(other.numerator.mul(@denominator))
 }
 
+internal fn highest(fractions: [Fraction]) -> Fraction {
+  proved require fractions.size > 0
+
+  var best = 0
+  for at, each in fractions {
+    if each.compare(fractions[best]) > 0 { best = at }
+  }
+
+  fractions[best]
+}
+
 // Writes the fraction as a decimal for people to read, with a half rounded away from 0.
 pub fn Fraction.to_fixed(self, places: Size) -> Text {
   shifted = @numerator.mul(Integer.from_int(10).pow(places))

@@ -9,8 +9,9 @@ pub type InspectionError =
   // These two hold the condition's position, from 0.
   | wrong_chance_count(Size)
   | wrong_chances(Size, OddsError)
-  // This holds the inspection's name.
+  // These two hold the inspection's name.
   | wrong_condition_count(Text)
+  | repeated_inspection(Text)
 
 pub InspectionError is Shown {
   fn text(self) -> Text {
@@ -22,6 +23,7 @@ pub InspectionError is Shown {
       :wrong_chances(at, problem) => "under condition {at + 1}, {problem}"
       :wrong_condition_count(name) =>
         "\"{name}\" doesn't have one row of chances for each of the table's conditions"
+      :repeated_inspection(name) => "two inspections are named \"{name}\""
     }
   }
 }

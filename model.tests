@@ -1,7 +1,7 @@
 // The textbook definitions, in plain fractions. They share only Fraction with the package.
 
 import ./fraction { Fraction }
-import ./payoff { Action, Bounds, Choice, Inspection }
+import ./payoff { Action, Bounds, Choice, Decision, Inspection, Option }
 
 pub fn least(numbers: [Fraction]) -> Fraction {
   numbers.first_where(a => numbers.all(b => a.compare(b) <= 0)) else panic("there are no numbers")
@@ -135,4 +135,36 @@ pub fn plans(actions: [Action], inspection: Inspection) -> List<List<Fraction>> 
 // How much more the best plan is expected to pay than the best action.
 pub fn worth(actions: [Action], inspection: Inspection, given: [Fraction]) -> Fraction {
   most(plans(actions, inspection).map(plan => mean(given, plan))).sub(best(actions, given).score)
+}
+
+// The expected payoff of acting now, and then of each inspection after its cost. It takes the best
+// action after each result, since going through the plans is too slow for a search for flips.
+pub fn option_payoffs(
+  actions: [Action],
+  inspections: [Inspection],
+  given: [Fraction],
+) -> List<Fraction> {
+  var payoffs: List<Fraction> = [best(actions, given).score]
+  for inspection in inspections {
+    parts = List.filled_by(
+      inspection.results.size,
+      seen => best(actions, joint(inspection, seen, given)).score,
+    )
+
+    payoffs.push(total(parts).sub(inspection.cost))
+  }
+
+  payoffs
+}
+
+pub fn decision(actions: [Action], inspections: [Inspection], given: [Fraction]) -> Decision {
+  payoffs = option_payoffs(actions, inspections, given)
+  payoff = most(payoffs)
+  var options = List<Option>()
+  if payoffs[0] == payoff { options.push(:act_now) }
+  for k, inspection in inspections {
+    if payoffs[k + 1] == payoff { options.push(:buy(inspection.name)) }
+  }
+
+  Decision { options, payoff }
 }
