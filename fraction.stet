@@ -133,6 +133,18 @@ pub fn Fraction.compare(self, other: Fraction) -> Int {
   @numerator.mul(other.denominator).compare(other.numerator.mul(@denominator))
 }
 
+internal fn Fraction.is_zero(self) -> Bool {
+  claim result == (@top() == 0)
+
+  @numerator.is_zero()
+}
+
+internal fn Fraction.is_one(self) -> Bool {
+  claim result == (@top() == @bottom())
+
+  @numerator.compare(@denominator) == 0
+}
+
 internal fn highest(fractions: [Fraction]) -> Fraction {
   proved require fractions.size > 0
 
