@@ -61,9 +61,13 @@ fn Table.outcome(
 }
 
 fn Table.payoff_with(self, inspection: Inspection, probabilities: Probabilities) -> Fraction {
-  cost = inspection.fee.mul(@denominator).mul(probabilities.total)
-  net = @informed_sum(inspection, probabilities).sub(cost)
+  net = @informed_sum(inspection, probabilities).sub(@cost_of(inspection, probabilities))
   @mean(net, inspection.total_weight(probabilities))
+}
+
+// Returns the cost over the same denominator as `informed_sum`.
+fn Table.cost_of(self, inspection: Inspection, probabilities: Probabilities) -> Integer {
+  inspection.fee.mul(@denominator).mul(probabilities.total)
 }
 
 // Adds up the best weighted sum after each result. Each result's action can be picked by itself, so

@@ -26,8 +26,8 @@ pub fn Table.decide(self, inspections: [Inspection], probabilities: Probabilitie
 
   payoffs = List.filled_by(inspections.size + 1, at => @payoff_of(inspections, at, probabilities))
   best = fraction.highest(payoffs)
-  winners = List.filled_by(payoffs.size, at => at).filter(at => payoffs[at].compare(best) == 0)
-  Decision { options: options_at(inspections, winners), payoff: best }
+  is_best = payoffs.map(payoff => payoff.compare(best) == 0)
+  Decision { options: marked_options(inspections, is_best), payoff: best }
 }
 
 fn Table.check_offer(self, inspections: [Inspection]) fails InspectionError {
@@ -52,6 +52,7 @@ fn Table.payoff_of(
   @payoff_with(inspections[option - 1], probabilities)
 }
 
-fn options_at(inspections: [Inspection], positions: [Int]) -> List<Option> {
+fn marked_options(inspections: [Inspection], marks: [Bool]) -> List<Option> {
+  positions = List.filled_by(marks.size, at => at).filter(at => marks[at])
   positions.map(at => if at == 0 { Option.act_now } else { Option.buy(inspections[at - 1].name) })
 }

@@ -168,3 +168,38 @@ pub fn decision(actions: [Action], inspections: [Inspection], given: [Fraction])
 
   Decision { options, payoff }
 }
+
+// 0, 1 and each point between at which any two options or any two actions after a result cross,
+// best or not, in rising order. The decision can't change anywhere else.
+pub fn option_crossings(
+  actions: [Action],
+  inspections: [Inspection],
+  given: [Fraction],
+  condition: Size,
+) -> List<Fraction> {
+  var bends = crossings(actions, given, condition)
+  for inspection in inspections {
+    for seen in 0..inspection.results.size {
+      parts = actions.map(action => Action(action.name, joint(inspection, seen, action.payoffs)))
+      for point in crossings(parts, given, condition) { bends.push_unique(point) }
+    }
+  }
+
+  // From one bend to the next, each option's payoff is a straight line.
+  bends.sort_with((a, b) => a.compare(b) < 0)
+  payoffs = bends.map(bend => option_payoffs(actions, inspections, shifted(given, condition, bend)))
+  var points = copy bends
+  for k in 1..bends.size {
+    for a in 0..=inspections.size {
+      for b in 0..a {
+        (early, late) = (payoffs[k - 1][a].sub(payoffs[k - 1][b]), payoffs[k][a].sub(payoffs[k][b]))
+        if early.numerator.sign() * late.numerator.sign() >= 0 { continue }
+        share = early.div(early.sub(late)) else panic("the leads have opposite signs")
+        points.push_unique(bends[k - 1].add(share.mul(bends[k].sub(bends[k - 1]))))
+      }
+    }
+  }
+
+  points.sort_with((a, b) => a.compare(b) < 0)
+  points
+}

@@ -8,13 +8,13 @@ must terminate
 must be proved
 
 import big { Integer }
-import ./envelope { Line, Top }
+import ./envelope { Line, Standing, Top }
 import ./fraction
 import ./odds { Shift }
 import ./sums
 
 part choosing, dominance, flips, leeway, proofs/flips
-part inspection, appraisal, decision
+part inspection, appraisal, decision, decision_flips
 
 pub type Fraction = fraction.Fraction
 pub type NumberError = fraction.NumberError

@@ -29,6 +29,16 @@ fn common_multiple(a: Integer, b: Integer) -> Integer {
   multiply_denominators(a, missing)
 }
 
+// Returns the denominators' least common multiple, and what each is multiplied by to reach it.
+internal fn factors_to_common(denominators: [Integer]) -> (Integer, List<Integer>) {
+  proved require every each in denominators { each.value() > 0 }
+
+  var common = Integer.from_int(1)
+  for each in denominators { common = common_multiple(common, each) }
+
+  (common, denominators.map(each => divide_exactly(common, each)))
+}
+
 // Returns the numerators that the fractions have over a common denominator.
 internal fn numerators_over(fractions: [Fraction], common: Integer) -> List<Integer> {
   proved require common.value() > 0 and is_common_denominator(fractions, common.value())
