@@ -16,6 +16,10 @@ pub data DecisionFlip {
   above: List<Option>,
 }
 
+DecisionFlip is AnyFlip {
+  fn point(self) -> Fraction { @probability }
+}
+
 // Moves a condition's probability from 0 to 1, as `flips` does, and returns each point at which the
 // best options change, in rising order. A change of action within the same options doesn't count.
 pub fn Table.decision_flips(

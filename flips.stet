@@ -16,6 +16,13 @@ pub data Flip {
   above: List<Text>,
 }
 
+// A flip of the choice, or of the decision whether to inspect.
+trait AnyFlip { point(self) -> Fraction }
+
+Flip is AnyFlip {
+  fn point(self) -> Fraction { @probability }
+}
+
 pub type ShiftError = unknown_condition(Text) | only_condition | needs_proportions
 
 pub ShiftError is Shown {
@@ -260,10 +267,10 @@ spec fn Table.misses_no_change(self, condition: Str, given: Probabilities?, flip
   }
 }
 
-spec fn are_rising(flips: [Flip]) -> Bool {
+spec fn are_rising<F: AnyFlip>(flips: [F]) -> Bool {
   every k in 0..flips.size {
-    every i in 0..k { flips[i].probability.is_below(flips[k].probability) }
+    every i in 0..k { flips[i].point().is_below(flips[k].point()) }
   }
 }
 
-spec fn points_of(flips: [Flip]) -> [Fraction] { flips.map(flip => flip.probability) }
+spec fn points_of<F: AnyFlip>(flips: [F]) -> [Fraction] { flips.map(flip => flip.point()) }

@@ -60,18 +60,18 @@ pub fn Table.leeway(self, condition: Str, probabilities: Probabilities) -> Leewa
   leeway
 }
 
-fn nearest_down(flips: [Flip], point: Fraction) -> Flip? {
+fn nearest_down<F: AnyFlip + Equal + Copy>(flips: [F], point: Fraction) -> F? {
   proved require are_rising(flips)
   claim is_nearest_down(result, flips, point)
 
-  flips.last_where(flip => flip.probability.compare(point) <= 0)
+  flips.last_where(flip => flip.point().compare(point) <= 0)
 }
 
-fn nearest_up(flips: [Flip], point: Fraction) -> Flip? {
+fn nearest_up<F: AnyFlip + Equal + Copy>(flips: [F], point: Fraction) -> F? {
   proved require are_rising(flips)
   claim is_nearest_up(result, flips, point)
 
-  flips.first_where(flip => flip.probability.compare(point) >= 0)
+  flips.first_where(flip => flip.point().compare(point) >= 0)
 }
 
 // Whether the point is strictly between `down` and `up`.
@@ -85,19 +85,19 @@ spec fn Leeway.has_nearest(self, flips: [Flip]) -> Bool {
 }
 
 // Whether it's the highest of the flips that aren't above the point, or none if they all are.
-spec fn is_nearest_down(down: Flip?, flips: [Flip], point: Fraction) -> Bool {
-  (if down is some(found) { flips.has(found) and not point.is_below(found.probability) })
+spec fn is_nearest_down<F: AnyFlip + Equal>(down: F?, flips: [F], point: Fraction) -> Bool {
+  (if down is some(found) { flips.has(found) and not point.is_below(found.point()) })
     and every flip in flips {
-      point.is_below(flip.probability)
-        or (down is some(found) and not found.probability.is_below(flip.probability))
+      point.is_below(flip.point())
+        or (down is some(found) and not found.point().is_below(flip.point()))
     }
 }
 
-spec fn is_nearest_up(up: Flip?, flips: [Flip], point: Fraction) -> Bool {
-  (if up is some(found) { flips.has(found) and not found.probability.is_below(point) })
+spec fn is_nearest_up<F: AnyFlip + Equal>(up: F?, flips: [F], point: Fraction) -> Bool {
+  (if up is some(found) { flips.has(found) and not found.point().is_below(point) })
     and every flip in flips {
-      flip.probability.is_below(point)
-        or (up is some(found) and not flip.probability.is_below(found.probability))
+      flip.point().is_below(point)
+        or (up is some(found) and not flip.point().is_below(found.point()))
     }
 }
 

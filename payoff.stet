@@ -14,7 +14,7 @@ import ./odds { Shift }
 import ./sums
 
 part choosing, dominance, flips, leeway, proofs/flips
-part inspection, appraisal, decision, decision_flips
+part inspection, appraisal, decision, decision_flips, decision_leeway
 
 pub type Fraction = fraction.Fraction
 pub type NumberError = fraction.NumberError
