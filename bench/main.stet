@@ -1,15 +1,15 @@
 // Times each call on tables of 1,000 actions by 1,000 conditions, with payoffs in cents and odds of
 // up to 1,000 digits, and times flips among 100,000 actions. The tables are shaped to give the
-// calls as much work as they can.
+// calls as much work as they can. Then it times the calls about inspections.
 
 import big { Nat }
 import payoff { Action, Bounds, Criterion, Fraction, Probabilities, Ranges, Table }
 import random
+import ./inspections
+import ./timing { ratio, time }
 
 const side = 1000
 const tall = 100_000
-
-data Wrong { what: Text }
 
 fn main() {
   var rng = random.new(1)
@@ -58,6 +58,8 @@ fn main() {
   run_tall("tall curve", i => (-i * i, -(tall - i) * (tall - i)), tall - 1)
   run_tall("tall twins", i => (-(i / 2).pow(2), -(tall - i / 2).pow(2)), tall / 2 - 1)
   run_tall("all tie at one point", i => (i, -i), 1)
+
+  inspections.run_all()
 }
 
 data Odds { title: Text, chances: List<Fraction> }
@@ -156,21 +158,4 @@ fn long_chances(edit rng: random.Rng) -> List<Fraction> {
   for share in shares { whole = whole.add(share) }
 
   shares.map(share => Fraction.of_big(share, whole) else panic("the benchmark divides by 0"))
-}
-
-// A slow call is tried again, since the machine may only have been busy.
-fn time<E>(name: Str, limit: Duration, is_right: fn() -> Bool fails E) {
-  for _ in 0..3 {
-    start = Clock.monotonic()
-    if not is_right() { fail Wrong { what: "{name} gave the wrong answer" } }
-    taken = Clock.monotonic() - start
-    Console.print("  {name}: {taken.ms()} ms")
-    if taken < limit { return }
-  }
-
-  fail Wrong { what: "{name} took over {limit}" }
-}
-
-fn ratio(numerator: Int, denominator: Int) -> Fraction {
-  Fraction.of(numerator, denominator) else panic("the benchmark divides by 0")
 }
