@@ -55,9 +55,11 @@ pub fn Probabilities.new(probabilities: [Fraction]) -> Probabilities fails OddsE
 // Returns the probabilities that are in proportion to the weights, or none if those are all 0.
 internal fn Probabilities.in_proportion(take weights: List<Integer>) -> Probabilities? {
   proved require every weight in weights { weight.value() >= 0 }
+  claim (result is none) == (sum_of(old weights) == 0)
+  claim if result is some(found) { found.weights == old weights }
 
   total = sums.add_up(weights)
-  if total.sign() <= 0 { return none }
+  if total.is_zero() { return none }
   Probabilities { weights, total }
 }
 

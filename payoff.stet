@@ -8,13 +8,14 @@ must terminate
 must be proved
 
 import big { Integer }
+import ./divisors
 import ./envelope { Line, Standing, Top }
 import ./fraction
 import ./odds { Shift }
 import ./sums
 
 part choosing, dominance, flips, leeway, proofs/flips
-part inspection, appraisal, decision, decision_flips, decision_leeway
+part inspection, appraisal, decision, decision_flips, decision_leeway, proofs/appraisal
 
 pub type Fraction = fraction.Fraction
 pub type NumberError = fraction.NumberError

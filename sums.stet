@@ -52,8 +52,14 @@ pub fn subtract(a: [Integer], b: [Integer]) -> List<Integer> {
   List.filled_by(a.size, i => a[i].sub(b[i]))
 }
 
+pub spec fn is_product(product: [Integer], a: [Integer], b: [Integer]) -> Bool {
+  product.size == a.size == b.size
+    and every i in 0..a.size { product[i].value() == a[i].value() * b[i].value() }
+}
+
 pub fn multiply(a: [Integer], b: [Integer]) -> List<Integer> {
   require a.size == b.size
+  claim is_product(result, a, b)
 
   List.filled_by(a.size, i => a[i].mul(b[i]))
 }
@@ -66,6 +72,15 @@ pub spec fn is_lowest(numbers: [Integer], least: Int) -> Bool {
 pub spec fn is_highest(numbers: [Integer], most: Int) -> Bool {
   (any number in numbers { number.value() == most })
     and every number in numbers { number.value() <= most }
+}
+
+// The highest of the numbers, or 0 if there are none.
+pub spec fn max_of(numbers: [Int]) -> Int {
+  claim every number in numbers { number <= result }
+  claim numbers.size == 0 or any number in numbers { number == result }
+
+  last = numbers.last() else return 0
+  if numbers.size == 1 { last } else { max(max_of(numbers[..numbers.size - 1]), last) }
 }
 
 pub fn lowest(numbers: [Integer]) -> Integer {

@@ -1,0 +1,315 @@
+// Lemmas about the sums that an inspection's worth is made of.
+
+part of payoff
+
+// A result's chances can be multiplied into the weights first, or into the numbers.
+proof fn weights_give_part(
+  inspection: Inspection,
+  seen: Int,
+  probabilities: Probabilities,
+  weights: [Integer],
+  numbers: [Integer],
+  count: Int,
+) {
+  require inspection.are_weights_with(weights, seen, probabilities)
+  require numbers.size == weights.size, 0 <= count <= weights.size
+  claim sums.weighted_first(weights, numbers, count)
+    == inspection.part_of_first(seen, probabilities, numbers, count)
+
+  if count > 0 {
+    weights_give_part(inspection, seen, probabilities, weights, numbers, count - 1)
+  }
+}
+
+proof fn weights_give_chance(
+  inspection: Inspection,
+  seen: Int,
+  probabilities: Probabilities,
+  weights: [Integer],
+  count: Int,
+) {
+  require inspection.are_weights_with(weights, seen, probabilities), 0 <= count <= weights.size
+  claim sums.sum_of_first(weights, count) == inspection.chance_of_first(seen, probabilities, count)
+
+  if count > 0 {
+    weights_give_chance(inspection, seen, probabilities, weights, count - 1)
+  }
+}
+
+proof fn weights_give_best(
+  payoffs: Table,
+  inspection: Inspection,
+  seen: Int,
+  probabilities: Probabilities,
+  weights: [Integer],
+) {
+  require inspection.are_weights_with(weights, seen, probabilities)
+  require weights.size == payoffs.conditions.size
+  claim payoffs.best_weighted(weights) == payoffs.best_part(inspection, seen, probabilities)
+
+  prove every row in payoffs.rows {
+    sums.weighted(weights, row) == inspection.part(seen, probabilities, row)
+  } by {
+    weights_give_part(inspection, seen, probabilities, weights, row, row.size)
+  }
+}
+
+// The first `results` results' parts of a weighted sum over the first `count` conditions.
+spec fn parts_of_first(
+  inspection: Inspection,
+  probabilities: Probabilities,
+  numbers: [Integer],
+  results: Int,
+  count: Int,
+) -> Int {
+  if results <= 0 { return 0 }
+  parts_of_first(inspection, probabilities, numbers, results - 1, count)
+    + inspection.part_of_first(results - 1, probabilities, numbers, count)
+}
+
+// Some result is always seen, so the results' parts add up to the whole.
+proof fn parts_add_up(
+  inspection: Inspection,
+  probabilities: Probabilities,
+  numbers: [Integer],
+  count: Int,
+) {
+  require inspection.rows.size == probabilities.weights.size == numbers.size
+  require 0 <= count <= numbers.size
+  claim parts_of_first(inspection, probabilities, numbers, inspection.results.size, count)
+    == sums.weighted_first(probabilities.weights, numbers, count) * inspection.denominator.value()
+
+  parts_grow(inspection, probabilities, numbers, inspection.results.size, count)
+  if count > 0 {
+    parts_add_up(inspection, probabilities, numbers, count - 1)
+    multiply_both_sides(
+      sums.sum_of_first(inspection.rows[count - 1], inspection.results.size),
+      inspection.denominator.value(),
+      probabilities.weights[count - 1].value() * numbers[count - 1].value(),
+    )
+  }
+}
+
+proof fn parts_grow(
+  inspection: Inspection,
+  probabilities: Probabilities,
+  numbers: [Integer],
+  results: Int,
+  count: Int,
+) {
+  require inspection.rows.size == probabilities.weights.size == numbers.size
+  require 0 <= count <= numbers.size, 0 <= results <= inspection.results.size
+  claim parts_of_first(inspection, probabilities, numbers, results, count)
+    == if count == 0 {
+      0
+    } else {
+      parts_of_first(inspection, probabilities, numbers, results, count - 1)
+        + sums.sum_of_first(inspection.rows[count - 1], results) * (
+          probabilities.weights[count - 1].value() * numbers[count - 1].value()
+        )
+    }
+
+  if results > 0 {
+    parts_grow(inspection, probabilities, numbers, results - 1, count)
+  }
+}
+
+proof fn part_keeps_order(
+  inspection: Inspection,
+  seen: Int,
+  probabilities: Probabilities,
+  lower: [Integer],
+  higher: [Integer],
+  count: Int,
+) {
+  require lower.size == higher.size,
+    every j in 0..lower.size { lower[j].value() <= higher[j].value() }
+  require 0 <= count <= lower.size
+  claim inspection.part_of_first(seen, probabilities, lower, count)
+    <= inspection.part_of_first(seen, probabilities, higher, count)
+
+  if count > 0 {
+    part_keeps_order(inspection, seen, probabilities, lower, higher, count - 1)
+    j = count - 1
+    mul_monotonic(lower[j].value(), higher[j].value(), inspection.joint(seen, probabilities, j))
+  }
+}
+
+// After each result, the best action does as well as any one action, and no better than knowing the
+// condition.
+proof fn informed_is_between(
+  payoffs: Table,
+  inspection: Inspection,
+  probabilities: Probabilities,
+  action: Int,
+  results: Int,
+) {
+  require 0 <= action < payoffs.rows.size, results >= 0
+
+  spec count = payoffs.conditions.size
+  claim parts_of_first(inspection, probabilities, payoffs.rows[action], results, count)
+    <= payoffs.informed_first(inspection, probabilities, results)
+    <= parts_of_first(inspection, probabilities, payoffs.best_row, results, count)
+
+  if results > 0 {
+    seen = results - 1
+    informed_is_between(payoffs, inspection, probabilities, action, seen)
+    prove every row in payoffs.rows {
+      inspection.part(seen, probabilities, row)
+        <= inspection.part(seen, probabilities, payoffs.best_row)
+    } by {
+      part_keeps_order(inspection, seen, probabilities, row, payoffs.best_row, count)
+    }
+  }
+}
+
+proof fn gain_is_bounded(payoffs: Table, inspection: Inspection, probabilities: Probabilities) {
+  require payoffs.can_appraise(inspection, probabilities)
+  claim 0
+    <= payoffs.gain(inspection, probabilities)
+    <= payoffs.certain_gain(probabilities) * inspection.denominator.value()
+
+  (results, count) = (inspection.results.size, payoffs.conditions.size)
+  parts_add_up(inspection, probabilities, payoffs.best_row, count)
+  prove every i, row in payoffs.rows {
+    sums.weighted(probabilities.weights, row) * inspection.denominator.value()
+      <= payoffs.informed(inspection, probabilities)
+      <= sums.weighted(probabilities.weights, payoffs.best_row) * inspection.denominator.value()
+  } by {
+    informed_is_between(payoffs, inspection, probabilities, i, results)
+    parts_add_up(inspection, probabilities, row, count)
+  }
+}
+
+proof fn worth_is_bounded(
+  payoffs: Table,
+  inspection: Inspection,
+  probabilities: Probabilities,
+  worth: Fraction,
+) {
+  require payoffs.can_appraise(inspection, probabilities)
+  require payoffs.is_mean(
+    worth,
+    payoffs.gain(inspection, probabilities),
+    inspection.denominator.value(),
+    probabilities,
+  )
+  claim worth.top() >= 0
+  claim every ceiling: Fraction {
+    if payoffs.is_mean(ceiling, payoffs.certain_gain(probabilities), 1, probabilities) {
+      not ceiling.is_below(worth)
+    }
+  } by {
+    gain_is_bounded(payoffs, inspection, probabilities)
+    means_keep_order(
+      payoffs,
+      probabilities,
+      ceiling,
+      payoffs.certain_gain(probabilities),
+      1,
+      worth,
+      payoffs.gain(inspection, probabilities),
+      inspection.denominator.value(),
+    )
+  }
+
+  gain_is_bounded(payoffs, inspection, probabilities)
+  means_keep_order(
+    payoffs,
+    probabilities,
+    worth,
+    payoffs.gain(inspection, probabilities),
+    inspection.denominator.value(),
+    Fraction.from_int(0),
+    0,
+    1,
+  )
+}
+
+proof fn means_keep_order(
+  payoffs: Table,
+  probabilities: Probabilities,
+  a: Fraction,
+  a_sum: Int,
+  a_denominator: Int,
+  b: Fraction,
+  b_sum: Int,
+  b_denominator: Int,
+) {
+  require a_denominator > 0, payoffs.is_mean(a, a_sum, a_denominator, probabilities)
+  require b_denominator > 0, payoffs.is_mean(b, b_sum, b_denominator, probabilities)
+  claim a.is_below(b) == (a_sum * b_denominator < b_sum * a_denominator)
+
+  (unit, total) = (payoffs.denominator.value(), probabilities.total.value())
+  multiply_both_sides(a.top() * (unit * (a_denominator * total)), a_sum * a.bottom(), b_denominator)
+  multiply_both_sides(b.top() * (unit * (b_denominator * total)), b_sum * b.bottom(), a_denominator)
+  scaling_keeps_order(0, a_denominator, total)
+  scaling_keeps_order(0, a_denominator * total, unit)
+  scaling_keeps_order(0, unit * (a_denominator * total), b_denominator)
+  fraction.order_by_numerators(
+    a,
+    b,
+    a_sum * b_denominator,
+    b_sum * a_denominator,
+    unit * (a_denominator * total) * b_denominator,
+  )
+}
+
+proof fn no_plan_does_better(
+  payoffs: Table,
+  inspection: Inspection,
+  probabilities: Probabilities,
+  plan: [Int],
+) {
+  require every action in plan { 0 <= action < payoffs.rows.size }
+  claim payoffs.plan_sum(inspection, probabilities, plan)
+    <= payoffs.informed_first(inspection, probabilities, plan.size)
+
+  if plan.size > 0 {
+    no_plan_does_better(payoffs, inspection, probabilities, plan[..plan.size - 1])
+  }
+}
+
+// A best action for each of the first `results` results.
+spec fn best_plan(
+  payoffs: Table,
+  inspection: Inspection,
+  probabilities: Probabilities,
+  results: Int,
+) -> [Int] {
+  require results >= 0
+  claim result.size == results and every action in result { 0 <= action < payoffs.rows.size }
+  claim payoffs.plan_sum(inspection, probabilities, result)
+    == payoffs.informed_first(inspection, probabilities, results)
+
+  if results == 0 { return [] }
+  seen = results - 1
+  best = payoffs.best_part(inspection, seen, probabilities)
+  action = payoffs.rows.find_where(row => inspection.part(seen, probabilities, row) == best) else 0
+  best_plan(payoffs, inspection, probabilities, seen) + [action]
+}
+
+proof fn informed_is_best_plan(
+  payoffs: Table,
+  inspection: Inspection,
+  probabilities: Probabilities,
+) {
+  claim payoffs.is_best_plan_sum(
+    inspection,
+    probabilities,
+    payoffs.informed(inspection, probabilities),
+  )
+
+  prove payoffs.is_plan(
+    inspection,
+    best_plan(payoffs, inspection, probabilities, inspection.results.size),
+  )
+  prove every plan: List<Int> {
+    if payoffs.is_plan(inspection, plan) {
+      payoffs.plan_sum(inspection, probabilities, plan)
+        <= payoffs.informed(inspection, probabilities)
+    }
+  } by {
+    no_plan_does_better(payoffs, inspection, probabilities, plan)
+  }
+}
