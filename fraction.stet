@@ -147,9 +147,19 @@ internal fn Fraction.is_one(self) -> Bool {
 
 internal fn highest(fractions: [Fraction]) -> Fraction {
   proved require fractions.size > 0
+  claim fractions.has(result) and every each in fractions { not result.is_below(each) }
 
   var best = 0
   for at, each in fractions {
+    invariant 0 <= best < fractions.size
+      and every k in 0..at { not fractions[best].is_below(fractions[k]) }
+
+    prove every k in 0..at {
+      if fractions[best].is_below(each) { fractions[k].is_below(each) }
+    } by {
+      order_is_transitive(fractions[k], fractions[best], each)
+    }
+
     if each.compare(fractions[best]) > 0 { best = at }
   }
 
