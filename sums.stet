@@ -77,7 +77,11 @@ pub spec fn is_highest(numbers: [Integer], most: Int) -> Bool {
 // The highest of the numbers, or 0 if there are none.
 pub spec fn max_of(numbers: [Int]) -> Int {
   claim every number in numbers { number <= result }
-  claim numbers.size == 0 or any number in numbers { number == result }
+  claim if numbers.size == 0 {
+    result == 0
+  } else {
+    any number in numbers { number == result }
+  }
 
   last = numbers.last() else return 0
   if numbers.size == 1 { last } else { max(max_of(numbers[..numbers.size - 1]), last) }
