@@ -16,25 +16,84 @@ pub data Standing {
 // can only be at a turn of all their lines together.
 pub fn changes(curves: [List<Line>]) -> List<Standing> {
   proved require curves.size > 0 and every curve in curves { curve.size > 0 }
-
-  pool = Pool.of(curves)
-  turns(pool.lines).map(top => pool.standing_at(top)).filter(standing => standing.is_change())
-}
-
-// The lines of `count` curves, and for each line, its curve's position.
-data Pool { lines: List<Line>, owners: List<Int>, count: Size }
-
-fn Pool.of(curves: [List<Line>]) -> Pool {
-  var lines = List<Line>(), owners = List<Int>()
-  for at, curve in curves {
-    lines.extend(curve)
-    owners.grow_by(curve.size, at)
+  claim every standing in result {
+    standing.is_exact(curves)
+      and standing.differs()
+      and standing.has_true_sides(curves, points_of_standings(result))
   }
 
-  Pool { lines, owners, count: curves.size }
+  claim every k in 0..result.size {
+    every i in 0..k { result[i].point.is_below(result[k].point) }
+  }
+
+  claim highest_changes_only_at(curves, points_of_standings(result))
+
+  pool = Pool.of(curves)
+  tops = turns(pool.lines)
+  standings = tops.map(top => pool.standing_at(top))
+  found = standings.filter(standing => standing.is_change())
+
+  spec (lines, turn_points, points) = (pool.lines, points_of(tops), points_of_standings(found))
+  prove are_pooled(lines, curves)
+  prove every k, standing in standings {
+    standing.point == turn_points[k]
+      and standing.is_exact(curves)
+      and standing.lists_leaders(lines, curves)
+  } by {
+    standing_is_exact(lines, curves, tops[k], standing)
+  }
+
+  prove every standing in standings {
+    standing.differs() or is_steady(lines, curves, standing.point)
+  }
+
+  prove has_every_change(lines, curves, turn_points, points)
+  proof highest_stays(lines, curves, turn_points, points)
+  prove every standing in found { standing.has_true_sides(curves, points) } by {
+    sides_are_highest(lines, curves, turn_points, points, standing)
+  }
+
+  found
+}
+
+// All the curves' lines, and for each line, its curve's position.
+type Pool { curves: [List<Line>], lines: List<Line>, owners: List<Int> }
+  claim @owners.size == @lines.size
+  claim every i, owner in @owners { 0 <= owner < @curves.size and @curves[owner].has(@lines[i]) }
+  claim every c, curve in @curves {
+    every line in curve {
+      any i, owner in @owners { owner == c and @lines[i] == line }
+    }
+  }
+
+fn Pool.of(curves: [List<Line>]) -> Pool {
+  claim result.curves == curves
+
+  var lines = List<Line>(), owners = List<Int>()
+  for at, curve in curves {
+    invariant owners.size == lines.size
+    invariant every i, owner in owners { 0 <= owner < at and curves[owner].has(lines[i]) }
+    invariant every c in 0..at {
+      every line in curves[c] {
+        any i, owner in owners { owner == c and lines[i] == line }
+      }
+    }
+
+    spec first = lines.size
+    lines.extend(curve)
+    owners.grow_by(curve.size, at)
+    prove every k, line in curve { owners[first + k] == at and lines[first + k] == line }
+  }
+
+  Pool { curves, lines, owners }
 }
 
 fn Pool.standing_at(self, top: Top) -> Standing {
+  proved require top.describes(@lines)
+  claim result.point == top.point and result.lists_leaders(@lines, @curves)
+  claim result.height.value() == @lines[top.steepest].height(top.point)
+
+  proof leaders_are_twins(@lines, top)
   (flattest, steepest) = (@lines[top.flattest], @lines[top.steepest])
   (has_below, has_above) = (not top.point.is_zero(), not top.point.is_one())
   Standing {
@@ -48,7 +107,13 @@ fn Pool.standing_at(self, top: Top) -> Standing {
 
 // Says of each curve whether one of these lines is its own.
 fn Pool.owners_of(self, positions: [Int]) -> List<Bool> {
-  var is_owner = List.filled(@count, false)
+  proved require every i in positions { 0 <= i < @lines.size }
+  claim result.size == @curves.size
+  claim every c, mark in result {
+    mark == any i in positions { @owners[i] == c }
+  }
+
+  var is_owner = List.filled(@curves.size, false)
   for i in positions { is_owner[@owners[i]] = true }
 
   is_owner
@@ -56,5 +121,71 @@ fn Pool.owners_of(self, positions: [Int]) -> List<Bool> {
 
 // The outer side of 0 or 1 doesn't count as a difference.
 fn Standing.is_change(self) -> Bool {
+  claim result == @differs()
+
   (not @point.is_zero() and @below != @tied) or (not @point.is_one() and @above != @tied)
+}
+
+pub spec fn is_highest(curves: [List<Line>], curve: [Line], point: Fraction) -> Bool {
+  every other in curves { peak(other, point) <= peak(curve, point) }
+}
+
+pub spec fn marks_highest(marks: [Bool], curves: [List<Line>], point: Fraction) -> Bool {
+  marks.size == curves.size
+    and every c, curve in curves { marks[c] == is_highest(curves, curve, point) }
+}
+
+// The tied curves are the highest, and have this height. Each side has some of them, unless it's
+// the outer side of 0 or 1.
+pub spec fn Standing.is_exact(self, curves: [List<Line>]) -> Bool {
+  @point.is_probability()
+    and marks_highest(@tied, curves, @point)
+    and @below.size == @above.size == curves.size
+    and @below.has(true) == (@point.top() != 0)
+    and @above.has(true) == (@point.top() != @point.bottom())
+    and every c, curve in curves {
+      if @tied[c] {
+        peak(curve, @point) == @height.value()
+      } else {
+        not @below[c] and not @above[c]
+      }
+    }
+}
+
+pub spec fn Standing.differs(self) -> Bool {
+  (@point.top() != 0 and @below != @tied) or (@point.top() != @point.bottom() and @above != @tied)
+}
+
+// Each side's curves are the highest all the way to the next of the points, or else to 0 or 1.
+pub spec fn Standing.has_true_sides(self, curves: [List<Line>], points: [Fraction]) -> Bool {
+  opaque
+  every point: Fraction {
+    if point.is_probability() and not point.is_among(points) {
+      (if point.is_below(@point) and fraction.none_between(points, point, @point) {
+        marks_highest(@below, curves, point)
+      })
+        and if @point.is_below(point) and fraction.none_between(points, @point, point) {
+          marks_highest(@above, curves, point)
+        }
+    }
+  }
+}
+
+pub spec fn highest_changes_only_at(curves: [List<Line>], points: [Fraction]) -> Bool {
+  opaque
+  every here: Fraction {
+    every there: Fraction {
+      if here.is_probability()
+          and there.is_probability()
+          and fraction.share_a_gap(points, here, there) {
+        every curve in curves {
+          is_highest(curves, curve, here) == is_highest(curves, curve, there)
+        }
+      }
+    }
+  }
+}
+
+pub spec fn points_of_standings(standings: [Standing]) -> [Fraction] {
+  standings.map(standing => standing.point)
 }

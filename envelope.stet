@@ -4,7 +4,7 @@ import big { Integer }
 import ./fraction { Fraction }
 import ./sums
 
-part stretches, curves, changes, proofs/envelope, proofs/stretches, proofs/curves
+part stretches, curves, changes, proofs/envelope, proofs/stretches, proofs/curves, proofs/changes
 
 pub data Line { start: Integer, slope: Integer }
 
