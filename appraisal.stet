@@ -120,6 +120,8 @@ fn Table.payoff_with(self, inspection: Inspection, probabilities: Probabilities)
 
 // Returns the cost over the same denominator as `informed_sum`.
 fn Table.cost_of(self, inspection: Inspection, probabilities: Probabilities) -> Integer {
+  claim result.value() == @cost_sum(inspection, probabilities)
+
   inspection.fee.mul(@denominator).mul(probabilities.total)
 }
 
@@ -211,8 +213,11 @@ spec fn Table.certain_gain(self, probabilities: Probabilities) -> Int {
 }
 
 spec fn Table.net(self, inspection: Inspection, probabilities: Probabilities) -> Int {
-  @informed(inspection, probabilities)
-    - inspection.fee.value() * @denominator.value() * probabilities.total.value()
+  @informed(inspection, probabilities) - @cost_sum(inspection, probabilities)
+}
+
+spec fn Table.cost_sum(self, inspection: Inspection, probabilities: Probabilities) -> Int {
+  inspection.fee.value() * @denominator.value() * probabilities.total.value()
 }
 
 spec fn Table.best_weighted(self, weights: [Integer]) -> Int {

@@ -80,8 +80,7 @@ fn Table.payoff_of(
 
 fn marked_options(inspections: [Inspection], marks: [Bool]) -> List<Option> {
   proved require marks.size == inspections.size + 1 and are_named_apart(inspections)
-  claim every at, mark in marks { result.has(option_at(inspections, at)) == mark }
-  claim is_option_list(inspections, result)
+  claim are_marked(inspections, result, marks)
 
   positions = List.filled_by(marks.size, at => at).filter(at => marks[at])
   positions.map(at => if at == 0 { Option.act_now } else { Option.buy(inspections[at - 1].name) })
@@ -118,6 +117,12 @@ spec fn is_option_list(inspections: [Inspection], options: [Option]) -> Bool {
         }
       }
     }
+}
+
+spec fn are_marked(inspections: [Inspection], options: [Option], marks: [Bool]) -> Bool {
+  is_option_list(inspections, options)
+    and marks.size == inspections.size + 1
+    and every at, mark in marks { options.has(option_at(inspections, at)) == mark }
 }
 
 // An option's expected payoff after costs, as a sum over `option_denominator`.

@@ -15,7 +15,13 @@ import ./odds { Shift }
 import ./sums
 
 part choosing, dominance, flips, leeway, proofs/flips
-part inspection, appraisal, decision, decision_flips, decision_leeway, proofs/appraisal
+part inspection
+part appraisal
+part decision
+part decision_flips
+part decision_leeway
+part proofs/appraisal
+part proofs/decision_flips
 
 pub type Fraction = fraction.Fraction
 pub type NumberError = fraction.NumberError

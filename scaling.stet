@@ -32,6 +32,10 @@ fn common_multiple(a: Integer, b: Integer) -> Integer {
 // Returns the denominators' least common multiple, and what each is multiplied by to reach it.
 internal fn factors_to_common(denominators: [Integer]) -> (Integer, List<Integer>) {
   proved require every each in denominators { each.value() > 0 }
+  claim result.0.value() > 0 and result.1.size == denominators.size
+  claim every i, factor in result.1 {
+    factor.value() > 0 and factor.value() * denominators[i].value() == result.0.value()
+  }
 
   var common = Integer.from_int(1)
   for each in denominators { common = common_multiple(common, each) }

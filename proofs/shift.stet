@@ -34,7 +34,7 @@ internal proof fn Shift.heights_order_means(
   height_by_mean(self, b, b_numbers, probabilities, point)
 }
 
-proof fn height_by_mean(
+internal proof fn height_by_mean(
   shift: Shift,
   line: Line,
   numbers: [Integer],

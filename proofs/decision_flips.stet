@@ -1,0 +1,540 @@
+// Lemmas that carry what's known of curves over to options and their probabilities.
+
+part of payoff
+
+// Whether a height at the point stands for the same expected value as a sum weighted by `shifted`.
+spec fn stands_for(
+  height: Int,
+  sum: Int,
+  shift: Shift,
+  point: Fraction,
+  shifted: Probabilities,
+) -> Bool {
+  height * shifted.total.value() == sum * (shift.rest.total.value() * point.bottom())
+}
+
+// Each curve is its option's expected payoff, with `common` in place of the option's denominator.
+spec fn Table.has_curves(
+  self,
+  inspections: [Inspection],
+  shift: Shift,
+  common: Int,
+  curves: [List<Line>],
+) -> Bool {
+  common > 0 and curves.size == inspections.size + 1 and every at, curve in curves {
+    curve.size > 0 and @is_curve(inspections, at, shift, common, curve)
+  }
+}
+
+spec fn Table.is_curve(
+  self,
+  inspections: [Inspection],
+  at: Int,
+  shift: Shift,
+  common: Int,
+  curve: [Line],
+) -> Bool {
+  opaque
+  every point: Fraction {
+    every shifted: Probabilities {
+      if shift.passes_through(shifted, point) {
+        stands_for(
+          envelope.peak(curve, point) * option_denominator(inspections, at),
+          @option_sum(inspections, at, shifted) * common,
+          shift,
+          point,
+          shifted,
+        )
+      }
+    }
+  }
+}
+
+spec fn Inspection.is_part_line(
+  self,
+  seen: Int,
+  shift: Shift,
+  numbers: [Integer],
+  line: Line,
+) -> Bool {
+  opaque
+  every point: Fraction {
+    every shifted: Probabilities {
+      if shift.passes_through(shifted, point) {
+        stands_for(line.height(point), @part(seen, shifted, numbers), shift, point, shifted)
+      }
+    }
+  }
+}
+
+// The curve is what the best actions bring after the first `results` results, less the cost.
+spec fn Table.has_parts(
+  self,
+  inspection: Inspection,
+  results: Int,
+  shift: Shift,
+  curve: [Line],
+) -> Bool {
+  opaque
+  every point: Fraction {
+    every shifted: Probabilities {
+      if shift.passes_through(shifted, point) {
+        stands_for(
+          envelope.peak(curve, point),
+          @informed_first(inspection, shifted, results) - @cost_sum(inspection, shifted),
+          shift,
+          point,
+          shifted,
+        )
+      }
+    }
+  }
+}
+
+spec fn DecisionFlip.lists_marked(self, inspections: [Inspection], standing: Standing) -> Bool {
+  @probability == standing.point
+    and are_marked(inspections, @below, standing.below)
+    and are_marked(inspections, @tied, standing.tied)
+    and are_marked(inspections, @above, standing.above)
+}
+
+proof fn product_gives_part(
+  inspection: Inspection,
+  seen: Int,
+  probabilities: Probabilities,
+  numbers: [Integer],
+  product: [Integer],
+  count: Int,
+) {
+  require inspection.rows.size == probabilities.weights.size == numbers.size == product.size
+  require 0 <= seen < inspection.results.size, 0 <= count <= numbers.size
+  require every j, row in inspection.rows {
+    product[j].value() == row[seen].value() * numbers[j].value()
+  }
+
+  claim sums.weighted_first(probabilities.weights, product, count)
+    == inspection.part_of_first(seen, probabilities, numbers, count)
+
+  if count > 0 {
+    product_gives_part(inspection, seen, probabilities, numbers, product, count - 1)
+    j = count - 1
+    multiply_both_sides(
+      product[j].value(),
+      inspection.rows[j][seen].value() * numbers[j].value(),
+      probabilities.weights[j].value(),
+    )
+  }
+}
+
+// If each line stands for a sum, the highest line stands for the best sum.
+proof fn peak_stands_for_best(
+  lines: [Line],
+  row_sums: [Int],
+  best: Int,
+  shift: Shift,
+  point: Fraction,
+  shifted: Probabilities,
+) {
+  require lines.size == row_sums.size, row_sums.has(best), every sum in row_sums { sum <= best }
+  require every i, line in lines {
+    stands_for(line.height(point), row_sums[i], shift, point, shifted)
+  }
+
+  claim stands_for(envelope.peak(lines, point), best, shift, point, shifted)
+
+  (peak, total, scale) =
+    (envelope.peak(lines, point), shifted.total.value(), shift.rest.total.value() * point.bottom())
+  mul_nonnegative(shift.rest.total.value(), point.bottom())
+  prove every i, line in lines {
+    (if line.height(point) == peak { peak * total <= best * scale })
+      and if row_sums[i] == best { best * scale <= peak * total }
+  } by {
+    mul_monotonic(line.height(point), peak, total)
+    mul_monotonic(row_sums[i], best, scale)
+  }
+}
+
+proof fn lines_give_best(
+  payoffs: Table,
+  lines: [Line],
+  shift: Shift,
+  point: Fraction,
+  shifted: Probabilities,
+) {
+  require payoffs.has_lines(shift, lines), shift.passes_through(shifted, point)
+  claim stands_for(
+    envelope.peak(lines, point),
+    payoffs.best_weighted(shifted.weights),
+    shift,
+    point,
+    shifted,
+  )
+
+  row_sums = payoffs.rows.map(row => sums.weighted(shifted.weights, row))
+  prove every i, line in lines {
+    stands_for(line.height(point), row_sums[i], shift, point, shifted)
+  } by {
+    odds.height_by_mean(shift, line, payoffs.rows[i], shifted, point)
+  }
+
+  peak_stands_for_best(
+    lines,
+    row_sums,
+    payoffs.best_weighted(shifted.weights),
+    shift,
+    point,
+    shifted,
+  )
+}
+
+proof fn cost_is_flat(payoffs: Table, inspection: Inspection, shift: Shift, curve: [Line]) {
+  require curve.size == 1, curve[0].slope.value() == 0
+  require curve[0].start.value() == -payoffs.cost_sum(inspection, shift.rest)
+  claim payoffs.has_parts(inspection, 0, shift, curve)
+
+  prove every point: Fraction {
+    every shifted: Probabilities {
+      stands_for(
+        envelope.peak(curve, point),
+        -payoffs.cost_sum(inspection, shifted),
+        shift,
+        point,
+        shifted,
+      )
+    }
+  } by {
+    prove envelope.peak(curve, point) == -payoffs.cost_sum(inspection, shift.rest) * point.bottom()
+  }
+}
+
+proof fn part_is_added(
+  payoffs: Table,
+  inspection: Inspection,
+  seen: Int,
+  shift: Shift,
+  before: [Line],
+  lines: [Line],
+  after: [Line],
+) {
+  require seen >= 0,
+    payoffs.has_parts(inspection, seen, shift, before),
+    lines.size == payoffs.rows.size
+  require every i, line in lines { inspection.is_part_line(seen, shift, payoffs.rows[i], line) }
+  require every point: Fraction {
+    if point.is_probability() {
+      envelope.peak(after, point) == envelope.peak(before, point) + envelope.peak(lines, point)
+    }
+  }
+
+  claim payoffs.has_parts(inspection, seen + 1, shift, after)
+
+  prove every point: Fraction {
+    every shifted: Probabilities {
+      if shift.passes_through(shifted, point) {
+        stands_for(
+          envelope.peak(after, point),
+          payoffs.informed_first(inspection, shifted, seen + 1)
+            - payoffs.cost_sum(inspection, shifted),
+          shift,
+          point,
+          shifted,
+        )
+      }
+    }
+  } by {
+    shifted.gives_probability(shift.condition, point)
+    parts = payoffs.rows.map(row => inspection.part(seen, shifted, row))
+    peak_stands_for_best(
+      lines,
+      parts,
+      payoffs.best_part(inspection, seen, shifted),
+      shift,
+      point,
+      shifted,
+    )
+    prove stands_for(
+      envelope.peak(before, point),
+      payoffs.informed_first(inspection, shifted, seen) - payoffs.cost_sum(inspection, shifted),
+      shift,
+      point,
+      shifted,
+    )
+  }
+}
+
+proof fn scaled_stands_for(
+  height: Int,
+  sum: Int,
+  factor: Int,
+  denominator: Int,
+  common: Int,
+  shift: Shift,
+  point: Fraction,
+  shifted: Probabilities,
+) {
+  require stands_for(height, sum, shift, point, shifted), factor * denominator == common
+  claim stands_for(height * factor * denominator, sum * common, shift, point, shifted)
+
+  multiply_both_sides(
+    height * shifted.total.value(),
+    sum * (shift.rest.total.value() * point.bottom()),
+    common,
+  )
+  multiply_both_sides(factor * denominator, common, height * shifted.total.value())
+}
+
+// Two options' heights are in the same order as their expected payoffs.
+proof fn heights_order_options(
+  payoffs: Table,
+  inspections: [Inspection],
+  shift: Shift,
+  common: Int,
+  curves: [List<Line>],
+  point: Fraction,
+  shifted: Probabilities,
+  a: Int,
+  b: Int,
+) {
+  require payoffs.has_curves(inspections, shift, common, curves),
+    shift.passes_through(shifted, point)
+  require 0 <= a < curves.size, 0 <= b < curves.size
+  claim payoffs.pays_less(inspections, a, b, shifted)
+    == (envelope.peak(curves[a], point) < envelope.peak(curves[b], point))
+
+  prove payoffs.is_curve(inspections, a, shift, common, curves[a])
+    and payoffs.is_curve(inspections, b, shift, common, curves[b])
+
+  order_survives_scaling(
+    envelope.peak(curves[a], point),
+    option_denominator(inspections, a),
+    payoffs.option_sum(inspections, a, shifted),
+    envelope.peak(curves[b], point),
+    option_denominator(inspections, b),
+    payoffs.option_sum(inspections, b, shifted),
+    common,
+    shift,
+    point,
+    shifted,
+  )
+}
+
+proof fn order_survives_scaling(
+  a_height: Int,
+  a_denominator: Int,
+  a_sum: Int,
+  b_height: Int,
+  b_denominator: Int,
+  b_sum: Int,
+  common: Int,
+  shift: Shift,
+  point: Fraction,
+  shifted: Probabilities,
+) {
+  require a_denominator > 0, b_denominator > 0, common > 0
+  require stands_for(a_height * a_denominator, a_sum * common, shift, point, shifted)
+  require stands_for(b_height * b_denominator, b_sum * common, shift, point, shifted)
+  claim (a_height < b_height) == (a_sum * b_denominator < b_sum * a_denominator)
+
+  (total, scale) = (shifted.total.value(), shift.rest.total.value() * point.bottom())
+  multiply_both_sides(a_height * a_denominator * total, a_sum * common * scale, b_denominator)
+  multiply_both_sides(b_height * b_denominator * total, b_sum * common * scale, a_denominator)
+  scaling_keeps_order(0, shift.rest.total.value(), point.bottom())
+  scaling_keeps_order(0, common, scale)
+  scaling_keeps_order(0, a_denominator, b_denominator)
+  scaling_keeps_order(0, a_denominator * b_denominator, total)
+  scaling_keeps_order(a_height, b_height, a_denominator * b_denominator * total)
+  scaling_keeps_order(a_sum * b_denominator, b_sum * a_denominator, common * scale)
+}
+
+proof fn best_is_highest(
+  payoffs: Table,
+  inspections: [Inspection],
+  shift: Shift,
+  common: Int,
+  curves: [List<Line>],
+  point: Fraction,
+  shifted: Probabilities,
+) {
+  require payoffs.has_curves(inspections, shift, common, curves),
+    shift.passes_through(shifted, point)
+  claim point.is_probability()
+  claim every at, curve in curves {
+    payoffs.is_best_option(inspections, at, shifted) == envelope.is_highest(curves, curve, point)
+  }
+
+  shifted.gives_probability(shift.condition, point)
+  prove every a in 0..curves.size {
+    every b in 0..curves.size {
+      payoffs.pays_less(inspections, a, b, shifted)
+        == (envelope.peak(curves[a], point) < envelope.peak(curves[b], point))
+    }
+  } by {
+    heights_order_options(payoffs, inspections, shift, common, curves, point, shifted, a, b)
+  }
+}
+
+proof fn height_gives_payoff(
+  payoffs: Table,
+  height: Int,
+  denominator: Int,
+  sum: Int,
+  common: Int,
+  shift: Shift,
+  point: Fraction,
+  shifted: Probabilities,
+  payoff: Fraction,
+) {
+  require denominator > 0,
+    common > 0,
+    stands_for(height * denominator, sum * common, shift, point, shifted)
+
+  spec (unit, total, scale) =
+    (payoffs.denominator.value(), shifted.total.value(), shift.rest.total.value() * point.bottom())
+
+  require payoff.is_ratio(height, unit * (common * scale))
+
+  claim payoffs.is_mean(payoff, sum, denominator, shifted)
+
+  multiply_both_sides(
+    payoff.top() * (unit * (common * scale)),
+    height * payoff.bottom(),
+    denominator * total,
+  )
+  multiply_both_sides(height * denominator * total, sum * common * scale, payoff.bottom())
+  scaling_keeps_order(0, shift.rest.total.value(), point.bottom())
+  scaling_keeps_order(0, common, scale)
+  scaling_keeps_order(0, denominator, total)
+  scaling_keeps_order(0, denominator * total, unit)
+  scaling_keeps_order(
+    payoff.top() * (unit * (denominator * total)),
+    sum * payoff.bottom(),
+    common * scale,
+  )
+}
+
+proof fn flip_is_exact(
+  payoffs: Table,
+  inspections: [Inspection],
+  shift: Shift,
+  common: Int,
+  curves: [List<Line>],
+  standing: Standing,
+  flip: DecisionFlip,
+) {
+  require payoffs.has_curves(inspections, shift, common, curves)
+  require standing.is_exact(curves), flip.lists_marked(inspections, standing)
+  require shift.passes_through(flip.probabilities, standing.point)
+  require flip.payoff.is_ratio(
+    standing.height.value(),
+    payoffs.denominator.value() * (common * (shift.rest.total.value() * standing.point.bottom())),
+  )
+  claim payoffs.are_best(inspections, flip.tied, flip.probabilities)
+  claim payoffs.is_best_payoff(inspections, flip.payoff, flip.probabilities)
+
+  (point, shifted) = (standing.point, flip.probabilities)
+  best_is_highest(payoffs, inspections, shift, common, curves, point, shifted)
+  prove every at, curve in curves {
+    if standing.tied[at] { payoffs.pays(inspections, at, shifted, flip.payoff) }
+  } by {
+    prove payoffs.is_curve(inspections, at, shift, common, curve)
+    height_gives_payoff(
+      payoffs,
+      envelope.peak(curve, point),
+      option_denominator(inspections, at),
+      payoffs.option_sum(inspections, at, shifted),
+      common,
+      shift,
+      point,
+      shifted,
+      flip.payoff,
+    )
+  }
+}
+
+proof fn flip_differs(
+  inspections: [Inspection],
+  curves: [List<Line>],
+  standing: Standing,
+  flip: DecisionFlip,
+) {
+  require standing.is_exact(curves), standing.differs(), flip.lists_marked(inspections, standing)
+  claim flip.changes_decision()
+
+  prove every option in flip.below { flip.tied.has(option) }
+  prove every option in flip.above { flip.tied.has(option) }
+  prove (flip.below.size > 0) == standing.below.has(true)
+  prove (flip.above.size > 0) == standing.above.has(true)
+  prove if flip.below == flip.tied { standing.below == standing.tied }
+  prove if flip.above == flip.tied { standing.above == standing.tied }
+}
+
+proof fn sides_are_decisions(
+  payoffs: Table,
+  inspections: [Inspection],
+  condition: Str,
+  given: Probabilities?,
+  shift: Shift,
+  common: Int,
+  curves: [List<Line>],
+  points: [Fraction],
+  standing: Standing,
+  flip: DecisionFlip,
+) {
+  require payoffs.is_shift(condition, given, shift),
+    payoffs.has_curves(inspections, shift, common, curves)
+  require standing.has_true_sides(curves, points), flip.lists_marked(inspections, standing)
+  claim payoffs.has_best_sides(inspections, condition, given, points, flip)
+
+  prove every point: Fraction {
+    every shifted: Probabilities {
+      if shift.passes_through(shifted, point) and not point.is_among(points) {
+        (if point.is_below(flip.probability)
+            and fraction.none_between(points, point, flip.probability) {
+          payoffs.are_best(inspections, flip.below, shifted)
+        })
+          and if flip.probability.is_below(point)
+              and fraction.none_between(points, flip.probability, point) {
+                payoffs.are_best(inspections, flip.above, shifted)
+              }
+      }
+    }
+  } by {
+    best_is_highest(payoffs, inspections, shift, common, curves, point, shifted)
+  }
+}
+
+proof fn decision_stays(
+  payoffs: Table,
+  inspections: [Inspection],
+  condition: Str,
+  given: Probabilities?,
+  shift: Shift,
+  common: Int,
+  curves: [List<Line>],
+  points: [Fraction],
+) {
+  require payoffs.is_shift(condition, given, shift),
+    payoffs.has_curves(inspections, shift, common, curves)
+  require envelope.highest_changes_only_at(curves, points)
+  claim payoffs.decision_changes_only_at(inspections, condition, given, points)
+
+  prove every here: Fraction {
+    every odds_here: Probabilities {
+      every there: Fraction {
+        every odds_there: Probabilities {
+          if shift.passes_through(odds_here, here)
+              and shift.passes_through(odds_there, there)
+              and fraction.share_a_gap(points, here, there) {
+            every at in 0..=inspections.size {
+              payoffs.is_best_option(inspections, at, odds_here)
+                == payoffs.is_best_option(inspections, at, odds_there)
+            }
+          }
+        }
+      }
+    }
+  } by {
+    best_is_highest(payoffs, inspections, shift, common, curves, here, odds_here)
+    best_is_highest(payoffs, inspections, shift, common, curves, there, odds_there)
+  }
+}
