@@ -17,7 +17,11 @@ pub data DecisionFlip {
 }
 
 DecisionFlip is AnyFlip {
-  fn point(self) -> Fraction { @probability }
+  fn point(self) -> Fraction {
+    claim result == @probability
+
+    @probability
+  }
 }
 
 // Moves a condition's probability from 0 to 1, as `flips` does, and returns each point at which the

@@ -19,12 +19,77 @@ pub fn Table.decision_leeway(
   condition: Str,
   probabilities: Probabilities,
 ) -> DecisionLeeway fails InspectionError | ShiftError | OddsMismatch {
+  claim succeeds == (@is_offer(inspections) and @can_shift(condition, probabilities))
+  claim if succeeds and @decide(inspections, probabilities) returns decision {
+    result.decision == decision
+  }
+
+  claim if succeeds {
+    @is_shifted(condition, probabilities, result.probability, probabilities)
+  }
+
+  claim if succeeds and @decision_flips(inspections, condition, probabilities) returns flips {
+    is_nearest_down(result.down, flips, result.probability)
+      and is_nearest_up(result.up, flips, result.probability)
+  }
+
+  // The decision holds all through the leeway.
+  claim if succeeds { @holds_within(inspections, condition, probabilities, result) }
+
   flips = @decision_flips(inspections, condition, probabilities)
   probability = probabilities.list()[@column_of(condition)]
-  DecisionLeeway {
+  leeway = DecisionLeeway {
     decision: @decide(inspections, probabilities),
     down: nearest_down(flips, probability),
     up: nearest_up(flips, probability),
     probability,
+  }
+
+  proof decision_holds(self, inspections, condition, probabilities, flips, leeway)
+  leeway
+}
+
+spec fn Table.holds_within(
+  self,
+  inspections: [Inspection],
+  condition: Str,
+  given: Probabilities,
+  leeway: DecisionLeeway,
+) -> Bool {
+  opaque
+  every point: Fraction {
+    every shifted: Probabilities {
+      if @is_shifted(condition, given, point, shifted)
+          and is_within(leeway.down, leeway.up, point) {
+        @are_best(inspections, leeway.decision.options, shifted)
+      }
+    }
+  }
+}
+
+proof fn decision_holds(
+  payoffs: Table,
+  inspections: [Inspection],
+  condition: Str,
+  given: Probabilities,
+  flips: [DecisionFlip],
+  leeway: DecisionLeeway,
+) {
+  require payoffs.decision_changes_only_at(inspections, condition, given, points_of(flips))
+  require is_nearest_down(leeway.down, flips, leeway.probability)
+  require is_nearest_up(leeway.up, flips, leeway.probability)
+  require payoffs.is_shifted(condition, given, leeway.probability, given)
+  require payoffs.are_best(inspections, leeway.decision.options, given)
+  claim payoffs.holds_within(inspections, condition, given, leeway)
+
+  prove every point: Fraction {
+    every shifted: Probabilities {
+      if payoffs.is_shifted(condition, given, point, shifted)
+          and is_within(leeway.down, leeway.up, point) {
+        payoffs.are_best(inspections, leeway.decision.options, shifted)
+      }
+    }
+  } by {
+    span_is_a_gap(leeway.down, leeway.up, flips, leeway.probability, point)
   }
 }

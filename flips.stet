@@ -20,7 +20,11 @@ pub data Flip {
 trait AnyFlip { point(self) -> Fraction }
 
 Flip is AnyFlip {
-  fn point(self) -> Fraction { @probability }
+  fn point(self) -> Fraction {
+    claim result == @probability
+
+    @probability
+  }
 }
 
 pub type ShiftError = unknown_condition(Text) | only_condition | needs_proportions

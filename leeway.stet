@@ -75,10 +75,12 @@ fn nearest_up<F: AnyFlip + Equal + Copy>(flips: [F], point: Fraction) -> F? {
 }
 
 // Whether the point is strictly between `down` and `up`.
-spec fn Leeway.spans(self, point: Fraction) -> Bool {
-  (if @down is some(flip) { flip.probability.is_below(point) })
-    and if @up is some(flip) { point.is_below(flip.probability) }
+spec fn is_within<F: AnyFlip>(down: F?, up: F?, point: Fraction) -> Bool {
+  (if down is some(flip) { flip.point().is_below(point) })
+    and if up is some(flip) { point.is_below(flip.point()) }
 }
+
+spec fn Leeway.spans(self, point: Fraction) -> Bool { is_within(@down, @up, point) }
 
 spec fn Leeway.has_nearest(self, flips: [Flip]) -> Bool {
   is_nearest_down(@down, flips, @probability) and is_nearest_up(@up, flips, @probability)
@@ -118,16 +120,23 @@ proof fn choice_holds(
       }
     }
   } by {
-    span_is_a_gap(leeway, flips, point)
+    span_is_a_gap(leeway.down, leeway.up, flips, leeway.probability, point)
   }
 }
 
-proof fn span_is_a_gap(leeway: Leeway, flips: [Flip], point: Fraction) {
-  require leeway.has_nearest(flips), leeway.spans(point)
-  claim fraction.share_a_gap(points_of(flips), leeway.probability, point)
+proof fn span_is_a_gap<F: AnyFlip + Equal>(
+  down: F?,
+  up: F?,
+  flips: [F],
+  given: Fraction,
+  point: Fraction,
+) {
+  require is_nearest_down(down, flips, given), is_nearest_up(up, flips, given)
+  require is_within(down, up, point)
+  claim fraction.share_a_gap(points_of(flips), given, point)
 
   prove every flip in flips {
-    (flip.probability.is_below(leeway.probability) and flip.probability.is_below(point))
-      or (leeway.probability.is_below(flip.probability) and point.is_below(flip.probability))
+    (flip.point().is_below(given) and flip.point().is_below(point))
+      or (given.is_below(flip.point()) and point.is_below(flip.point()))
   }
 }
