@@ -29,14 +29,13 @@ pub fn Table.appraise(self, inspection: Inspection, probabilities: Probabilities
   }
 
   // The worth is what the best plan gains, and the payoff is what it's left with after the cost.
-  claim @is_best_plan_sum(inspection, probabilities, @informed(inspection, probabilities)) by {
-    informed_is_best_plan(self, inspection, probabilities)
-  }
-
   claim if succeeds {
     denominator = inspection.denominator.value()
-    @is_mean(result.worth, @gain(inspection, probabilities), denominator, probabilities)
+    @is_best_plan_sum(inspection, probabilities, @informed(inspection, probabilities))
+      and @is_mean(result.worth, @gain(inspection, probabilities), denominator, probabilities)
       and @is_mean(result.payoff, @net(inspection, probabilities), denominator, probabilities)
+  } by {
+    informed_is_best_plan(self, inspection, probabilities)
   }
 
   // It's never below 0 or above the ceiling.
@@ -203,6 +202,7 @@ spec fn Table.is_mean(
   mean.is_ratio(sum, @denominator.value() * (denominator * probabilities.total.value()))
 }
 
+// How much more the best plan brings than the best action, before the cost.
 spec fn Table.gain(self, inspection: Inspection, probabilities: Probabilities) -> Int {
   @informed(inspection, probabilities)
     - @best_weighted(probabilities.weights) * inspection.denominator.value()
@@ -243,6 +243,7 @@ spec fn Table.best_part(
   sums.max_of(@rows.map(row => inspection.part(seen, probabilities, row)))
 }
 
+// The sum over the results of the best action's part after each.
 spec fn Table.informed(self, inspection: Inspection, probabilities: Probabilities) -> Int {
   @informed_first(inspection, probabilities, inspection.results.size)
 }
@@ -275,6 +276,7 @@ spec fn Table.plan_sum(
     + inspection.part(seen, probabilities, @rows.get(action) else [])
 }
 
+// Some plan brings this much, and none brings more.
 spec fn Table.is_best_plan_sum(
   self,
   inspection: Inspection,
