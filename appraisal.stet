@@ -132,6 +132,7 @@ fn Table.informed_sum(self, inspection: Inspection, probabilities: Probabilities
 
   var sum = Integer.from_int(0)
   for seen in 0..inspection.results.size {
+    // The sum has the best action's part after each earlier result.
     invariant sum.value() == @informed_first(inspection, probabilities, seen)
 
     weights = inspection.weights_with(seen, probabilities)

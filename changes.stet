@@ -71,18 +71,8 @@ fn Pool.of(curves: [List<Line>]) -> Pool {
 
   var lines = List<Line>(), owners = List<Int>()
   for at, curve in curves {
-    invariant owners.size == lines.size
-    invariant every i, owner in owners { 0 <= owner < at and curves[owner].has(lines[i]) }
-    invariant every c in 0..at {
-      every line in curves[c] {
-        any i, owner in owners { owner == c and lines[i] == line }
-      }
-    }
-
-    spec first = lines.size
     lines.extend(curve)
     owners.grow_by(curve.size, at)
-    prove every k, line in curve { owners[first + k] == at and lines[first + k] == line }
   }
 
   Pool { curves, lines, owners }

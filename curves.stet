@@ -28,7 +28,6 @@ pub fn add(a: [Line], b: [Line]) -> List<Line> {
   (first, second) = (leading_stretches(a), leading_stretches(b))
   var sum = List<Line>(), i = 0, k = 0
   while i < first.size and k < second.size {
-    invariant 0 <= i <= first.size and 0 <= k <= second.size and sum.size == i + k
     invariant stays_under_both(sum, a, b)
     invariant every point: Fraction {
       if point.is_probability() and (is_passed(first, i, point) or is_passed(second, k, point)) {

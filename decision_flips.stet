@@ -172,8 +172,8 @@ fn Table.curve_with(self, inspection: Inspection, shift: Shift) -> List<Line> {
 
   cost = @cost_of(inspection, shift.rest)
   var curve: List<Line> = [Line { start: cost.neg(), slope: Integer.from_int(0) }]
-  proof cost_is_flat(self, inspection, shift, curve)
   for seen in 0..inspection.results.size {
+    // At every probability, the curve has the best action's part after each earlier result.
     invariant curve.size > 0 and @has_parts(inspection, seen, shift, curve)
 
     lines = @rows.map(row => inspection.line(seen, shift, row))

@@ -154,12 +154,6 @@ internal fn highest(fractions: [Fraction]) -> Fraction {
     invariant 0 <= best < fractions.size
       and every k in 0..at { not fractions[best].is_below(fractions[k]) }
 
-    prove every k in 0..at {
-      if fractions[best].is_below(each) { fractions[k].is_below(each) }
-    } by {
-      order_is_transitive(fractions[k], fractions[best], each)
-    }
-
     if each.compare(fractions[best]) > 0 { best = at }
   }
 

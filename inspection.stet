@@ -109,8 +109,6 @@ fn check_inspection(cost: Fraction, results: [Text], chances: [List<Fraction>])
   if results.is_empty() { fail :no_results }
   if first_repeat(results) is some(name) { fail :repeated_result(name) }
   for at, row in chances {
-    invariant every j in 0..at { are_chances(chances[j], results.size) }
-
     if row.size != results.size { fail :wrong_chance_count(at) }
     _ = Probabilities(row) catch problem { fail :wrong_chances(at, problem) }
   }

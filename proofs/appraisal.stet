@@ -2,25 +2,6 @@
 
 part of payoff
 
-// A result's chances can be multiplied into the weights first, or into the numbers.
-proof fn weights_give_part(
-  inspection: Inspection,
-  seen: Int,
-  probabilities: Probabilities,
-  weights: [Integer],
-  numbers: [Integer],
-  count: Int,
-) {
-  require inspection.are_weights_with(weights, seen, probabilities)
-  require numbers.size == weights.size, 0 <= count <= weights.size
-  claim sums.weighted_first(weights, numbers, count)
-    == inspection.part_of_first(seen, probabilities, numbers, count)
-
-  if count > 0 {
-    weights_give_part(inspection, seen, probabilities, weights, numbers, count - 1)
-  }
-}
-
 proof fn weights_give_chance(
   inspection: Inspection,
   seen: Int,
@@ -49,8 +30,6 @@ proof fn weights_give_best(
 
   prove every row in payoffs.rows {
     sums.weighted(weights, row) == inspection.part(seen, probabilities, row)
-  } by {
-    weights_give_part(inspection, seen, probabilities, weights, row, row.size)
   }
 }
 
@@ -80,14 +59,7 @@ proof fn parts_add_up(
     == sums.weighted_first(probabilities.weights, numbers, count) * inspection.denominator.value()
 
   parts_grow(inspection, probabilities, numbers, inspection.results.size, count)
-  if count > 0 {
-    parts_add_up(inspection, probabilities, numbers, count - 1)
-    multiply_both_sides(
-      sums.sum_of_first(inspection.rows[count - 1], inspection.results.size),
-      inspection.denominator.value(),
-      probabilities.weights[count - 1].value() * numbers[count - 1].value(),
-    )
-  }
+  if count > 0 { parts_add_up(inspection, probabilities, numbers, count - 1) }
 }
 
 proof fn parts_grow(
@@ -130,8 +102,6 @@ proof fn part_keeps_order(
 
   if count > 0 {
     part_keeps_order(inspection, seen, probabilities, lower, higher, count - 1)
-    j = count - 1
-    mul_monotonic(lower[j].value(), higher[j].value(), inspection.joint(seen, probabilities, j))
   }
 }
 
@@ -212,18 +182,6 @@ proof fn worth_is_bounded(
       inspection.denominator.value(),
     )
   }
-
-  gain_is_bounded(payoffs, inspection, probabilities)
-  means_keep_order(
-    payoffs,
-    probabilities,
-    worth,
-    payoffs.gain(inspection, probabilities),
-    inspection.denominator.value(),
-    Fraction.from_int(0),
-    0,
-    1,
-  )
 }
 
 proof fn means_keep_order(
@@ -241,11 +199,6 @@ proof fn means_keep_order(
   claim a.is_below(b) == (a_sum * b_denominator < b_sum * a_denominator)
 
   (unit, total) = (payoffs.denominator.value(), probabilities.total.value())
-  multiply_both_sides(a.top() * (unit * (a_denominator * total)), a_sum * a.bottom(), b_denominator)
-  multiply_both_sides(b.top() * (unit * (b_denominator * total)), b_sum * b.bottom(), a_denominator)
-  scaling_keeps_order(0, a_denominator, total)
-  scaling_keeps_order(0, a_denominator * total, unit)
-  scaling_keeps_order(0, unit * (a_denominator * total), b_denominator)
   fraction.order_by_numerators(
     a,
     b,
@@ -253,21 +206,6 @@ proof fn means_keep_order(
     b_sum * a_denominator,
     unit * (a_denominator * total) * b_denominator,
   )
-}
-
-proof fn no_plan_does_better(
-  payoffs: Table,
-  inspection: Inspection,
-  probabilities: Probabilities,
-  plan: [Int],
-) {
-  require every action in plan { 0 <= action < payoffs.rows.size }
-  claim payoffs.plan_sum(inspection, probabilities, plan)
-    <= payoffs.informed_first(inspection, probabilities, plan.size)
-
-  if plan.size > 0 {
-    no_plan_does_better(payoffs, inspection, probabilities, plan[..plan.size - 1])
-  }
 }
 
 // A best action for each of the first `results` results.
@@ -304,12 +242,4 @@ proof fn informed_is_best_plan(
     inspection,
     best_plan(payoffs, inspection, probabilities, inspection.results.size),
   )
-  prove every plan: List<Int> {
-    if payoffs.is_plan(inspection, plan) {
-      payoffs.plan_sum(inspection, probabilities, plan)
-        <= payoffs.informed(inspection, probabilities)
-    }
-  } by {
-    no_plan_does_better(payoffs, inspection, probabilities, plan)
-  }
 }

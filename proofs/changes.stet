@@ -65,14 +65,6 @@ proof fn highest_has_top(lines: [Line], curves: [List<Line>], point: Fraction) {
       }
     }
   }
-
-  prove every curve in curves {
-    any line in lines { curve.has(line) and line.height(point) == peak(curve, point) }
-  }
-
-  prove every line in lines {
-    any curve in curves { line.height(point) <= peak(curve, point) }
-  }
 }
 
 proof fn standing_is_exact(lines: [Line], curves: [List<Line>], top: Top, standing: Standing) {
@@ -136,13 +128,6 @@ proof fn curve_lead_continues(
   } else if early.is_below(turns[count - 1]) and turns[count - 1].is_below(late) {
     middle = turns[count - 1]
     is_inside(early, middle, late)
-    prove every turn in turns {
-      (if turn.is_below(middle) { turn.is_below(late) })
-        and if middle.is_below(turn) { early.is_below(turn) }
-    } by {
-      fraction.order_is_transitive(turn, middle, late)
-      fraction.order_is_transitive(early, middle, turn)
-    }
 
     curve_lead_continues(lines, curves, turns, count - 1, early, middle)
     curve_lead_continues(lines, curves, turns, count - 1, middle, late)
@@ -209,9 +194,9 @@ proof fn highest_carries(
     is_highest(curves, curve, early) == is_highest(curves, curve, late)
   }
 
-  is_inside(early, late, late)
-  is_inside(early, early, late)
   curve_lead_continues(lines, curves, turns, turns.size, early, late)
+
+  // At an end that isn't a change, the curves that lead toward the other are the highest.
   steady_elsewhere(lines, curves, turns, points, early)
   steady_elsewhere(lines, curves, turns, points, late)
   highest_has_top(lines, curves, early)

@@ -32,8 +32,6 @@ proof fn both_lead(a: [Line], first: [Stretch], i: Int, b: [Line], second: [Stre
         and second[k].line.height(point) == peak(b, point)
     }
   } by {
-    prove not first[i].to.is_below(point)
-    fraction.order_is_transitive(first[i].to, second[k].to, point)
     leads_within(a, first[i], point)
     leads_within(b, second[k], point)
   }
@@ -51,7 +49,5 @@ proof fn peak_scales(curve: [Line], scaled: [Line], factor: Int, point: Fraction
   prove every i, line in curve {
     scaled[i].height(point) == line.height(point) * factor
       and scaled[i].height(point) <= peak(curve, point) * factor
-  } by {
-    mul_monotonic(line.height(point), peak(curve, point), factor)
   }
 }

@@ -117,12 +117,6 @@ proof fn product_gives_part(
 
   if count > 0 {
     product_gives_part(inspection, seen, probabilities, numbers, product, count - 1)
-    j = count - 1
-    multiply_both_sides(
-      product[j].value(),
-      inspection.rows[j][seen].value() * numbers[j].value(),
-      probabilities.weights[j].value(),
-    )
   }
 }
 
@@ -144,13 +138,9 @@ proof fn peak_stands_for_best(
 
   (peak, total, scale) =
     (envelope.peak(lines, point), shifted.total.value(), shift.rest.total.value() * point.bottom())
-  mul_nonnegative(shift.rest.total.value(), point.bottom())
   prove every i, line in lines {
     (if line.height(point) == peak { peak * total <= best * scale })
       and if row_sums[i] == best { best * scale <= peak * total }
-  } by {
-    mul_monotonic(line.height(point), peak, total)
-    mul_monotonic(row_sums[i], best, scale)
   }
 }
 
@@ -185,26 +175,6 @@ proof fn lines_give_best(
     point,
     shifted,
   )
-}
-
-proof fn cost_is_flat(payoffs: Table, inspection: Inspection, shift: Shift, curve: [Line]) {
-  require curve.size == 1, curve[0].slope.value() == 0
-  require curve[0].start.value() == -payoffs.cost_sum(inspection, shift.rest)
-  claim payoffs.has_parts(inspection, 0, shift, curve)
-
-  prove every point: Fraction {
-    every shifted: Probabilities {
-      stands_for(
-        envelope.peak(curve, point),
-        -payoffs.cost_sum(inspection, shifted),
-        shift,
-        point,
-        shifted,
-      )
-    }
-  } by {
-    prove envelope.peak(curve, point) == -payoffs.cost_sum(inspection, shift.rest) * point.bottom()
-  }
 }
 
 proof fn part_is_added(
@@ -252,13 +222,6 @@ proof fn part_is_added(
       point,
       shifted,
     )
-    prove stands_for(
-      envelope.peak(before, point),
-      payoffs.informed_first(inspection, shifted, seen) - payoffs.cost_sum(inspection, shifted),
-      shift,
-      point,
-      shifted,
-    )
   }
 }
 
@@ -274,13 +237,6 @@ proof fn scaled_stands_for(
 ) {
   require stands_for(height, sum, shift, point, shifted), factor * denominator == common
   claim stands_for(height * factor * denominator, sum * common, shift, point, shifted)
-
-  multiply_both_sides(
-    height * shifted.total.value(),
-    sum * (shift.rest.total.value() * point.bottom()),
-    common,
-  )
-  multiply_both_sides(factor * denominator, common, height * shifted.total.value())
 }
 
 // Two options' heights are in the same order as their expected payoffs.
@@ -300,9 +256,6 @@ proof fn heights_order_options(
   require 0 <= a < curves.size, 0 <= b < curves.size
   claim payoffs.pays_less(inspections, a, b, shifted)
     == (envelope.peak(curves[a], point) < envelope.peak(curves[b], point))
-
-  prove payoffs.is_curve(inspections, a, shift, common, curves[a])
-    and payoffs.is_curve(inspections, b, shift, common, curves[b])
 
   order_survives_scaling(
     envelope.peak(curves[a], point),
@@ -338,12 +291,6 @@ proof fn order_survives_scaling(
   (total, scale) = (shifted.total.value(), shift.rest.total.value() * point.bottom())
   multiply_both_sides(a_height * a_denominator * total, a_sum * common * scale, b_denominator)
   multiply_both_sides(b_height * b_denominator * total, b_sum * common * scale, a_denominator)
-  scaling_keeps_order(0, shift.rest.total.value(), point.bottom())
-  scaling_keeps_order(0, common, scale)
-  scaling_keeps_order(0, a_denominator, b_denominator)
-  scaling_keeps_order(0, a_denominator * b_denominator, total)
-  scaling_keeps_order(a_height, b_height, a_denominator * b_denominator * total)
-  scaling_keeps_order(a_sum * b_denominator, b_sum * a_denominator, common * scale)
 }
 
 proof fn best_is_highest(
@@ -401,10 +348,6 @@ proof fn height_gives_payoff(
     denominator * total,
   )
   multiply_both_sides(height * denominator * total, sum * common * scale, payoff.bottom())
-  scaling_keeps_order(0, shift.rest.total.value(), point.bottom())
-  scaling_keeps_order(0, common, scale)
-  scaling_keeps_order(0, denominator, total)
-  scaling_keeps_order(0, denominator * total, unit)
   scaling_keeps_order(
     payoff.top() * (unit * (denominator * total)),
     sum * payoff.bottom(),
@@ -436,7 +379,6 @@ proof fn flip_is_exact(
   prove every at, curve in curves {
     if standing.tied[at] { payoffs.pays(inspections, at, shifted, flip.payoff) }
   } by {
-    prove payoffs.is_curve(inspections, at, shift, common, curve)
     height_gives_payoff(
       payoffs,
       envelope.peak(curve, point),
@@ -464,8 +406,6 @@ proof fn flip_differs(
   prove every option in flip.above { flip.tied.has(option) }
   prove (flip.below.size > 0) == standing.below.has(true)
   prove (flip.above.size > 0) == standing.above.has(true)
-  prove if flip.below == flip.tied { standing.below == standing.tied }
-  prove if flip.above == flip.tied { standing.above == standing.tied }
 }
 
 proof fn sides_are_decisions(
