@@ -1,7 +1,7 @@
 # payoff
 A Stet package that picks an action from a table of payoffs under uncertain conditions, and shows
-how far the odds can shift before the choice flips. Every number is an exact fraction of any size,
-and actions that tie are returned together.
+how far the odds can shift before the choice flips. It also says whether to pay for an inspection
+first. Every number is an exact fraction of any size, and actions that tie are returned together.
 
 Add it to a program with `stet add DIR decide/payoff`, where DIR is this folder.
 
@@ -65,11 +65,85 @@ As one condition's probability moves, the others keep their proportions. With ju
 `max_digits`. There are also `Fraction.from_int`, `Fraction.of(1, 3)` and `Fraction.of_big`. A
 fraction has `==`, `compare`, `add`, `sub`, `mul`, `div`, `to_fixed` and `to_float`.
 
+## Whether to inspect first
+An inspection is a look that you can buy before you act, such as a forecast, and it's sometimes
+wrong. It doesn't change the condition, and every action stays open after it. All of this goes by
+expected value.
+
+```stet
+import decide/payoff { Action, Fraction, Inspection, Probabilities, Table }
+
+fn main() {
+  picnic = Table(["rain", "sun"], [
+    Action("go ahead", Fraction.parse_all(["-60", "100"])),
+    Action("rent a tent", Fraction.parse_all(["40", "70"])),
+    Action("cancel", Fraction.parse_all(["0", "0"])),
+  ])
+
+  odds = Probabilities(Fraction.parse_all(["10%", "90%"]))
+  forecast = Inspection("forecast", Fraction.from_int(2), ["wet", "fine"], [
+    Fraction.parse_all(["80%", "20%"]),  // under rain
+    Fraction.parse_all(["10%", "90%"]),  // under sun
+  ])
+
+  radar = Inspection("radar", Fraction.from_int(8), ["wet", "fine"], [
+    Fraction.parse_all(["1", "0"]),
+    Fraction.parse_all(["0", "1"]),
+  ])
+
+  appraisal = picnic.appraise(forecast, odds)
+  for outcome in appraisal.outcomes {
+    after = outcome.after else continue  // Nothing comes after a result whose chance is 0.
+
+    // wet (17/100): rent a tent
+    // fine (83/100): go ahead
+    Console.print("{outcome.name} ({outcome.chance}): {after.choice.actions.join(" or ")}")
+  }
+
+  Console.print("worth {appraisal.worth} of {picnic.ceiling(odds)}")  // worth 53/10 of 10
+
+  decision = picnic.decide([forecast, radar], odds)
+  Console.print("{decision.options}: {decision.payoff}")  // [buy "forecast"]: 873/10
+
+  for flip in picnic.decision_flips([forecast, radar], "rain", odds) {
+    // above 5/83: [buy "forecast"]
+    // above 3/17: [buy "radar"]
+    // above 11/15: [act now]
+    Console.print("above {flip.probability}: {flip.above}")
+  }
+}
+```
+
+| Call | What it does |
+|-|-|
+| `Inspection(name, cost, results, chances)` | Takes a row of chances for each condition, in the table's order. Fails if the cost is negative, there are no results or one is repeated, or a row doesn't have a chance from 0 to 1 for each result that add up to exactly 1. |
+| `appraise(inspection, probabilities)` | Returns the `outcomes`, in the results' order, the `worth`, which is the gain over acting now before the cost, and the expected `payoff` after the cost. |
+| `ceiling(probabilities)` | Returns the worth of knowing the condition for certain. |
+| `decide(inspections, probabilities)` | Returns the best `options` and their expected `payoff` after costs. Fails if two inspections share a name. |
+| `decision_flips(inspections, condition, probabilities)` | Returns each probability of that condition at which the best options change, with those `below` it, `tied` at it and `above` it, all the `probabilities` there and the tied options' `payoff`. |
+| `decision_leeway(inspections, condition, probabilities)` | Returns the `decision`, and its nearest flips `down` and `up`, if there are any. |
+
+An outcome has a result's `name` and `chance`. Unless that's 0, its `after` has the conditions'
+`probabilities`, which any other call accepts, and the `choice` under them, before the cost.
+
+An option is `:act_now` or `:buy(name)`. Acting now comes first, and the rest are in the list's
+order. A call fails if an inspection doesn't have one row for each of the table's conditions.
+
+The odds shift as they do in `flips`. Options may tie along a whole stretch, which has a flip at
+each end that isn't 0 or 1, or they may only touch at one flip. A change of action within the same
+best options isn't a flip.
+
 ## Speed and memory
-Each call takes under a second on 1,000 actions by 1,000 conditions, with payoffs in cents that fit
-in an Int, and odds whose common denominator has up to 1,000 digits. bench/main.stet times them on
-awkward tables, where the slowest took about 0.6 seconds. `flips` and `leeway` take about 0.2
-seconds on 100,000 actions by 2 conditions.
+Apart from those about inspections, each call takes under a second on 1,000 actions by 1,000
+conditions, with payoffs in cents that fit in an Int, and odds whose common denominator has up to
+1,000 digits. bench/main.stet times them on awkward tables, where the slowest took about 0.6
+seconds. `flips` and `leeway` take about 0.2 seconds on 100,000 actions by 2 conditions.
+
+Each call about inspections takes under a second on 50 actions by 50 conditions, in cents and whole
+percentages, with 10 inspections of 10 results each. The slowest in the benchmark took about 0.04
+seconds. With those inspections on 1,000 by 1,000, `decision_flips` takes about 6 seconds. Its work
+grows with the square of an inspection's results, so one with 1,000 takes about 12 seconds on 50
+by 50.
 
 Two things cost more:
 - **Payoffs with many different denominators,** such as ratios. A table keeps all its payoffs over
@@ -101,7 +175,25 @@ These hold on tables and numbers of any size.
   changes nowhere else.
 - **Leeway.** It gives the current choice and probability, and the nearest flip on each side, if
   there is one. The same actions are picked at every probability strictly between `down` and `up`.
-- **Order.** Every list of actions has each at most once, in the table's order.
+- **Inspections.** `Inspection` accepts just what its table of calls says, and keeps it as given.
+  The calls refuse only an inspection or odds for another number of conditions, two inspections
+  with one name, and a shift that `flips` refuses.
+- **Results.** Each result's chance, and the probabilities after it, follow Bayes' rule exactly.
+  They come with all the best actions and no others, and those actions' exact payoff, unless the
+  chance is 0. An action that's worse than another under every condition is never picked.
+- **Worth.** Some plan of what to do after each result gains exactly the worth, and none gains more.
+  The worth is never below 0 or above the ceiling. The ceiling and the payoff after the cost are
+  exact.
+- **The decision.** It has every option with the highest expected payoff after costs, and no other,
+  and that payoff is exact.
+- **The decision's flips.** At each, the `tied` options have exactly the reported expected payoff,
+  and every other has less. The options `below` and `above` are among those, and are exactly the
+  best all the way to the next flip on that side, or else to 0 or 1. A side is empty only below 0 or
+  above 1, and at least one that isn't empty differs from `tied`. The flips are in rising order, and
+  the best options change nowhere else. `decision_leeway` gives the current decision and
+  probability, and the nearest flip on each side, and the same options are best strictly between.
+- **Order.** Every list of actions has each at most once, in the table's order. Every list of
+  options has each at most once, with acting now first and the rest in their list's order.
 
 The proofs take the claims of Stet's `big` package and standard library as given. `stet prove` also
 reports that it assumes some unproved library code works as its authors say. `stet add` checks the
@@ -111,11 +203,12 @@ one loop, though the claims rule those out.
 ## What's only tested
 - Which texts `parse` and `parse_all` accept, and how they split one into a sign, digits, an
   exponent and a divisor, including that `%` divides by 100.
-- Printing a fraction, `to_fixed` and `to_float`.
+- Printing a fraction or an option, `to_fixed` and `to_float`.
 - Which error a refusal gives, and its message.
 - That least expected regret picks as expected value does when the probabilities are exact, and that
   removing dominated actions changes no best score.
 - Speed, by test/large.sh. Memory use isn't tested.
 
 The criteria, removal, flips and leeway are also compared with a plain model, on generated tables of
-up to 7 conditions whose numbers have up to 130 bits and unrelated denominators.
+up to 7 conditions whose numbers have up to 130 bits and unrelated denominators. So are the calls
+about inspections, where the model writes out a row for every plan to find the worth.
