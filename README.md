@@ -140,7 +140,7 @@ conditions, with payoffs in cents that fit in an Int, and odds whose common deno
 seconds. `flips` and `leeway` take about 0.2 seconds on 100,000 actions by 2 conditions.
 
 Each call about inspections takes under a second on 50 actions by 50 conditions, in cents and whole
-percentages, with 10 inspections of 10 results each. The slowest in the benchmark took about 0.04
+percentages, with 10 inspections of 10 results each. The slowest in the benchmark took about 0.05
 seconds. With those inspections on 1,000 by 1,000, `decision_flips` takes about 6 seconds. Its work
 grows with the square of an inspection's results, so one with 1,000 takes about 12 seconds on 50
 by 50.
