@@ -1,11 +1,19 @@
 # Notes
 
 ## Open questions
-None.
+The ticket for a leeway's line doesn't say how to round. Rules 5 and 6 decided these, and the last
+two depart from the line's usual form.
+1. Is it right to round the ends inward? A flip at 3/13 is 23.1% as a lower end, but 23.0% as an
+   upper one, since "go ahead, while rain is between 0.0% and 23.1%" is false at 23.09%. The
+   ticket's cases come out the same as they would if rounded to the nearest.
+2. May a narrow leeway take more places than were asked for? From 50.01% to 50.04%, there's no true
+   range with 1 place. It now gets the fewest places that keep its ends apart, even beyond 12.
+3. May a line say "is at about 23.1%"? It does when the places can't show the flip exactly, since
+   the actions that tie at 3/13 don't tie at 23.1%.
 
 ## Rules that must always hold
-1. Nothing is rounded. Two actions tie only if they're exactly equal, however large or small the
-   numbers are.
+1. Nothing is rounded, except in text for people to read. Two actions tie only if they're exactly
+   equal, however large or small the numbers are.
 2. I get the actions that are best by the criterion that I chose: all that tie, and no others.
 3. An action that's worse than another under every condition is never picked.
 4. Removing dominated actions removes just those, and never leaves me with none.
@@ -20,6 +28,9 @@ None.
 10. After any result, an action that's worse than another under every condition is never picked.
 11. At a reported flip of the decision, the tied options have exactly equal expected payoffs and
     none does better, and no flip is missed.
+12. A leeway's line names just the actions or options that the leeway gives, in the same order.
+13. A line is true as it's written: its range never reaches past a flip, and a percentage after a
+    plain "is at" is exact.
 
 ## Other rules
 - An action that's never better than another, but sometimes equal, is still returned when it ties.
@@ -45,3 +56,7 @@ None.
 - Names are compared exactly, so "Rain" isn't "rain".
 - `max_digits` limits each side of a `/` separately. A `%` adds no digits.
 - `to_fixed` rounds a half away from 0.
+- A percentage after "is at about" is the nearest, and a half goes up.
+- A given probability that's very near a flip may be just outside its line's rounded range.
+- A line has each name as it was given, even one with a line break in it.
+- If both the leeway and the number of places are refused, a line gives the leeway's error.
