@@ -12,6 +12,7 @@ import ./divisors
 import ./envelope { Line, Standing, Top }
 import ./fraction
 import ./odds { Shift }
+import ./percentages { percentage }
 import ./sums
 
 part choosing, dominance, flips, leeway, proofs/flips
@@ -20,6 +21,7 @@ part appraisal
 part decision
 part decision_flips
 part decision_leeway
+part leeway_line
 part proofs/appraisal
 part proofs/decision_flips
 

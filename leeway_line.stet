@@ -1,0 +1,56 @@
+// Puts a leeway in one line of text, with percentages.
+
+part of payoff
+
+const max_places = 12
+
+pub data InvalidPlaces { places: Int }
+
+pub InvalidPlaces is Shown {
+  fn text(self) -> Text {
+    "a line can have from 0 to {max_places} decimal places, not {@places}"
+  }
+}
+
+// What a line says of the condition's probability.
+type Extent = at(Fraction) | at_about(Fraction) | between(percentages.Rounded)
+
+// Returns a line such as "rent a tent, while rain is between 23.1% and 100.0%". The ends are
+// rounded inward, and get more places if they would otherwise meet. At a flip, it ends with
+// "is at 10.0%", or with "is at about 23.1%" if that isn't exact.
+pub fn Table.leeway_line(
+  self,
+  condition: Str,
+  probabilities: Probabilities,
+  places: Int = 1,
+) -> Text fails ShiftError | OddsMismatch | InvalidPlaces {
+  leeway = @leeway(condition, probabilities)
+  ending = ending_of(leeway.down, leeway.up, leeway.probability, places)
+  line_of(leeway.choice.actions, condition, ending)
+}
+
+fn line_of(names: [Text], condition: Str, ending: Str) -> Text {
+  "{names.join(" or ")}, while {condition} is {ending}"
+}
+
+fn ending_of<F: AnyFlip>(down: F?, up: F?, given: Fraction, places: Int) -> Text
+    fails InvalidPlaces {
+  if places < 0 or places > max_places { fail InvalidPlaces { places } }
+
+  match extent_of(down, up, given, places) {
+    :at(point) => "at {percentage(point, places)}"
+    :at_about(point) => "at about {percentage(point, places)}"
+    :between(range) =>
+      "between {percentage(range.low, range.places)} and {percentage(range.high, range.places)}"
+  }
+}
+
+fn extent_of<F: AnyFlip>(down: F?, up: F?, given: Fraction, places: Size) -> Extent {
+  low = down.map(flip => flip.point()) else Fraction.from_int(0)
+  high = up.map(flip => flip.point()) else Fraction.from_int(1)
+  if low.compare(high) < 0 { return :between(percentages.round_inward(low, high, places)) }
+
+  // The ends are only the same at a flip. Its actions don't tie at a number that's merely near it.
+  nearest = percentages.round(given, places, :half_up)
+  if nearest.compare(given) == 0 { :at(nearest) } else { :at_about(nearest) }
+}

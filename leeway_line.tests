@@ -1,0 +1,118 @@
+import ./examples { picnic, well }
+import ./helpers { chances, number, numbers, table_of }
+import ./model
+import ./samples { Draw }
+
+expect picnic().leeway_line("rain", chances("50% 50%"))
+  == "rent a tent, while rain is between 23.1% and 100.0%"
+
+test "a line has the places that were asked for" {
+  odds = chances("10% 90%")
+  expect picnic().leeway_line("rain", odds, 0) == "go ahead, while rain is between 0% and 23%"
+  expect picnic().leeway_line("sun", odds, 0) == "go ahead, while sun is between 77% and 100%"
+  expect picnic().leeway_line("rain", odds, 4)
+    == "go ahead, while rain is between 0.0000% and 23.0769%"
+  expect picnic().leeway_line("rain", odds, 12)
+    == "go ahead, while rain is between 0.000000000000% and 23.076923076923%"
+}
+
+test "an end that's exact stays where it is" {
+  game =
+    Table(["rain", "sun"], [Action("play", numbers("-30 10")), Action("stay home", numbers("0 0"))])
+  expect game.leeway_line("rain", chances("10% 90%"))
+    == "play, while rain is between 0.0% and 25.0%"
+  expect game.leeway_line("rain", chances("1 0"))
+    == "stay home, while rain is between 25.0% and 100.0%"
+}
+
+test "an end is never rounded past its flip" {
+  expect picnic().choose(:expected_value(chances("23.09% 76.91%"))).actions == ["rent a tent"]
+  expect picnic().leeway_line("rain", chances("10% 90%"))
+    == "go ahead, while rain is between 0.0% and 23.0%"
+  expect picnic().leeway_line("rain", chances("23.09% 76.91%"), 0)
+    == "rent a tent, while rain is between 24% and 100%"
+}
+
+test "a narrow leeway gets more places" {
+  payoffs = table_of(["low: -4999 5001", "middle: 0 0", "high: 4996 -5004"])
+  expect payoffs.leeway_line("c0", chances("50.02% 49.98%"))
+    == "middle, while c0 is between 50.01% and 50.04%"
+}
+
+test "a flip that the places can't show is only about there" {
+  expect picnic().leeway_line("rain", chances("3/13 10/13"))
+    == "go ahead or rent a tent, while rain is at about 23.1%"
+
+  (payoffs, odds) = (table_of(["b: -7 1", "a: 0 0"]), chances("1/8 7/8"))
+  expect payoffs.leeway_line("c0", odds) == "b or a, while c0 is at 12.5%"
+  expect payoffs.leeway_line("c0", odds, 0) == "b or a, while c0 is at about 13%"
+}
+
+test "a flip may be at 0 or 1, and a tie needn't be a flip" {
+  payoffs = table_of(["b: 1 0", "a: 1 0", "c: 0 0"])
+  expect payoffs.leeway_line("c0", chances("0 1")) == "b or a or c, while c0 is at 0.0%"
+  expect payoffs.leeway_line("c1", chances("0 1")) == "b or a or c, while c1 is at 100.0%"
+  expect payoffs.leeway_line("c0", chances("1 0")) == "b or a, while c0 is between 0.0% and 100.0%"
+}
+
+test "any other number of places is refused" {
+  places = each(-1, 13, Int.min_value(), Int.max_value())
+  expect picnic().leeway_line("rain", chances("10% 90%"), places) fails InvalidPlaces { places }
+}
+
+expect "{InvalidPlaces { places: 13 }}" == "a line can have from 0 to 12 decimal places, not 13"
+
+test "a line refuses what its leeway does, whatever the places" {
+  places = each(1, 13)
+  expect picnic().leeway_line("snow", chances("10% 90%"), places) fails :unknown_condition("snow")
+  expect picnic().leeway_line("rain", chances("1"), places) fails OddsMismatch {
+    conditions: 2,
+    odds: 1,
+  }
+
+  expect table_of(["a: 1"]).leeway_line("c0", chances("1"), places) fails :only_condition
+  expect well().leeway_line("dry", chances("1 0 0"), places) fails :needs_proportions
+}
+
+// Reads a line as a person would, and returns its names and some probabilities that it vouches for.
+fn read_line(line: Str, condition: Str, given: Fraction) -> (Text, List<Fraction>) {
+  (names, ending) = line.cut_text(", while {condition} is ")
+  points: List<Fraction> = match (ending else panic("a line has a condition")).words().list() {
+    ["at", "about", _] => [given]
+    ["at", point] => [number(point)]
+    ["between", low, "and", high] => {
+      width = number(high).sub(number(low))
+      expect width.compare(number("0")) > 0
+      numbers("1e-40 1/2").flat_map(
+        share => [number(low).add(width.mul(share)), number(high).sub(width.mul(share))].list()
+      )
+    }
+    else => panic("a line has one of three endings")
+  }
+
+  (names, points)
+}
+
+// Returns the odds as they're given, and as they are at c0's first and last flips.
+fn odds_to_try(given: [Fraction], flips: [Fraction]) -> List<List<Fraction>> {
+  points = [given[0]].list() + flips.first_items(1) + flips.last_items(1)
+  points.map(point => model.shifted(given, 0, point)).filter(odds => model.can_shift(odds, 0))
+}
+
+type Places = Int where 0 <= it <= 12
+
+test "the choice's line is true as it's written" (draw: Draw, places: Places) {
+  sample = draw.sample()
+  payoffs = sample.payoffs
+  if not model.can_shift(sample.probabilities, 0) { return }
+
+  flips = payoffs.flips("c0", Probabilities(sample.probabilities))
+  for odds in odds_to_try(sample.probabilities, flips.map(flip => flip.probability)) {
+    (names, points) =
+      read_line(payoffs.leeway_line("c0", Probabilities(odds), places), "c0", odds[0])
+    for point in points + [odds[0]] {
+      expect names
+        == model.best(payoffs.actions, model.shifted(odds, 0, point)).actions.join(" or ")
+    }
+  }
+}
