@@ -29,6 +29,20 @@ pub fn Table.leeway_line(
   line_of(leeway.choice.actions, condition, ending)
 }
 
+// Returns the same line for the decision whether to inspect, such as
+// `buy "radar", while rain is between 17.7% and 73.3%`.
+pub fn Table.decision_leeway_line(
+  self,
+  inspections: [Inspection],
+  condition: Str,
+  probabilities: Probabilities,
+  places: Int = 1,
+) -> Text fails InspectionError | ShiftError | OddsMismatch | InvalidPlaces {
+  leeway = @decision_leeway(inspections, condition, probabilities)
+  ending = ending_of(leeway.down, leeway.up, leeway.probability, places)
+  line_of(leeway.decision.options.map(option => "{option}"), condition, ending)
+}
+
 fn line_of(names: [Text], condition: Str, ending: Str) -> Text {
   "{names.join(" or ")}, while {condition} is {ending}"
 }

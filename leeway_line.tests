@@ -1,4 +1,4 @@
-import ./examples { picnic, well }
+import ./examples { forecast, picnic, radar, survey, well }
 import ./helpers { chances, number, numbers, table_of }
 import ./model
 import ./samples { Draw }
@@ -74,6 +74,42 @@ test "a line refuses what its leeway does, whatever the places" {
   expect well().leeway_line("dry", chances("1 0 0"), places) fails :needs_proportions
 }
 
+fn decision_line(inspections: [Inspection], odds: Str) -> Text {
+  picnic().decision_leeway_line(inspections, "rain", chances(odds))
+}
+
+expect picnic().decision_leeway_line([forecast(), radar()], "rain", chances("50% 50%"), 2)
+  == `buy "radar", while rain is between 17.65% and 73.33%`
+
+expect decision_line([], "50% 50%") == "act now, while rain is between 0.0% and 100.0%"
+
+expect decision_line([forecast("0")], "2% 98%")
+  == `act now or buy "forecast", while rain is between 0.0% and 3.6%`
+
+expect decision_line([forecast("5.3"), radar("10")], "10% 90%")
+  == `act now or buy "forecast" or buy "radar", while rain is at 10.0%`
+
+expect well().decision_leeway_line([survey()], "dry", chances("50% 30% 20%"))
+  == `buy "survey", while dry is between 45.8% and 69.6%`
+
+test "the decision's line is rounded as the choice's is" {
+  expect decision_line([forecast(), radar()], "10% 90%")
+    == `buy "forecast", while rain is between 6.1% and 17.6%`
+  expect decision_line([radar(), forecast()], "3/17 14/17")
+    == `buy "radar" or buy "forecast", while rain is at about 17.6%`
+}
+
+test "the decision's line refuses what its leeway does, and other places" {
+  odds = chances("10% 90%")
+  expect decision_line([forecast(), forecast()], "10% 90%") fails :repeated_inspection("forecast")
+  expect decision_line([], "1") fails OddsMismatch { conditions: 2, odds: 1 }
+  expect picnic().decision_leeway_line([], "snow", odds) fails :unknown_condition("snow")
+  expect well().decision_leeway_line([survey()], "dry", chances("1 0 0")) fails :needs_proportions
+
+  places = each(-1, 13)
+  expect picnic().decision_leeway_line([], "rain", odds, places) fails InvalidPlaces { places }
+}
+
 // Reads a line as a person would, and returns its names and some probabilities that it vouches for.
 fn read_line(line: Str, condition: Str, given: Fraction) -> (Text, List<Fraction>) {
   (names, ending) = line.cut_text(", while {condition} is ")
@@ -113,6 +149,22 @@ test "the choice's line is true as it's written" (draw: Draw, places: Places) {
     for point in points + [odds[0]] {
       expect names
         == model.best(payoffs.actions, model.shifted(odds, 0, point)).actions.join(" or ")
+    }
+  }
+}
+
+test "the decision's line is true as it's written" (draw: Draw, places: Places) {
+  sample = draw.sample()
+  (payoffs, inspections) = (sample.payoffs, sample.inspections(draw.seed))
+  if not model.can_shift(sample.probabilities, 0) { return }
+
+  flips = payoffs.decision_flips(inspections, "c0", Probabilities(sample.probabilities))
+  for odds in odds_to_try(sample.probabilities, flips.map(flip => flip.probability)) {
+    line = payoffs.decision_leeway_line(inspections, "c0", Probabilities(odds), places)
+    (names, points) = read_line(line, "c0", odds[0])
+    for point in points + [odds[0]] {
+      best = model.decision(payoffs.actions, inspections, model.shifted(odds, 0, point))
+      expect names == best.options.map(option => "{option}").join(" or ")
     }
   }
 }
