@@ -39,6 +39,14 @@ test "a narrow leeway gets more places" {
     == "middle, while c0 is between 50.01% and 50.04%"
 }
 
+test "a leeway of any width has a line" {
+  payoffs = table_of(["low: -1 0", "middle: 0 0", "high: 1 -1e-4999"])
+  odds = Probabilities([number("1e-5000"), number("1").sub(number("1e-5000"))])
+  zeros = "0".repeat(4997)
+  expect payoffs.leeway_line("c0", odds)
+    == "middle, while c0 is between 0.{zeros}0% and 0.{zeros}9%"
+}
+
 test "a flip that the places can't show is only about there" {
   expect picnic().leeway_line("rain", chances("3/13 10/13"))
     == "go ahead or rent a tent, while rain is at about 23.1%"

@@ -72,6 +72,12 @@ fn run_offer(
     1s,
     () => payoffs.decision_leeway(inspections, "c0", odds).probability == odds.list()[0],
   )
+
+  time(
+    "line, {title}",
+    1s,
+    () => payoffs.decision_leeway_line(inspections, "c0", odds, 12).ends_with("%"),
+  )
 }
 
 fn offer(chances: fn(Int) -> List<List<Fraction>>, cents: fn(Int) -> Int) -> List<Inspection> {

@@ -111,6 +111,8 @@ fn run_with_odds(payoffs: Table, odds: Odds, limit: Duration, flips: Size) {
     limit,
     () => payoffs.leeway("c0", exact).probability == odds.chances[0],
   )
+
+  time("line, {odds.title}", limit, () => payoffs.leeway_line("c0", exact, 12).ends_with("%"))
 }
 
 // The table has two conditions, and its actions come in rising, falling and shuffled order.
@@ -130,6 +132,7 @@ fn run_tall(title: Str, cents: fn(Int) -> (Int, Int), flips: Size) {
     // Work that grew with the square of the actions would take minutes.
     time("flips", 5s, () => payoffs.flips("c0").size == flips)
     time("leeway", 5s, () => payoffs.leeway("c0", odds).probability == ratio(1, 3))
+    time("line", 5s, () => payoffs.leeway_line("c0", odds, 12).ends_with("%"))
   }
 }
 
