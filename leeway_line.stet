@@ -24,6 +24,26 @@ pub fn Table.leeway_line(
   probabilities: Probabilities,
   places: Int = 1,
 ) -> Text fails ShiftError | OddsMismatch | InvalidPlaces {
+  claim succeeds == (@can_shift(condition, probabilities) and 0 <= places <= 12)
+  claim if succeeds
+      and @leeway(condition, probabilities) returns leeway
+      and ending_of(leeway.down, leeway.up, leeway.probability, places) returns ending {
+    result == line_of(leeway.choice.actions, condition, ending)
+  }
+
+  // The choice holds wherever the line says that it does.
+  claim if succeeds
+      and @leeway(condition, probabilities) returns leeway
+      and extent_of(leeway.down, leeway.up, leeway.probability, places) returns extent {
+    every point: Fraction {
+      every shifted: Probabilities {
+        if @is_shifted(condition, probabilities, point, shifted) and extent.spans(point) {
+          @is_choice(leeway.choice.actions, shifted)
+        }
+      }
+    }
+  }
+
   leeway = @leeway(condition, probabilities)
   ending = ending_of(leeway.down, leeway.up, leeway.probability, places)
   line_of(leeway.choice.actions, condition, ending)
@@ -38,17 +58,49 @@ pub fn Table.decision_leeway_line(
   probabilities: Probabilities,
   places: Int = 1,
 ) -> Text fails InspectionError | ShiftError | OddsMismatch | InvalidPlaces {
+  claim succeeds
+    == (@is_offer(inspections) and @can_shift(condition, probabilities) and 0 <= places <= 12)
+  claim if succeeds
+      and @decision_leeway(inspections, condition, probabilities) returns leeway
+      and ending_of(leeway.down, leeway.up, leeway.probability, places) returns ending {
+    result == line_of(names_of(leeway.decision.options), condition, ending)
+  }
+
+  // The decision holds wherever the line says that it does.
+  claim if succeeds
+      and @decision_leeway(inspections, condition, probabilities) returns leeway
+      and extent_of(leeway.down, leeway.up, leeway.probability, places) returns extent {
+    every point: Fraction {
+      every shifted: Probabilities {
+        if @is_shifted(condition, probabilities, point, shifted) and extent.spans(point) {
+          @are_best(inspections, leeway.decision.options, shifted)
+        }
+      }
+    }
+  }
+
   leeway = @decision_leeway(inspections, condition, probabilities)
   ending = ending_of(leeway.down, leeway.up, leeway.probability, places)
-  line_of(leeway.decision.options.map(option => "{option}"), condition, ending)
+  line_of(names_of(leeway.decision.options), condition, ending)
+}
+
+fn names_of(options: [Option]) -> List<Text> {
+  claim result.size == options.size and every i, option in options { result[i] == option.text() }
+
+  options.map(option => option.text())
 }
 
 fn line_of(names: [Text], condition: Str, ending: Str) -> Text {
+  claim result.bytes
+    == names.join(" or ").bytes + ", while ".bytes + condition.bytes + " is ".bytes + ending.bytes
+
   "{names.join(" or ")}, while {condition} is {ending}"
 }
 
 fn ending_of<F: AnyFlip>(down: F?, up: F?, given: Fraction, places: Int) -> Text
     fails InvalidPlaces {
+  claim succeeds == (0 <= places <= 12)
+
   if places < 0 or places > max_places { fail InvalidPlaces { places } }
 
   match extent_of(down, up, given, places) {
@@ -60,6 +112,12 @@ fn ending_of<F: AnyFlip>(down: F?, up: F?, given: Fraction, places: Int) -> Text
 }
 
 fn extent_of<F: AnyFlip>(down: F?, up: F?, given: Fraction, places: Size) -> Extent {
+  claim every point: Fraction {
+    if result.spans(point) { is_within(down, up, point) }
+  }
+
+  claim if result is :at(point) { point.is_ratio(given.top(), given.bottom()) }
+
   low = down.map(flip => flip.point()) else Fraction.from_int(0)
   high = up.map(flip => flip.point()) else Fraction.from_int(1)
   if low.compare(high) < 0 { return :between(percentages.round_inward(low, high, places)) }
@@ -67,4 +125,9 @@ fn extent_of<F: AnyFlip>(down: F?, up: F?, given: Fraction, places: Size) -> Ext
   // The ends are only the same at a flip. Its actions don't tie at a number that's merely near it.
   nearest = percentages.round(given, places, :half_up)
   if nearest.compare(given) == 0 { :at(nearest) } else { :at_about(nearest) }
+}
+
+// Whether the point is strictly between the two ends that are written.
+spec fn Extent.spans(self, point: Fraction) -> Bool {
+  self is :between(range) and range.low.is_below(point) and point.is_below(range.high)
 }
