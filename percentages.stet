@@ -24,7 +24,6 @@ internal fn round_inward(low: Fraction, high: Fraction, places: Size) -> Rounded
   width = high.sub(low)
   enough = places_for_two_steps(width)
   proof two_steps_are_enough(low, high, width, enough, max(places, enough))
-  proof two_steps_are_enough(low, high, width, enough, enough)
   prove every fewer in 0..enough - 1 { not stay_apart(low, high, fewer) } by {
     part_of_a_step_is_too_little(low, high, width, enough - 1, fewer)
   }

@@ -20,7 +20,6 @@ proof fn two_steps_are_enough(
 
   big.exponents_add(10, enough, places - enough)
   spec scale = steps_in_one(places)
-  prove scale >= steps_in_one(enough)
   prove width.top() * scale > 2 * width.bottom()
   ratios_keep_order(
     width.top(),
@@ -30,6 +29,8 @@ proof fn two_steps_are_enough(
     scale,
     2,
   )
+
+  // The range is wider than two steps, and each end moves by less than one.
   prove (steps_up(low, places) - 1) * low.bottom() < low.top() * scale
   prove (steps_down(high, places) + 1) * high.bottom() > high.top() * scale
   scaling_keeps_order((steps_up(low, places) - 1) * low.bottom(), low.top() * scale, high.bottom())
@@ -58,7 +59,7 @@ proof fn part_of_a_step_is_too_little(
 
   big.exponents_add(10, places + 1, scant - places - 1)
   spec scale = steps_in_one(places)
-  prove 10 * scale <= steps_in_one(scant)
+  prove 10 * scale <= steps_in_one(scant)  // A place fewer makes each step 10 times as wide.
   prove width.top() * scale < width.bottom()
   ratios_keep_order(
     width.top(),
@@ -68,9 +69,10 @@ proof fn part_of_a_step_is_too_little(
     scale,
     1,
   )
+
+  // The range is narrower than a step, and each end moves inward.
   prove steps_up(low, places) * low.bottom() >= low.top() * scale
   prove steps_down(high, places) * high.bottom() <= high.top() * scale
-  scaling_keeps_order(steps_up(low, places) * low.bottom(), low.top() * scale, high.bottom())
   scaling_keeps_order(steps_down(high, places) * high.bottom(), high.top() * scale, low.bottom())
   scaling_keeps_order(
     steps_down(high, places) - steps_up(low, places),
@@ -84,10 +86,6 @@ proof fn ratios_keep_order(a: Int, b: Int, c: Int, d: Int, scale: Int, limit: In
   require b > 0, d > 0, a * d == c * b
   claim (a * scale < limit * b) == (c * scale < limit * d)
   claim (a * scale > limit * b) == (c * scale > limit * d)
-
-  multiply_both_sides(a * d, c * b, scale)
-  scaling_keeps_order(a * scale, limit * b, d)
-  scaling_keeps_order(c * scale, limit * d, b)
 }
 
 // A number's digits say which powers of 10 it's between.
