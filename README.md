@@ -26,6 +26,9 @@ fn main() {
     // above 3/13: rent a tent
     Console.print("above {flip.probability}: {flip.above.join(" or ")}")
   }
+
+  // go ahead, while rain is between 0.0% and 23.0%
+  Console.print(picnic.leeway_line("rain", odds))
 }
 ```
 
@@ -57,6 +60,7 @@ With exact probabilities, the least expected regret picks the same actions as ex
 | `without_dominated()` | Returns the table without the actions that another beats under every condition. With `:weak`, it also drops those that another sometimes beats and otherwise equals. |
 | `flips(condition, probabilities)` | Returns each probability of that condition at which the choice by expected value changes, with the actions picked `below` it, `tied` at it and `above` it. |
 | `leeway(condition, probabilities)` | Returns the choice by expected value, and the nearest flips `down` and `up`, if there are any. |
+| `leeway_line(condition, probabilities, places = 1)` | Returns the leeway as one line of text, with percentages. Fails if `leeway` does, or `places` isn't from 0 to 12. |
 
 As one condition's probability moves, the others keep their proportions. With just two conditions,
 `flips("rain")` needs no probabilities.
@@ -111,6 +115,9 @@ fn main() {
     // above 11/15: [act now]
     Console.print("above {flip.probability}: {flip.above}")
   }
+
+  // buy "forecast", while rain is between 6.03% and 17.64%
+  Console.print(picnic.decision_leeway_line([forecast, radar], "rain", odds, places: 2))
 }
 ```
 
@@ -122,6 +129,7 @@ fn main() {
 | `decide(inspections, probabilities)` | Returns the best `options` and their expected `payoff` after costs. Fails if two inspections share a name. |
 | `decision_flips(inspections, condition, probabilities)` | Returns each probability of that condition at which the best options change, with those `below` it, `tied` at it and `above` it, all the `probabilities` there and the tied options' `payoff`. |
 | `decision_leeway(inspections, condition, probabilities)` | Returns the `decision`, and its nearest flips `down` and `up`, if there are any. |
+| `decision_leeway_line(inspections, condition, probabilities, places = 1)` | Returns that leeway as one line of text. Fails if `decision_leeway` does, or `places` isn't from 0 to 12. |
 
 An outcome has a result's `name` and `chance`. Unless that's 0, its `after` has the conditions'
 `probabilities`, which any other call accepts, and the `choice` under them, before the cost.
@@ -132,6 +140,17 @@ order. A call fails if an inspection doesn't have one row for each of the table'
 The odds shift as they do in `flips`. Options may tie along a whole stretch, which has a flip at
 each end that isn't 0 or 1, or they may only touch at one flip. A change of action within the same
 best options isn't a flip.
+
+## A leeway in one line
+A line names the best actions or options, joined by " or ", and is rounded so that it stays true.
+
+| The leeway | The line ends with | Rounding |
+|-|-|-|
+| From 3/13 to 2/3 | `is between 23.1% and 66.6%` | The lower end goes up and the upper end down, so that neither passes its flip. |
+| No flip on either side | `is between 0.0% and 100.0%` | Trailing zeros are kept. |
+| From 50.01% to 50.04% | `is between 50.01% and 50.04%` | Ends that would meet or cross get the fewest extra places that keep them apart, even beyond 12. |
+| At a flip of 1/10 | `is at 10.0%` | It's exact. |
+| At a flip of 3/13 | `is at about 23.1%` | It's the nearest, and the tie isn't exactly there. |
 
 ## Speed and memory
 Apart from those about inspections, each call takes under a second on 1,000 actions by 1,000
@@ -192,6 +211,11 @@ These hold on tables and numbers of any size.
   above 1, and at least one that isn't empty differs from `tied`. The flips are in rising order, and
   the best options change nowhere else. `decision_leeway` gives the current decision and
   probability, and the nearest flip on each side, and the same options are best strictly between.
+- **Lines.** A line is refused only if its leeway is, or the places aren't from 0 to 12. It begins
+  with just the leeway's actions or options, in the same order, and then names the condition. The
+  same ones are best at every probability strictly between its two rounded ends, and the lower end
+  is below the upper. A plain "is at" has exactly the given probability. Choosing among the three
+  endings, and writing their numbers as text, are only tested.
 - **Order.** Every list of actions has each at most once, in the table's order. Every list of
   options has each at most once, with acting now first and the rest in their list's order.
 
@@ -204,6 +228,9 @@ one loop, though the claims rule those out.
 - Which texts `parse` and `parse_all` accept, and how they split one into a sign, digits, an
   exponent and a divisor, including that `%` divides by 100.
 - Printing a fraction or an option, `to_fixed` and `to_float`.
+- Which ending a line gets, that it's the leeway's own ends that are rounded, the rounding after "is
+  at about", and how the ending is written. Generated lines are read back and checked against the
+  plain model.
 - Which error a refusal gives, and its message.
 - That least expected regret picks as expected value does when the probabilities are exact, and that
   removing dominated actions changes no best score.
