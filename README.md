@@ -178,10 +178,11 @@ These hold on tables and numbers of any size.
   are `==` just if they have the same value. When `parse` or `parse_all` accepts a number, it gives
   the exact value of the digits and exponents that it found. Finding those in the text is only
   tested.
-- **Input.** `Table`, `Probabilities` and `Ranges` accept just what the table of calls says, and keep
-  it as given. `choose` and `scores` refuse only odds for another number of conditions. `flips` and
-  `leeway` refuse only those, an unknown condition, a table's only condition, and a shift among
-  three or more conditions where the others have no probabilities, or only zeros.
+- **Input.** `Table`, `Probabilities` and `Ranges` accept just what "Calls" above says, and keep it
+  as given. `choose` and `scores` refuse only odds for the wrong number of conditions. `flips` and
+  `leeway` also refuse an unknown condition or one that can't shift, and nothing else. A condition
+  can't shift if it's the only one, or if there are three or more and you gave no probabilities or
+  made it certain.
 - **Choosing.** Regrets and scores are exact, and `choose` returns every action with the best score
   and no other. For ranges, some allowed probabilities give the score, and none give a worse one.
   An action that's worse than another under every condition is never picked.
@@ -192,14 +193,15 @@ These hold on tables and numbers of any size.
   those, but not all, and are exactly the choice all the way to the next flip on that side, or else
   to 0 or 1. A side is empty only below 0 or above 1. The flips are in rising order, and the choice
   changes nowhere else.
-- **Leeway.** It gives the current choice and probability, and the nearest flip on each side, if
-  there is one. The same actions are picked at every probability strictly between `down` and `up`.
+- **Leeways.** `leeway` and `decision_leeway` give the current choice or decision, the given
+  probability, and the nearest flip on each side, if there is one. The same actions or options are
+  best at every probability strictly between `down` and `up`.
 - **Inspections.** `Inspection` accepts just what its table of calls says, and keeps it as given.
-  The calls refuse only an inspection or odds for another number of conditions, two inspections
+  The calls refuse only an inspection or odds for the wrong number of conditions, two inspections
   with one name, and a shift that `flips` refuses.
 - **Results.** Each result's chance, and the probabilities after it, follow Bayes' rule exactly.
-  They come with all the best actions and no others, and those actions' exact payoff, unless the
-  chance is 0. An action that's worse than another under every condition is never picked.
+  After any result that can happen, you get all the best actions and no others, and their exact
+  payoff. An action that's worse than another under every condition is never picked.
 - **Worth.** Some plan of what to do after each result gains exactly the worth, and none gains more.
   The worth is never below 0 or above the ceiling. The ceiling and the payoff after the cost are
   exact.
@@ -209,28 +211,27 @@ These hold on tables and numbers of any size.
   and every other has less. The options `below` and `above` are among those, and are exactly the
   best all the way to the next flip on that side, or else to 0 or 1. A side is empty only below 0 or
   above 1, and at least one that isn't empty differs from `tied`. The flips are in rising order, and
-  the best options change nowhere else. `decision_leeway` gives the current decision and
-  probability, and the nearest flip on each side, and the same options are best strictly between.
+  the best options change nowhere else.
 - **Lines.** A line is refused only if its leeway is, or the places aren't from 0 to 12. It begins
-  with just the leeway's actions or options, in the same order, and then names the condition. The
-  same ones are best at every probability strictly between its two rounded ends, and the lower end
-  is below the upper. A plain "is at" has exactly the given probability. Choosing among the three
-  endings, and writing their numbers as text, are only tested.
+  with just the leeway's actions or options, in the same order, and then names the condition.
+  Rounding a leeway never takes an end past its flip. That the line shows those rounded ends is only
+  tested, like everything else after its "is".
 - **Order.** Every list of actions has each at most once, in the table's order. Every list of
   options has each at most once, with acting now first and the rest in their list's order.
 
 The proofs take the claims of Stet's `big` package and standard library as given. `stet prove` also
 reports that it assumes some unproved library code works as its authors say. `stet add` checks the
-proof that nothing panics, which can take a minute. It still counts the calls of `panic` and
-one loop, though the claims rule those out.
+proof that nothing panics, which can take a minute or two. It then mentions some calls of `panic`
+and a loop that may not end, but the proofs rule those out.
 
 ## What's only tested
 - Which texts `parse` and `parse_all` accept, and how they split one into a sign, digits, an
   exponent and a divisor, including that `%` divides by 100.
 - Printing a fraction or an option, `to_fixed` and `to_float`.
-- Which ending a line gets, that it's the leeway's own ends that are rounded, the rounding after "is
-  at about", and how the ending is written. Generated lines are read back and checked against the
-  plain model.
+- That a line's ending is true: its range never reaches past a flip, a plain "is at" is exact, and
+  "is at about" is the nearest percentage. Generated lines are read back and checked against the
+  plain model below.
+- How many places a line shows.
 - Which error a refusal gives, and its message.
 - That least expected regret picks as expected value does when the probabilities are exact, and that
   removing dominated actions changes no best score.
