@@ -31,6 +31,7 @@ two depart from the line's usual form.
 12. A leeway's line names just the actions or options that the leeway gives, in the same order.
 13. A line is true as it's written: its range never reaches past a flip, and a percentage after a
     plain "is at" is exact.
+14. A program that adds the package can be released with no extra step, whichever calls it makes.
 
 ## Other rules
 - An action that's never better than another, but sometimes equal, is still returned when it ties.

@@ -236,6 +236,8 @@ and a loop that may not end, but the proofs rule those out.
 - That least expected regret picks as expected value does when the probabilities are exact, and that
   removing dominated actions changes no best score.
 - Speed, by test/large.sh. Memory use isn't tested.
+- That a separate program can be released, whichever calls it makes, by slow/release.sh. That takes
+  some minutes, so `stet test --scripts` doesn't run it.
 
 The criteria, removal, flips and leeway are also compared with a plain model, on generated tables of
 up to 7 conditions whose numbers have up to 130 bits and unrelated denominators. So are the calls

@@ -22,19 +22,15 @@ pub fn changes(curves: [List<Line>]) -> List<Standing> {
       and standing.has_true_sides(curves, points_of_standings(result))
   }
 
-  claim every k in 0..result.size {
-    every i in 0..k { result[i].point.is_below(result[k].point) }
-  }
-
+  claim are_rising(result)
   claim highest_changes_only_at(curves, points_of_standings(result))
 
   pool = Pool.of(curves)
   tops = turns(pool.lines)
   standings = tops.map(top => pool.standing_at(top))
-  found = standings.filter(standing => standing.is_change())
+  found = changes_among(standings)
 
   spec (lines, turn_points, points) = (pool.lines, points_of(tops), points_of_standings(found))
-  prove are_pooled(lines, curves)
   prove every k, standing in standings {
     standing.point == turn_points[k]
       and standing.is_exact(curves)
@@ -43,17 +39,24 @@ pub fn changes(curves: [List<Line>]) -> List<Standing> {
     standing_is_exact(lines, curves, tops[k], standing)
   }
 
-  prove every standing in standings {
-    standing.differs() or is_steady(lines, curves, standing.point)
-  }
-
-  prove has_every_change(lines, curves, turn_points, points)
+  proof no_change_is_dropped(lines, curves, turn_points, standings, found)
   proof highest_stays(lines, curves, turn_points, points)
   prove every standing in found { standing.has_true_sides(curves, points) } by {
     sides_are_highest(lines, curves, turn_points, points, standing)
   }
 
   found
+}
+
+// This is apart from `changes` to keep the proof of the order short. Each program that calls the
+// package has to find that proof again, and can't be released if its search gives up.
+fn changes_among(standings: [Standing]) -> List<Standing> {
+  proved require are_rising(standings)
+  claim are_rising(result)
+  claim every standing in result { standings.has(standing) and standing.differs() }
+  claim every standing in standings { result.has(standing) or not standing.differs() }
+
+  standings.filter(standing => standing.is_change())
 }
 
 // All the curves' lines, and for each line, its curve's position.
@@ -67,7 +70,8 @@ type Pool { curves: [List<Line>], lines: List<Line>, owners: List<Int> }
   }
 
 fn Pool.of(curves: [List<Line>]) -> Pool {
-  claim result.curves == curves
+  proved require curves.size > 0 and every curve in curves { curve.size > 0 }
+  claim result.curves == curves and result.lines.size > 0 and are_pooled(result.lines, curves)
 
   var lines = List<Line>(), owners = List<Int>()
   for at, curve in curves {
@@ -75,6 +79,7 @@ fn Pool.of(curves: [List<Line>]) -> Pool {
     owners.grow_by(curve.size, at)
   }
 
+  prove lines.has(curves[0][0])
   Pool { curves, lines, owners }
 }
 
@@ -114,6 +119,12 @@ fn Standing.is_change(self) -> Bool {
   claim result == @differs()
 
   (not @point.is_zero() and @below != @tied) or (not @point.is_one() and @above != @tied)
+}
+
+pub spec fn are_rising(standings: [Standing]) -> Bool {
+  every k in 0..standings.size {
+    every i in 0..k { standings[i].point.is_below(standings[k].point) }
+  }
 }
 
 pub spec fn is_highest(curves: [List<Line>], curve: [Line], point: Fraction) -> Bool {

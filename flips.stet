@@ -111,6 +111,11 @@ fn Table.shift(self, condition: Str, probabilities: Probabilities?) -> Shift
 }
 
 fn Table.column_of(self, condition: Str) -> Size fails ShiftError {
+  claim succeeds == @conditions.any(name => name == condition)
+  claim if succeeds {
+    result < @conditions.size and @conditions[result] == condition
+  }
+
   @conditions.find_where(name => name == condition) else fail :unknown_condition(condition)
 }
 

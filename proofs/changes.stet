@@ -83,6 +83,39 @@ proof fn standing_is_exact(lines: [Line], curves: [List<Line>], top: Top, standi
   }
 }
 
+// A turn whose standing isn't among those found is steady.
+proof fn no_change_is_dropped(
+  lines: [Line],
+  curves: [List<Line>],
+  turns: [Fraction],
+  standings: [Standing],
+  found: [Standing],
+) {
+  require are_pooled(lines, curves), has_every_turn(lines, turns), standings.size == turns.size
+  require every k, standing in standings {
+    standing.point == turns[k]
+      and standing.lists_leaders(lines, curves)
+      and (found.has(standing) or not standing.differs())
+  }
+
+  claim has_every_change(lines, curves, turns, points_of_standings(found))
+
+  prove every k, turn in turns {
+    points_of_standings(found).has(turn) or is_steady(lines, curves, turn)
+  } by {
+    if standings[k].differs() {
+      prove points_of_standings(found).has(standings[k].point)
+    } else {
+      is_steady_unless_it_differs(lines, curves, standings[k])
+    }
+  }
+}
+
+proof fn is_steady_unless_it_differs(lines: [Line], curves: [List<Line>], standing: Standing) {
+  require standing.lists_leaders(lines, curves), not standing.differs()
+  claim is_steady(lines, curves, standing.point)
+}
+
 // With no turn between two points, the lines that lead from each toward the other are the same.
 proof fn lead_continues(lines: [Line], turns: [Fraction], early: Fraction, late: Fraction) {
   require has_every_turn(lines, turns), fraction.none_between(turns, early, late)
