@@ -1,4 +1,4 @@
-// The picnic and the well, which the tests of inspections share.
+// The picnic, the well and the insurance, which tests share.
 
 import ./helpers { inspection_of, numbers }
 import ./payoff { Action, Inspection, Table }
@@ -31,4 +31,11 @@ pub fn well() -> Table {
 
 pub fn survey() -> Inspection {
   inspection_of("survey", "10", "none open closed", ["60% 30% 10%", "30% 40% 30%", "10% 40% 50%"])
+}
+
+pub fn insurance() -> Table {
+  Table(
+    ["fire", "none"],
+    [Action("insure", numbers("-100 -100")), Action("bare", numbers("-1000000 0"))],
+  )
 }

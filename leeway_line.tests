@@ -1,4 +1,4 @@
-import ./examples { forecast, picnic, radar, survey, well }
+import ./examples { forecast, insurance, picnic, radar, survey, well }
 import ./helpers { chances, number, numbers, table_of }
 import ./model
 import ./samples { Draw }
@@ -37,6 +37,21 @@ test "a narrow leeway gets more places" {
   payoffs = table_of(["low: -4999 5001", "middle: 0 0", "high: 4996 -5004"])
   expect payoffs.leeway_line("c0", chances("50.02% 49.98%"))
     == "middle, while c0 is between 50.01% and 50.04%"
+}
+
+test "a range gets the places that it needs to include the given probability" {
+  odds = chances("0.02% 99.98%")
+  expect insurance().leeway_line("fire", odds) == "insure, while fire is between 0.01% and 100.00%"
+  expect insurance().leeway_line("none", odds) == "insure, while none is between 0.00% and 99.99%"
+  expect picnic().leeway_line("rain", chances("23.05% 76.95%"))
+    == "go ahead, while rain is between 0.00% and 23.07%"
+}
+
+test "a range that has the given probability, even at an end, gets no more places" {
+  expect insurance().leeway_line("fire", chances("0.5% 99.5%"))
+    == "insure, while fire is between 0.1% and 100.0%"
+  expect picnic().leeway_line("rain", chances("23% 77%"), 0)
+    == "go ahead, while rain is between 0% and 23%"
 }
 
 test "a leeway of any width has a line" {
@@ -105,6 +120,12 @@ test "the decision's line is rounded as the choice's is" {
     == `buy "forecast", while rain is between 6.1% and 17.6%`
   expect decision_line([radar(), forecast()], "3/17 14/17")
     == `buy "radar" or buy "forecast", while rain is at about 17.6%`
+}
+
+test "the decision's range includes the given probability" {
+  odds = chances("17.65% 82.35%")
+  expect picnic().decision_leeway_line([forecast(), radar()], "rain", odds, each(0, 1))
+    == `buy "radar", while rain is between 17.65% and 73.33%`
 }
 
 test "the decision's line refuses what its leeway does, and other places" {
