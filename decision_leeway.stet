@@ -33,6 +33,8 @@ pub fn Table.decision_leeway(
       and is_nearest_up(result.up, flips, result.probability)
   }
 
+  claim if succeeds { are_around(result.down, result.up, result.probability) }
+
   // The decision holds all through the leeway.
   claim if succeeds { @holds_within(inspections, condition, probabilities, result) }
 
@@ -80,6 +82,10 @@ proof fn decision_holds(
   require is_nearest_up(leeway.up, flips, leeway.probability)
   require payoffs.is_shifted(condition, given, leeway.probability, given)
   require payoffs.are_best(inspections, leeway.decision.options, given)
+  claim are_around(leeway.down, leeway.up, leeway.probability) by {
+    nearest_are_around(leeway.down, leeway.up, flips, given, leeway.probability)
+  }
+
   claim payoffs.holds_within(inspections, condition, given, leeway)
 
   prove every point: Fraction {

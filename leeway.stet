@@ -35,6 +35,7 @@ pub fn Table.leeway(self, condition: Str, probabilities: Probabilities) -> Leewa
   }
 
   claim if succeeds and @flips(condition, probabilities) returns flips { result.has_nearest(flips) }
+  claim if succeeds { are_around(result.down, result.up, result.probability) }
 
   // The choice holds all through the leeway.
   claim if succeeds {
@@ -80,6 +81,13 @@ spec fn is_within<F: AnyFlip>(down: F?, up: F?, point: Fraction) -> Bool {
     and if up is some(flip) { point.is_below(flip.point()) }
 }
 
+// Whether the probability is strictly between `down` and `up`, or else they're both at it.
+spec fn are_around<F: AnyFlip>(down: F?, up: F?, given: Fraction) -> Bool {
+  given.is_probability()
+    and (is_within(down, up, given)
+      or (down is some(low) and up is some(high) and low.point() == given == high.point()))
+}
+
 spec fn Leeway.spans(self, point: Fraction) -> Bool { is_within(@down, @up, point) }
 
 spec fn Leeway.has_nearest(self, flips: [Flip]) -> Bool {
@@ -103,6 +111,27 @@ spec fn is_nearest_up<F: AnyFlip + Equal>(up: F?, flips: [F], point: Fraction) -
     }
 }
 
+proof fn nearest_are_around<F: AnyFlip + Equal>(
+  down: F?,
+  up: F?,
+  flips: [F],
+  all: Probabilities,
+  given: Fraction,
+) {
+  require is_nearest_down(down, flips, given), is_nearest_up(up, flips, given)
+  require any column in 0..all.weights.size { all.gives(column, given) }
+  claim are_around(down, up, given)
+
+  prove every column in 0..all.weights.size {
+    if all.gives(column, given) { given.is_probability() }
+  } by {
+    all.gives_probability(column, given)
+  }
+
+  if down is some(flip) { flip.point().equals_by_value(given) }
+  if up is some(flip) { flip.point().equals_by_value(given) }
+}
+
 proof fn choice_holds(
   payoffs: Table,
   condition: Str,
@@ -113,6 +142,10 @@ proof fn choice_holds(
   require payoffs.misses_no_change(condition, given, flips), leeway.has_nearest(flips)
   require payoffs.is_shifted(condition, given, leeway.probability, given)
   require payoffs.is_choice(leeway.choice.actions, given)
+  claim are_around(leeway.down, leeway.up, leeway.probability) by {
+    nearest_are_around(leeway.down, leeway.up, flips, given, leeway.probability)
+  }
+
   claim every point: Fraction {
     every shifted: Probabilities {
       if payoffs.is_shifted(condition, given, point, shifted) and leeway.spans(point) {

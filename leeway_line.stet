@@ -31,6 +31,13 @@ pub fn Table.leeway_line(
     result == line_of(leeway.choice.actions, condition, ending)
   }
 
+  // A range includes the given probability.
+  claim if succeeds
+      and @leeway(condition, probabilities) returns leeway
+      and extent_of(leeway.down, leeway.up, leeway.probability, places) returns extent {
+    extent.includes(leeway.probability)
+  }
+
   // The choice holds wherever the line says that it does.
   claim if succeeds
       and @leeway(condition, probabilities) returns leeway
@@ -66,6 +73,13 @@ pub fn Table.decision_leeway_line(
     result == line_of(names_of(leeway.decision.options), condition, ending)
   }
 
+  // A range includes the given probability.
+  claim if succeeds
+      and @decision_leeway(inspections, condition, probabilities) returns leeway
+      and extent_of(leeway.down, leeway.up, leeway.probability, places) returns extent {
+    extent.includes(leeway.probability)
+  }
+
   // The decision holds wherever the line says that it does.
   claim if succeeds
       and @decision_leeway(inspections, condition, probabilities) returns leeway
@@ -99,6 +113,7 @@ fn line_of(names: [Text], condition: Str, ending: Str) -> Text {
 
 fn ending_of<F: AnyFlip>(down: F?, up: F?, given: Fraction, places: Int) -> Text
     fails InvalidPlaces {
+  proved require are_around(down, up, given)
   claim succeeds == (0 <= places <= 12)
 
   if places < 0 or places > max_places { fail InvalidPlaces { places } }
@@ -112,10 +127,12 @@ fn ending_of<F: AnyFlip>(down: F?, up: F?, given: Fraction, places: Int) -> Text
 }
 
 fn extent_of<F: AnyFlip>(down: F?, up: F?, given: Fraction, places: Size) -> Extent {
+  proved require are_around(down, up, given)
   claim every point: Fraction {
     if result.spans(point) { is_within(down, up, point) }
   }
 
+  claim result.includes(given)
   claim if result is :at(point) { point.is_ratio(given.top(), given.bottom()) }
 
   low = down.map(flip => flip.point()) else Fraction.from_int(0)
@@ -130,4 +147,10 @@ fn extent_of<F: AnyFlip>(down: F?, up: F?, given: Fraction, places: Size) -> Ext
 // Whether the point is strictly between the two ends that are written.
 spec fn Extent.spans(self, point: Fraction) -> Bool {
   self is :between(range) and range.low.is_below(point) and point.is_below(range.high)
+}
+
+spec fn Extent.includes(self, given: Fraction) -> Bool {
+  if self is :between(range) {
+    not given.is_below(range.low) and not range.high.is_below(given)
+  }
 }
