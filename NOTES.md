@@ -31,7 +31,8 @@ two depart from the line's usual form.
 12. A leeway's line names just the actions or options that the leeway gives, in the same order.
 13. A line is true as it's written: its range never reaches past a flip, and a percentage after a
     plain "is at" is exact.
-14. A program that adds the package can be released with no extra step, whichever calls it makes.
+14. A line's range always includes the probability that I gave.
+15. A program that adds the package can be released with no extra step, whichever calls it makes.
 
 ## Other rules
 - An action that's never better than another, but sometimes equal, is still returned when it ties.
@@ -58,6 +59,5 @@ two depart from the line's usual form.
 - `max_digits` limits each side of a `/` separately. A `%` adds no digits.
 - `to_fixed` rounds a half away from 0.
 - A percentage after "is at about" is the nearest, and a half goes up.
-- A given probability that's very near a flip may be just outside its line's rounded range.
 - A line has each name as it was given, even one with a line break in it.
 - If both the leeway and the number of places are refused, a line gives the leeway's error.

@@ -149,6 +149,7 @@ A line names the best actions or options, joined by " or ", and is rounded so th
 | From 3/13 to 2/3 | `is between 23.1% and 66.6%` | The lower end goes up and the upper end down, so that neither passes its flip. |
 | No flip on either side | `is between 0.0% and 100.0%` | Trailing zeros are kept. |
 | From 50.01% to 50.04% | `is between 50.01% and 50.04%` | Ends that would meet or cross get the fewest extra places that keep them apart, even beyond 12. |
+| From 0.01% up, with 0.02% given | `is between 0.01% and 100.00%` | So do ends that would leave out the given probability, until they include it. It may equal an end. |
 | At a flip of 1/10 | `is at 10.0%` | It's exact. |
 | At a flip of 3/13 | `is at about 23.1%` | It's the nearest, and the tie isn't exactly there. |
 
@@ -214,8 +215,8 @@ These hold on tables and numbers of any size.
   the best options change nowhere else.
 - **Lines.** A line is refused only if its leeway is, or the places aren't from 0 to 12. It begins
   with just the leeway's actions or options, in the same order, and then names the condition.
-  Rounding a leeway never takes an end past its flip. That the line shows those rounded ends is only
-  tested, like everything else after its "is".
+  Rounding a leeway never takes an end past its flip, or past the given probability. That the line
+  shows those rounded ends is only tested, like everything else after its "is".
 - **Order.** Every list of actions has each at most once, in the table's order. Every list of
   options has each at most once, with acting now first and the rest in their list's order.
 
@@ -228,9 +229,9 @@ and a loop that may not end, but the proofs rule those out.
 - Which texts `parse` and `parse_all` accept, and how they split one into a sign, digits, an
   exponent and a divisor, including that `%` divides by 100.
 - Printing a fraction or an option, `to_fixed` and `to_float`.
-- That a line's ending is true: its range never reaches past a flip, a plain "is at" is exact, and
-  "is at about" is the nearest percentage. Generated lines are read back and checked against the
-  plain model below.
+- That a line's ending is true: its range includes the given probability and never reaches past a
+  flip, a plain "is at" is exact, and "is at about" is the nearest percentage. Generated lines are
+  read back and checked against the plain model below.
 - How many places a line shows.
 - Which error a refusal gives, and its message.
 - That least expected regret picks as expected value does when the probabilities are exact, and that

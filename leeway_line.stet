@@ -16,8 +16,9 @@ pub InvalidPlaces is Shown {
 type Extent = at(Fraction) | at_about(Fraction) | between(percentages.Rounded)
 
 // Returns a line such as "rent a tent, while rain is between 23.1% and 100.0%". The ends are
-// rounded inward, and get more places if they would otherwise meet. At a flip, it ends with
-// "is at 10.0%", or with "is at about 23.1%" if that isn't exact.
+// rounded inward, and get more places if they would otherwise meet or leave out the given
+// probability. At a flip, it ends with "is at 10.0%", or with "is at about 23.1%" if that isn't
+// exact.
 pub fn Table.leeway_line(
   self,
   condition: Str,
@@ -137,7 +138,9 @@ fn extent_of<F: AnyFlip>(down: F?, up: F?, given: Fraction, places: Size) -> Ext
 
   low = down.map(flip => flip.point()) else Fraction.from_int(0)
   high = up.map(flip => flip.point()) else Fraction.from_int(1)
-  if low.compare(high) < 0 { return :between(percentages.round_inward(low, high, places)) }
+  if low.compare(high) < 0 {
+    return :between(percentages.round_inward(low, given, high, places))
+  }
 
   // The ends are only the same at a flip. Its actions don't tie at a number that's merely near it.
   nearest = percentages.round(given, places, :half_up)

@@ -29,8 +29,10 @@ test "an end is never rounded past its flip" {
   expect picnic().choose(:expected_value(chances("23.09% 76.91%"))).actions == ["rent a tent"]
   expect picnic().leeway_line("rain", chances("10% 90%"))
     == "go ahead, while rain is between 0.0% and 23.0%"
-  expect picnic().leeway_line("rain", chances("23.09% 76.91%"), 0)
+  expect picnic().leeway_line("rain", chances("50% 50%"), 0)
     == "rent a tent, while rain is between 24% and 100%"
+  expect picnic().leeway_line("rain", chances("23.09% 76.91%"), 0)
+    == "rent a tent, while rain is between 23.08% and 100.00%"
 }
 
 test "a narrow leeway gets more places" {

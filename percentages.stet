@@ -8,28 +8,37 @@ part proofs/percentages
 // Two probabilities that are exact as percentages with this many decimal places.
 internal data Rounded { low: Fraction, high: Fraction, places: Size }
 
-// Rounds `low` up and `high` down, so that the range never gains a point. If the ends would meet or
-// cross, it takes the fewest extra places that keep them apart.
-internal fn round_inward(low: Fraction, high: Fraction, places: Size) -> Rounded {
-  proved require low.is_below(high)
+// Rounds `low` up and `high` down, so that the range never gains a point. If the ends would meet,
+// cross or leave out `given`, it takes the fewest extra places at which they don't.
+internal fn round_inward(low: Fraction, given: Fraction, high: Fraction, places: Size) -> Rounded {
+  proved require has_room(low, given, high)
   claim not result.low.is_below(low) and not high.is_below(result.high)
+  claim not given.is_below(result.low) and not result.high.is_below(given)
   claim result.low.is_below(result.high)
   claim is_rounded(result, low, high)
 
   // It adds no place that it could do without.
   claim result.places >= places
-    and every fewer in places..result.places { not stay_apart(low, high, fewer) }
+    and every fewer in places..result.places { not stay_around(low, given, high, fewer) }
 
-  // Each place is a tenth of the last, so two fewer than `enough` are too few for any such range.
-  width = high.sub(low)
-  enough = places_for_two_steps(width)
-  proof two_steps_are_enough(low, high, width, enough, max(places, enough))
-  prove every fewer in 0..enough - 1 { not stay_apart(low, high, fewer) } by {
-    part_of_a_step_is_too_little(low, high, width, enough - 1, fewer)
-  }
+  (below, above) = (places_to_part(low, given), places_to_part(given, high))
+  fewest = max(below, above).partition_point(tried => not are_enough(low, given, high, tried))
+  proof room_is_enough(low, given, high, below, above)
+  proof more_places_stay_around(low, given, high, fewest, max(places, fewest))
+  proof fewer_places_are_too_few(low, given, high, fewest)
 
-  shorter = round_ends(low, high, max(places, enough - 1))
-  if shorter.low.compare(shorter.high) < 0 { shorter } else { round_ends(low, high, enough) }
+  range = round_ends(low, high, max(places, fewest))
+  proof ends_include(low, given, high, range)
+  range
+}
+
+fn are_enough(low: Fraction, given: Fraction, high: Fraction, places: Size) -> Bool {
+  claim result == stay_around(low, given, high, places)
+
+  (first, last) = (steps_to(low, places, :ceiling), steps_to(high, places, :floor))
+  first.compare(last) < 0
+    and first.compare(steps_to(given, places, :floor)) <= 0
+    and last.compare(steps_to(given, places, :ceiling)) >= 0
 }
 
 // Writes a probability as a percentage, such as "25.0%".
@@ -37,12 +46,23 @@ internal fn percentage(probability: Fraction, places: Size) -> Text {
   "{probability.mul(Fraction.from_int(100)).to_fixed(places)}%"
 }
 
-// Returns the fewest places, from 1, at which the width is more than two steps of the last digit.
-// A range of that width then has room for each end to move by a step.
+// Returns places at which two probabilities stay apart when they're rounded toward each other,
+// unless they're the same.
+fn places_to_part(low: Fraction, high: Fraction) -> Size {
+  claim if low.is_below(high) { stay_apart(low, high, result) }
+
+  if low.compare(high) >= 0 { return 0 }
+  width = high.sub(low)
+  places = places_for_two_steps(width)
+  proof two_steps_are_enough(low, high, width, places)
+  places
+}
+
+// Returns places at which the width is more than two steps of the last digit. A range of that width
+// then has room for each end to move by a step.
 fn places_for_two_steps(width: Fraction) -> Size {
   proved require width.top() > 0
-  claim result >= 1 and width.top() * steps_in_one(result) > 2 * width.bottom()
-  claim result == 1 or width.top() * steps_in_one(result - 1) <= 2 * width.bottom()
+  claim width.top() * steps_in_one(result) > 2 * width.bottom()
 
   steps = width.denominator.div_rounded(width.numerator.mul_int(50), :floor)
     else panic("a range has some width")
@@ -55,7 +75,17 @@ fn round_ends(low: Fraction, high: Fraction, places: Size) -> Rounded {
   claim not result.low.is_below(low) and not high.is_below(result.high)
   claim result.low.is_below(result.high) == stay_apart(low, high, places)
 
-  Rounded { low: round(low, places, :ceiling), high: round(high, places, :floor), places }
+  (first, last) = (round(low, places, :ceiling), round(high, places, :floor))
+
+  // This step keeps the search short, for a caller's release.
+  proof fraction.order_by_numerators(
+    first,
+    last,
+    steps_up(low, places),
+    steps_down(high, places),
+    steps_in_one(places),
+  )
+  Rounded { low: first, high: last, places }
 }
 
 // Rounds a probability so that its percentage has this many decimal places.
@@ -70,10 +100,35 @@ internal fn round(probability: Fraction, places: Size, direction: Round) -> Frac
       and not probability.is_below(result)
   }
 
-  scale = Integer.from_int(10).pow(places).mul_int(100)
-  steps = probability.numerator.mul(scale).div_rounded(probability.denominator, direction)
-    else panic("a denominator is never 0")
-  fraction.reduce(steps, scale)
+  fraction.reduce(steps_to(probability, places, direction), scale_of(places))
+}
+
+// Returns the probability as a whole number of steps of a percentage's last digit.
+fn steps_to(probability: Fraction, places: Size, direction: Round) -> Integer {
+  claim if direction == :ceiling { result.value() == steps_up(probability, places) }
+  claim if direction == :floor { result.value() == steps_down(probability, places) }
+
+  divide(probability.numerator.mul(scale_of(places)), probability.denominator, direction)
+}
+
+fn divide(dividend: Integer, divisor: Integer, direction: Round) -> Integer {
+  proved require divisor.value() > 0
+  claim if direction == :ceiling { result.value() == dividend.value().ceil_div(divisor.value()) }
+  claim if direction == :floor {
+    result.value() == dividend.value().floor_div(divisor.value())
+  }
+
+  quotient = dividend.div_rounded(divisor, direction) else panic("a divisor is never 0")
+
+  // This step keeps the search short, for a caller's release.
+  proof quotient_is_unique(quotient.value(), dividend.value(), divisor.value())
+  quotient
+}
+
+fn scale_of(places: Size) -> Integer {
+  claim result.value() == steps_in_one(places) and result.value() > 0
+
+  Integer.from_int(10).pow(places).mul_int(100)
 }
 
 // How many steps of a percentage's last digit make 100%.
@@ -89,6 +144,22 @@ spec fn steps_down(probability: Fraction, places: Int) -> Int {
 
 spec fn stay_apart(low: Fraction, high: Fraction, places: Int) -> Bool {
   steps_up(low, places) < steps_down(high, places)
+}
+
+// Whether the first and the last whole steps from `low` to `high` are apart, and neither has passed
+// `given`.
+spec fn stay_around(low: Fraction, given: Fraction, high: Fraction, places: Int) -> Bool {
+  opaque
+  stay_apart(low, high, places)
+    and steps_up(low, places) <= steps_down(given, places)
+    and steps_up(given, places) <= steps_down(high, places)
+}
+
+// Whether `given` is strictly between the two, apart from an end of 0 or 1, which is never rounded.
+internal spec fn has_room(low: Fraction, given: Fraction, high: Fraction) -> Bool {
+  given.is_probability()
+    and (low.is_below(given) or low.top() == 0)
+    and (given.is_below(high) or high.top() == high.bottom())
 }
 
 // Whether its ends are the first and the last whole steps from `low` to `high`.

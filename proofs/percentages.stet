@@ -1,4 +1,4 @@
-// Lemmas about how many places keep a range's ends apart.
+// Lemmas about how many places a percentage needs.
 
 part of percentages
 
@@ -7,20 +7,12 @@ spec fn gap(low: Fraction, high: Fraction) -> Int {
   high.top() * low.bottom() - low.top() * high.bottom()
 }
 
-proof fn two_steps_are_enough(
-  low: Fraction,
-  high: Fraction,
-  width: Fraction,
-  enough: Int,
-  places: Int,
-) {
+proof fn two_steps_are_enough(low: Fraction, high: Fraction, width: Fraction, places: Int) {
   require width.is_ratio(gap(low, high), high.bottom() * low.bottom())
-  require width.top() * steps_in_one(enough) > 2 * width.bottom(), 0 <= enough <= places
+  require width.top() * steps_in_one(places) > 2 * width.bottom()
   claim stay_apart(low, high, places)
 
-  big.exponents_add(10, enough, places - enough)
   spec scale = steps_in_one(places)
-  prove width.top() * scale > 2 * width.bottom()
   ratios_keep_order(
     width.top(),
     width.bottom(),
@@ -46,54 +38,122 @@ proof fn two_steps_are_enough(
   )
 }
 
-proof fn part_of_a_step_is_too_little(
+// One more place splits each step into 10, so rounding moves a probability no farther.
+proof fn finer_steps(probability: Fraction, places: Int) {
+  require places >= 0
+  claim steps_up(probability, places + 1) <= 10 * steps_up(probability, places)
+  claim steps_down(probability, places + 1) >= 10 * steps_down(probability, places)
+
+  scaled = probability.top() * steps_in_one(places)
+  prove probability.top() * steps_in_one(places + 1) == 10 * scaled
+  tenfold_quotients(scaled, probability.bottom())
+}
+
+proof fn tenfold_quotients(a: Int, b: Int) {
+  require b > 0
+  claim (10 * a).ceil_div(b) <= 10 * a.ceil_div(b)
+  claim (10 * a).floor_div(b) >= 10 * a.floor_div(b)
+
+  scaling_keeps_order((10 * a).ceil_div(b) - 1, 10 * a.ceil_div(b), b)
+  scaling_keeps_order(10 * a.floor_div(b), (10 * a).floor_div(b) + 1, b)
+}
+
+proof fn quotient_is_unique(quotient: Int, a: Int, b: Int) {
+  require b > 0
+  claim if 0 <= quotient * b - a < b { quotient == a.ceil_div(b) }
+  claim if 0 <= a - quotient * b < b { quotient == a.floor_div(b) }
+}
+
+proof fn more_places_stay_apart(low: Fraction, high: Fraction, fewer: Int, more: Int) {
+  require 0 <= fewer <= more
+  decreases more
+  claim if stay_apart(low, high, fewer) { stay_apart(low, high, more) }
+  claim if steps_up(low, fewer) <= steps_down(high, fewer) {
+    steps_up(low, more) <= steps_down(high, more)
+  }
+
+  if fewer < more {
+    more_places_stay_apart(low, high, fewer, more - 1)
+    finer_steps(low, more - 1)
+    finer_steps(high, more - 1)
+  }
+}
+
+proof fn more_places_stay_around(
   low: Fraction,
+  given: Fraction,
   high: Fraction,
-  width: Fraction,
-  scant: Int,
-  places: Int,
+  fewer: Int,
+  more: Int,
 ) {
-  require width.is_ratio(gap(low, high), high.bottom() * low.bottom()), width.top() > 0
-  require width.top() * steps_in_one(scant) <= 2 * width.bottom(), 0 <= places < scant
-  claim not stay_apart(low, high, places)
+  require 0 <= fewer <= more
+  claim if stay_around(low, given, high, fewer) { stay_around(low, given, high, more) }
 
-  big.exponents_add(10, places + 1, scant - places - 1)
-  spec scale = steps_in_one(places)
-  prove 10 * scale <= steps_in_one(scant)  // A place fewer makes each step 10 times as wide.
-  prove width.top() * scale < width.bottom()
-  ratios_keep_order(
-    width.top(),
-    width.bottom(),
-    gap(low, high),
-    high.bottom() * low.bottom(),
-    scale,
-    1,
-  )
+  more_places_stay_apart(low, high, fewer, more)
+  more_places_stay_apart(low, given, fewer, more)
+  more_places_stay_apart(given, high, fewer, more)
+}
 
-  // The range is narrower than a step, and each end moves inward.
-  prove steps_up(low, places) * low.bottom() >= low.top() * scale
-  prove steps_down(high, places) * high.bottom() <= high.top() * scale
-  scaling_keeps_order(steps_down(high, places) * high.bottom(), high.top() * scale, low.bottom())
-  scaling_keeps_order(
-    steps_down(high, places) - steps_up(low, places),
-    1,
-    high.bottom() * low.bottom(),
-  )
+proof fn fewer_places_are_too_few(low: Fraction, given: Fraction, high: Fraction, places: Int) {
+  require places == 0 or not stay_around(low, given, high, places - 1)
+  claim every fewer in 0..places { not stay_around(low, given, high, fewer) } by {
+    more_places_stay_around(low, given, high, fewer, places - 1)
+  }
+}
+
+proof fn room_is_enough(low: Fraction, given: Fraction, high: Fraction, first: Int, second: Int) {
+  require has_room(low, given, high), first >= 0, second >= 0
+  require if low.is_below(given) { stay_apart(low, given, first) }
+  require if given.is_below(high) { stay_apart(given, high, second) }
+
+  spec places = max(first, second)
+  claim stay_around(low, given, high, places)
+
+  more_places_stay_apart(low, given, first, places)
+  more_places_stay_apart(given, high, second, places)
+  steps_are_near(low, places)
+  steps_are_near(given, places)
+  steps_are_near(high, places)
+}
+
+proof fn steps_are_near(probability: Fraction, places: Int) {
+  spec (down, up, scale) =
+    (steps_down(probability, places), steps_up(probability, places), steps_in_one(places))
+  claim down <= up
+  claim down * probability.bottom() <= probability.top() * scale <= up * probability.bottom()
+  claim if probability.top() == 0 { down == 0 and up == 0 }
+  claim if probability.top() == probability.bottom() { down == scale and up == scale }
+}
+
+proof fn ends_include(low: Fraction, given: Fraction, high: Fraction, range: Rounded) {
+  require is_rounded(range, low, high), stay_around(low, given, high, range.places)
+  claim not given.is_below(range.low) and not range.high.is_below(given)
+
+  (first, last, scale) =
+    (steps_up(low, range.places), steps_down(high, range.places), steps_in_one(range.places))
+  steps_are_near(given, range.places)
+  prove first * given.bottom() <= given.top() * scale <= last * given.bottom()
+  steps_keep_order(range.low, first, scale, given)
+  steps_keep_order(range.high, last, scale, given)
+}
+
+proof fn steps_keep_order(end: Fraction, steps: Int, scale: Int, given: Fraction) {
+  require scale > 0, end.is_ratio(steps, scale)
+  claim end.is_below(given) == (steps * given.bottom() < given.top() * scale)
+  claim given.is_below(end) == (given.top() * scale < steps * given.bottom())
 }
 
 // If a/b is c/d, then scaling either puts it on the same side of a limit.
 proof fn ratios_keep_order(a: Int, b: Int, c: Int, d: Int, scale: Int, limit: Int) {
   require b > 0, d > 0, a * d == c * b
-  claim (a * scale < limit * b) == (c * scale < limit * d)
   claim (a * scale > limit * b) == (c * scale > limit * d)
 }
 
-// A number's digits say which powers of 10 it's between.
+// A number's digits say which power of 10 it's below.
 proof fn digits_bound(n: Int) {
   require n >= 0
   decreases n
   claim n < big.power(10, decimal(n).size)
-  claim n == 0 or big.power(10, decimal(n).size - 1) <= n
 
   if n >= 10 { digits_bound(n / 10) }
 }
