@@ -73,6 +73,28 @@ test "a flip that the places can't show is only about there" {
   expect payoffs.leeway_line("c0", odds, 0) == "b or a, while c0 is at about 13%"
 }
 
+test "a rare flip gets the places that keep it from showing as 0 or 100 percent" {
+  expect insurance().leeway_line("fire", chances("0.01% 99.99%"))
+    == "insure or bare, while fire is at 0.01%"
+
+  batch = Table(
+    ["fault", "fine"],
+    [Action("ship", numbers("-1000000 1")), Action("hold", numbers("0 0"))],
+  )
+  odds = chances("1/1000001 1000000/1000001")
+  expect batch.leeway_line("fault", odds) == "ship or hold, while fault is at about 0.0001%"
+  expect batch.leeway_line("fine", odds) == "ship or hold, while fine is at about 99.9999%"
+}
+
+test "a half goes up, so 0.05% needs no more places, but 99.95% does" {
+  (payoffs, odds) = (table_of(["a: -1999 1", "b: 0 0"]), chances("0.05% 99.95%"))
+  expect payoffs.leeway_line("c0", odds) == "a or b, while c0 is at about 0.1%"
+  expect payoffs.leeway_line("c1", odds) == "a or b, while c1 is at 99.95%"
+}
+
+expect table_of(["a: -1 0", "b: 0 0"]).leeway_line("c0", chances("0 1"))
+  == "a or b, while c0 is at 0.0%"
+
 test "a flip may be at 0 or 1, and a tie needn't be a flip" {
   payoffs = table_of(["b: 1 0", "a: 1 0", "c: 0 0"])
   expect payoffs.leeway_line("c0", chances("0 1")) == "b or a or c, while c0 is at 0.0%"
@@ -129,6 +151,9 @@ test "the decision's range includes the given probability" {
   expect picnic().decision_leeway_line([forecast(), radar()], "rain", odds, each(0, 1))
     == `buy "radar", while rain is between 17.65% and 73.33%`
 }
+
+expect decision_line([radar("0.01")], "0.01% 99.99%")
+  == `act now or buy "radar", while rain is at 0.01%`
 
 test "the decision's line refuses what its leeway does, and other places" {
   odds = chances("10% 90%")
