@@ -32,11 +32,11 @@ pub fn Table.leeway_line(
     result == line_of(leeway.choice.actions, condition, ending)
   }
 
-  // A range includes the given probability.
+  // A range includes the given probability, and a flip is at 0 or 1 only if it's exactly there.
   claim if succeeds
       and @leeway(condition, probabilities) returns leeway
       and extent_of(leeway.down, leeway.up, leeway.probability, places) returns extent {
-    extent.includes(leeway.probability)
+    extent.includes(leeway.probability) and extent.keeps_certainty(leeway.probability)
   }
 
   // The choice holds wherever the line says that it does.
@@ -74,11 +74,11 @@ pub fn Table.decision_leeway_line(
     result == line_of(names_of(leeway.decision.options), condition, ending)
   }
 
-  // A range includes the given probability.
+  // A range includes the given probability, and a flip is at 0 or 1 only if it's exactly there.
   claim if succeeds
       and @decision_leeway(inspections, condition, probabilities) returns leeway
       and extent_of(leeway.down, leeway.up, leeway.probability, places) returns extent {
-    extent.includes(leeway.probability)
+    extent.includes(leeway.probability) and extent.keeps_certainty(leeway.probability)
   }
 
   // The decision holds wherever the line says that it does.
@@ -134,6 +134,7 @@ fn extent_of<F: AnyFlip>(down: F?, up: F?, given: Fraction, places: Size) -> Ext
   }
 
   claim result.includes(given)
+  claim result.keeps_certainty(given)
   claim if result is :at(point) { point.is_ratio(given.top(), given.bottom()) }
 
   low = down.map(flip => flip.point()) else Fraction.from_int(0)
@@ -155,5 +156,14 @@ spec fn Extent.spans(self, point: Fraction) -> Bool {
 spec fn Extent.includes(self, given: Fraction) -> Bool {
   if self is :between(range) {
     not given.is_below(range.low) and not range.high.is_below(given)
+  }
+}
+
+// Whether a flip is shown as impossible, or as certain, just if it is.
+spec fn Extent.keeps_certainty(self, given: Fraction) -> Bool {
+  match self {
+    :at(point) | :at_about(point) => (point.top() == 0) == (given.top() == 0)
+      and (point.top() == point.bottom()) == (given.top() == given.bottom())
+    :between(_) => true
   }
 }

@@ -1,5 +1,5 @@
 import ./examples { forecast, insurance, picnic, radar, survey, well }
-import ./helpers { chances, number, numbers, table_of }
+import ./helpers { chances, inspection_of, number, numbers, ratio, table_of }
 import ./model
 import ./samples { Draw }
 
@@ -229,5 +229,39 @@ test "the decision's line is true as it's written" (draw: Draw, places: Places) 
       best = model.decision(payoffs.actions, inspections, model.shifted(odds, 0, point))
       expect names == best.options.map(option => "{option}").join(" or ")
     }
+  }
+}
+
+// Tries one more place at a time, until a flip between 0 and 1 is written as neither.
+fn plain_ending(flip: Fraction, asked: Places) -> Text {
+  var places: Size = asked
+  loop {
+    nearest = "{flip.mul(number("100")).to_fixed(places)}%"
+    if not numbers("0 1").has(number(nearest)) {
+      return if number(nearest) == flip { "at {nearest}" } else { "at about {nearest}" }
+    }
+
+    places += 1
+  }
+}
+
+type Zeros = Int where 0 <= it <= 25
+
+test "a flip near 0 or 1 gets the fewest places that show it's neither" (
+  size: u8,
+  zeros: Zeros,
+  places: Places,
+) {
+  risk = ratio(Int(size) + 1, each(1000, 997)).mul(number("1e-{zeros}"))
+  rest = number("1").sub(risk)
+  (payoffs, odds) = (table_of(["ship: -{rest} {risk}", "hold: 0 0"]), Probabilities([risk, rest]))
+
+  // It ties with acting now just where the actions tie.
+  look = inspection_of("look", "{risk.mul(rest)}", "bad good", ["1 0", "0 1"])
+  for (condition, flip) in [("c0", risk), ("c1", rest)] {
+    ending = ", while {condition} is {plain_ending(flip, places)}"
+    expect payoffs.leeway_line(condition, odds, places) == "ship or hold{ending}"
+    expect payoffs.decision_leeway_line([look], condition, odds, places)
+      == "act now or buy \"look\"{ending}"
   }
 }
