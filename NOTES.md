@@ -32,7 +32,8 @@ two depart from the line's usual form.
 13. A line is true as it's written: its range never reaches past a flip, and a percentage after a
     plain "is at" is exact.
 14. A line's range always includes the probability that I gave.
-15. A program that adds the package can be released with no extra step, whichever calls it makes.
+15. A line says that a flip is at, or at about, 0 or 100 percent only if it's exactly there.
+16. A program that adds the package can be released with no extra step, whichever calls it makes.
 
 ## Other rules
 - An action that's never better than another, but sometimes equal, is still returned when it ties.
@@ -58,6 +59,7 @@ two depart from the line's usual form.
 - Names are compared exactly, so "Rain" isn't "rain".
 - `max_digits` limits each side of a `/` separately. A `%` adds no digits.
 - `to_fixed` rounds a half away from 0.
-- A percentage after "is at about" is the nearest, and a half goes up.
+- A percentage after "is at about" is the nearest, and a half goes up. So with 1 place, a flip at
+  0.05% is "at about 0.1%", but one at 99.95% takes another place.
 - A line has each name as it was given, even one with a line break in it.
 - If both the leeway and the number of places are refused, a line gives the leeway's error.

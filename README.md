@@ -152,6 +152,7 @@ A line names the best actions or options, joined by " or ", and is rounded so th
 | From 0.01% up, with 0.02% given | `is between 0.01% and 100.00%` | So do ends that would leave out the given probability, until they include it. It may equal an end. |
 | At a flip of 1/10 | `is at 10.0%` | It's exact. |
 | At a flip of 3/13 | `is at about 23.1%` | It's the nearest, and the tie isn't exactly there. |
+| At a flip of 1/1000001 | `is at about 0.0001%` | A flip that isn't 0 or 1 gets the fewest extra places at which it doesn't show as 0% or 100%, even beyond 12. |
 
 ## Speed and memory
 Apart from those about inspections, each call takes under a second on 1,000 actions by 1,000
@@ -215,8 +216,9 @@ These hold on tables and numbers of any size.
   the best options change nowhere else.
 - **Lines.** A line is refused only if its leeway is, or the places aren't from 0 to 12. It begins
   with just the leeway's actions or options, in the same order, and then names the condition.
-  Rounding a leeway never takes an end past its flip, or past the given probability. That the line
-  shows those rounded ends is only tested, like everything else after its "is".
+  Rounding a leeway never takes an end past its flip, or past the given probability. At a flip,
+  rounding gives 0 or 100 percent only if the flip is exactly there. That the line shows those
+  rounded numbers is only tested, like everything else after its "is".
 - **Order.** Every list of actions has each at most once, in the table's order. Every list of
   options has each at most once, with acting now first and the rest in their list's order.
 
@@ -230,8 +232,8 @@ and a loop that may not end, but the proofs rule those out.
   exponent and a divisor, including that `%` divides by 100.
 - Printing a fraction or an option, `to_fixed` and `to_float`.
 - That a line's ending is true: its range includes the given probability and never reaches past a
-  flip, a plain "is at" is exact, and "is at about" is the nearest percentage. Generated lines are
-  read back and checked against the plain model below.
+  flip, a plain "is at" is exact, and "is at about" is the nearest percentage, which is never 0 or
+  100. Generated lines are read back and checked against the plain model below.
 - How many places a line shows.
 - Which error a refusal gives, and its message.
 - That least expected regret picks as expected value does when the probabilities are exact, and that

@@ -13,12 +13,12 @@ pub InvalidPlaces is Shown {
 }
 
 // What a line says of the condition's probability.
-type Extent = at(Fraction) | at_about(Fraction) | between(percentages.Rounded)
+type Extent = at(percentages.Nearest) | at_about(percentages.Nearest) | between(percentages.Rounded)
 
 // Returns a line such as "rent a tent, while rain is between 23.1% and 100.0%". The ends are
 // rounded inward, and get more places if they would otherwise meet or leave out the given
 // probability. At a flip, it ends with "is at 10.0%", or with "is at about 23.1%" if that isn't
-// exact.
+// exact. A flip gets more places if it would otherwise be rounded to 0% or 100%.
 pub fn Table.leeway_line(
   self,
   condition: Str,
@@ -120,8 +120,8 @@ fn ending_of<F: AnyFlip>(down: F?, up: F?, given: Fraction, places: Int) -> Text
   if places < 0 or places > max_places { fail InvalidPlaces { places } }
 
   match extent_of(down, up, given, places) {
-    :at(point) => "at {percentage(point, places)}"
-    :at_about(point) => "at about {percentage(point, places)}"
+    :at(flip) => "at {percentage(flip.point, flip.places)}"
+    :at_about(flip) => "at about {percentage(flip.point, flip.places)}"
     :between(range) =>
       "between {percentage(range.low, range.places)} and {percentage(range.high, range.places)}"
   }
@@ -135,7 +135,7 @@ fn extent_of<F: AnyFlip>(down: F?, up: F?, given: Fraction, places: Size) -> Ext
 
   claim result.includes(given)
   claim result.keeps_certainty(given)
-  claim if result is :at(point) { point.is_ratio(given.top(), given.bottom()) }
+  claim if result is :at(flip) { flip.point.is_ratio(given.top(), given.bottom()) }
 
   low = down.map(flip => flip.point()) else Fraction.from_int(0)
   high = up.map(flip => flip.point()) else Fraction.from_int(1)
@@ -144,8 +144,8 @@ fn extent_of<F: AnyFlip>(down: F?, up: F?, given: Fraction, places: Size) -> Ext
   }
 
   // The ends are only the same at a flip. Its actions don't tie at a number that's merely near it.
-  nearest = percentages.round(given, places, :half_up)
-  if nearest.compare(given) == 0 { :at(nearest) } else { :at_about(nearest) }
+  nearest = percentages.round_to_nearest(given, places)
+  if nearest.point.compare(given) == 0 { :at(nearest) } else { :at_about(nearest) }
 }
 
 // Whether the point is strictly between the two ends that are written.
@@ -162,8 +162,7 @@ spec fn Extent.includes(self, given: Fraction) -> Bool {
 // Whether a flip is shown as impossible, or as certain, just if it is.
 spec fn Extent.keeps_certainty(self, given: Fraction) -> Bool {
   match self {
-    :at(point) | :at_about(point) => (point.top() == 0) == (given.top() == 0)
-      and (point.top() == point.bottom()) == (given.top() == given.bottom())
+    :at(flip) | :at_about(flip) => percentages.is_as_certain(flip.point, given)
     :between(_) => true
   }
 }

@@ -8,6 +8,9 @@ part proofs/percentages
 // Two probabilities that are exact as percentages with this many decimal places.
 internal data Rounded { low: Fraction, high: Fraction, places: Size }
 
+// The same for one probability.
+internal data Nearest { point: Fraction, places: Size }
+
 // Rounds `low` up and `high` down, so that the range never gains a point. If the ends would meet,
 // cross or leave out `given`, it takes the fewest extra places at which they don't.
 internal fn round_inward(low: Fraction, given: Fraction, high: Fraction, places: Size) -> Rounded {
@@ -39,6 +42,53 @@ fn are_enough(low: Fraction, given: Fraction, high: Fraction, places: Size) -> B
   first.compare(last) < 0
     and first.compare(steps_to(given, places, :floor)) <= 0
     and last.compare(steps_to(given, places, :ceiling)) >= 0
+}
+
+// Rounds a probability to the nearest percentage, with a half going up. If that would make it 0 or
+// 100, and it isn't, it takes the fewest extra places at which it's neither.
+internal fn round_to_nearest(probability: Fraction, places: Size) -> Nearest {
+  proved require probability.is_probability()
+  claim result.point.is_ratio(
+    steps_nearest(probability, result.places),
+    steps_in_one(result.places),
+  )
+  claim is_as_certain(result.point, probability)
+
+  // It adds no place that it could do without.
+  claim result.places >= places
+    and every fewer in places..result.places { not stays_inside(probability, fewer) }
+
+  if probability.is_zero() or probability.is_one() {
+    proof ends_are_exact(probability, places)
+    return Nearest { point: probability, places }
+  }
+
+  shown = max(places, places_to_stay_inside(probability))
+  point = round(probability, shown, :half_up)
+  proof nearest_is_inside(probability, shown, point)
+  Nearest { point, places: shown }
+}
+
+fn places_to_stay_inside(probability: Fraction) -> Size {
+  proved require 0 < probability.top() < probability.bottom()
+  claim every places: Int {
+    if places >= 0 { stays_inside(probability, places) == (places >= result) }
+  }
+
+  rest = Fraction.from_int(1).sub(probability)
+  (below, above) = (places_for_two_steps(probability), places_for_two_steps(rest))
+  enough = max(below, above)
+  proof margins_are_enough(probability, rest, below, above)
+  fewest = enough.partition_point(tried => not rounds_inside(probability, tried))
+  proof fewest_stay_inside(probability, enough, fewest)
+  fewest
+}
+
+fn rounds_inside(probability: Fraction, places: Size) -> Bool {
+  claim if probability.top() >= 0 { result == stays_inside(probability, places) }
+
+  steps = steps_to(probability, places, :half_up)
+  steps.sign() > 0 and steps.compare(scale_of(places)) < 0
 }
 
 // Writes a probability as a percentage, such as "25.0%".
@@ -89,7 +139,7 @@ fn round_ends(low: Fraction, high: Fraction, places: Size) -> Rounded {
 }
 
 // Rounds a probability so that its percentage has this many decimal places.
-internal fn round(probability: Fraction, places: Size, direction: Round) -> Fraction {
+fn round(probability: Fraction, places: Size, direction: Round) -> Fraction {
   claim if direction == :ceiling {
     result.is_ratio(steps_up(probability, places), steps_in_one(places))
       and not result.is_below(probability)
@@ -100,6 +150,10 @@ internal fn round(probability: Fraction, places: Size, direction: Round) -> Frac
       and not probability.is_below(result)
   }
 
+  claim if direction == :half_up and probability.top() >= 0 {
+    result.is_ratio(steps_nearest(probability, places), steps_in_one(places))
+  }
+
   fraction.reduce(steps_to(probability, places, direction), scale_of(places))
 }
 
@@ -107,6 +161,9 @@ internal fn round(probability: Fraction, places: Size, direction: Round) -> Frac
 fn steps_to(probability: Fraction, places: Size, direction: Round) -> Integer {
   claim if direction == :ceiling { result.value() == steps_up(probability, places) }
   claim if direction == :floor { result.value() == steps_down(probability, places) }
+  claim if direction == :half_up and probability.top() >= 0 {
+    result.value() == steps_nearest(probability, places)
+  }
 
   divide(probability.numerator.mul(scale_of(places)), probability.denominator, direction)
 }
@@ -140,6 +197,28 @@ spec fn steps_up(probability: Fraction, places: Int) -> Int {
 
 spec fn steps_down(probability: Fraction, places: Int) -> Int {
   (probability.top() * steps_in_one(places)).floor_div(probability.bottom())
+}
+
+spec fn steps_nearest(probability: Fraction, places: Int) -> Int {
+  opaque
+  nearest_quotient(probability.top() * steps_in_one(places), probability.bottom())
+}
+
+spec fn nearest_quotient(dividend: Int, divisor: Int) -> Int {
+  require divisor > 0
+
+  (2 * dividend + divisor).floor_div(2 * divisor)
+}
+
+// Whether the nearest percentage is neither 0 nor 100.
+spec fn stays_inside(probability: Fraction, places: Int) -> Bool {
+  0 < steps_nearest(probability, places) < steps_in_one(places)
+}
+
+// Whether it's 0 just if the probability is, and 1 just if that is.
+internal spec fn is_as_certain(shown: Fraction, probability: Fraction) -> Bool {
+  (shown.top() == 0) == (probability.top() == 0)
+    and (shown.top() == shown.bottom()) == (probability.top() == probability.bottom())
 }
 
 spec fn stay_apart(low: Fraction, high: Fraction, places: Int) -> Bool {

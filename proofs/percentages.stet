@@ -62,6 +62,7 @@ proof fn quotient_is_unique(quotient: Int, a: Int, b: Int) {
   require b > 0
   claim if 0 <= quotient * b - a < b { quotient == a.ceil_div(b) }
   claim if 0 <= a - quotient * b < b { quotient == a.floor_div(b) }
+  claim if -b < 2 * (quotient * b - a) <= b { quotient == nearest_quotient(a, b) }
 }
 
 proof fn more_places_stay_apart(low: Fraction, high: Fraction, fewer: Int, more: Int) {
@@ -141,6 +142,96 @@ proof fn steps_keep_order(end: Fraction, steps: Int, scale: Int, given: Fraction
   require scale > 0, end.is_ratio(steps, scale)
   claim end.is_below(given) == (steps * given.bottom() < given.top() * scale)
   claim given.is_below(end) == (given.top() * scale < steps * given.bottom())
+}
+
+proof fn ends_are_exact(probability: Fraction, places: Int) {
+  require probability.top() == 0 or probability.top() == probability.bottom()
+  claim probability.is_ratio(steps_nearest(probability, places), steps_in_one(places))
+
+  (scaled, scale) = (probability.top() * steps_in_one(places), steps_in_one(places))
+  quotient_is_unique(if probability.top() == 0 { 0 } else { scale }, scaled, probability.bottom())
+}
+
+// The nearest percentage is inside just if it's half a step from 0, and more than that from 100.
+proof fn inside_by_margins(probability: Fraction, places: Int) {
+  spec (top, bottom, scale) = (probability.top(), probability.bottom(), steps_in_one(places))
+  claim stays_inside(probability, places)
+    == (2 * (top * scale) >= bottom and 2 * ((bottom - top) * scale) > bottom)
+
+  quotient_by_limit(top * scale, bottom, 1)
+  quotient_by_limit(top * scale, bottom, scale)
+}
+
+proof fn quotient_by_limit(a: Int, b: Int, limit: Int) {
+  require b > 0
+  claim (nearest_quotient(a, b) < limit) == (2 * a + b < 2 * (limit * b))
+}
+
+proof fn more_places_stay_inside(probability: Fraction, fewer: Int, more: Int) {
+  require probability.is_probability(), 0 <= fewer <= more
+  claim if stays_inside(probability, fewer) { stays_inside(probability, more) }
+
+  inside_by_margins(probability, fewer)
+  inside_by_margins(probability, more)
+  more_places_have_more_steps(probability.top(), fewer, more)
+  more_places_have_more_steps(probability.bottom() - probability.top(), fewer, more)
+}
+
+proof fn more_places_have_more_steps(share: Int, fewer: Int, more: Int) {
+  require share >= 0, 0 <= fewer <= more
+  claim share * steps_in_one(fewer) <= share * steps_in_one(more)
+
+  big.exponents_add(10, fewer, more - fewer)
+  prove steps_in_one(fewer) <= steps_in_one(more)
+}
+
+proof fn margins_are_enough(probability: Fraction, rest: Fraction, below: Int, above: Int) {
+  spec (top, bottom) = (probability.top(), probability.bottom())
+
+  require probability.is_probability(), rest.is_ratio(bottom - top, bottom), below >= 0, above >= 0
+  require top * steps_in_one(below) > 2 * bottom
+  require rest.top() * steps_in_one(above) > 2 * rest.bottom()
+
+  claim stays_inside(probability, max(below, above))
+
+  ratios_keep_order(rest.top(), rest.bottom(), bottom - top, bottom, steps_in_one(above), 2)
+  more_places_have_more_steps(top, below, max(below, above))
+  more_places_have_more_steps(bottom - top, above, max(below, above))
+  inside_by_margins(probability, max(below, above))
+}
+
+proof fn fewest_stay_inside(probability: Fraction, enough: Int, fewest: Int) {
+  require probability.is_probability(), fewest >= 0, stays_inside(probability, enough)
+  require fewest == enough or stays_inside(probability, fewest)
+  require fewest == 0 or not stays_inside(probability, fewest - 1)
+  claim every places: Int {
+    if places >= 0 { stays_inside(probability, places) == (places >= fewest) }
+  } by {
+    if places >= fewest {
+      more_places_stay_inside(probability, fewest, places)
+    } else {
+      more_places_stay_inside(probability, places, fewest - 1)
+    }
+  }
+}
+
+proof fn nearest_is_inside(probability: Fraction, places: Int, point: Fraction) {
+  require stays_inside(probability, places)
+  require point.is_ratio(steps_nearest(probability, places), steps_in_one(places))
+  claim 0 < point.top() < point.bottom()
+
+  steps_keep_order(
+    point,
+    steps_nearest(probability, places),
+    steps_in_one(places),
+    Fraction.from_int(0),
+  )
+  steps_keep_order(
+    point,
+    steps_nearest(probability, places),
+    steps_in_one(places),
+    Fraction.from_int(1),
+  )
 }
 
 // If a/b is c/d, then scaling either puts it on the same side of a limit.
