@@ -6,6 +6,7 @@ import big { Nat }
 import payoff { Action, Bounds, Criterion, Fraction, Probabilities, Ranges, Table }
 import random
 import ./inspections
+import ./sampling
 import ./timing { ratio, time }
 
 const side = 1000
@@ -60,6 +61,7 @@ fn main() {
   run_tall("all tie at one point", i => (i, -i), 1)
 
   inspections.run_all()
+  sampling.run_all()
 }
 
 data Odds { title: Text, chances: List<Fraction> }
