@@ -2,11 +2,20 @@
 
 import big { Integer }
 import payoff { Action, Fraction, Inspection, Probabilities, Table }
+import random { Rng }
 import ./timing { ratio, time }
+
+// About how many times the best plan changes for a drawn inspection, as the probability moves.
+const bends = 20_000
 
 pub fn run_all() {
   run_lot(1000, "between 1.9% and 84.7%")
   run_lot(2000, "between 1.3% and 92.2%")
+
+  var rng = random.new(5)
+  for (actions, conditions) in [(2, 2), (3, 4), (10, 3)] {
+    run_drawn(edit rng, actions, conditions)
+  }
 }
 
 // A good lot has 1% of its items defective, and a bad one 2%. The sample counts the defects.
@@ -29,6 +38,51 @@ fn run_lot(items: Size, range: Str) {
     10s,
     () => lot.decision_leeway_line(offer, "bad", odds) == "buy \"sample\", while bad is {range}",
   )
+}
+
+// Every action is the best somewhere after each result, and hardly any two results change the
+// action at the same probability. The results come in rising, falling and shuffled order.
+fn run_drawn(edit rng: Rng, actions: Size, conditions: Size) {
+  results = bends / (actions - 1)
+  Console.print("{results} drawn results, on {actions} by {conditions}")
+  payoffs = Table(
+    List.filled_by(conditions, j => "c{j}"),
+    List.filled_by(
+      actions,
+      i => Action(
+        "a{i}",
+        List.filled_by(
+          conditions,
+          j => ratio(-(if j == 0 { i } else { actions - 1 - i }).pow(2), 1),
+        ),
+      ),
+    ),
+  )
+
+  odds = Probabilities(List.filled(conditions, ratio(1, conditions)))
+  shuffled = List.filled_by(results, _ => List.filled_by(conditions, _ => 1 + rng.below(1_000_000)))
+  rising = shuffled.sorted_by(counts => F64(counts[0]) / F64(counts.sum()))
+  for counts in [rising, rising.reversed(), shuffled] {
+    chances = List.filled_by(conditions, j => shares(counts.map(each => each[j])))
+    offer = [inspection("look", ratio(1, 100), chances)]
+
+    // Work that grew with the square of the results would take minutes.
+    time("flips", 5s, () => has_true_flips(payoffs, offer, odds))
+  }
+}
+
+// Whether there are flips, and `decide` gives the tied options and their payoff at each.
+fn has_true_flips(payoffs: Table, offer: [Inspection], odds: Probabilities) -> Bool {
+  flips = payoffs.decision_flips(offer, "c0", odds)
+  not flips.is_empty() and flips.all(flip => {
+    decision = payoffs.decide(offer, flip.probabilities)
+    decision.options == flip.tied and decision.payoff == flip.payoff
+  })
+}
+
+fn shares(counts: [Int]) -> List<Fraction> {
+  total = counts.sum()
+  counts.map(count => ratio(count, total))
 }
 
 fn inspection(name: Str, cost: Fraction, chances: [List<Fraction>]) -> Inspection {
