@@ -46,6 +46,78 @@ pub fn add(a: [Line], b: [Line]) -> List<Line> {
   sum
 }
 
+// Adds up many curves. `add` goes over every line of both its curves, so adding each to one long
+// sum would take time that grows with their square. This adds them in pairs, then pairs of pairs,
+// and so on, as a binary counter carries: the subtotal at k is empty, or else the sum of 2^k
+// curves.
+pub type RunningSum { start: List<Line>, subtotals: List<List<Line>> }
+  claim @start.size > 0
+
+pub spec fn RunningSum.height(self, point: Fraction) -> Int {
+  opaque
+  peak(@start, point) + sum_of_peaks(@subtotals, point)
+}
+
+spec fn sum_of_peaks(curves: [List<Line>], point: Fraction) -> Int {
+  curves.sum(curve => peak(curve, point))
+}
+
+pub fn RunningSum.new(take start: List<Line>) -> RunningSum {
+  proved require start.size > 0
+  claim every point: Fraction { result.height(point) == peak(old start, point) }
+
+  RunningSum { start, subtotals: [] }
+}
+
+pub fn RunningSum.add(edit self, take curve: List<Line>) {
+  proved require curve.size > 0
+  claim every point: Fraction {
+    if point.is_probability() {
+      @height(point) == (old self).height(point) + peak(old curve, point)
+    }
+  }
+
+  var carry = curve
+  for k in 0..@subtotals.size {
+    invariant carry.size > 0 and every point: Fraction {
+      if point.is_probability() {
+        sum_of_peaks(@subtotals, point) + peak(carry, point)
+          == sum_of_peaks(old @subtotals, point) + peak(old curve, point)
+      }
+    }
+
+    if @subtotals[k].is_empty() {
+      @subtotals[k] = carry
+      return
+    }
+
+    carry = add(@subtotals[k], carry)
+    @subtotals[k] = []
+  }
+
+  @subtotals.push(carry)
+}
+
+pub fn RunningSum.total(self) -> List<Line> {
+  claim result.size > 0
+  claim every point: Fraction {
+    if point.is_probability() { peak(result, point) == @height(point) }
+  }
+
+  var sum = @start
+  for k, subtotal in @subtotals {
+    invariant sum.size > 0 and every point: Fraction {
+      if point.is_probability() {
+        peak(sum, point) == peak(@start, point) + sum_of_peaks(@subtotals[..k], point)
+      }
+    }
+
+    if not subtotal.is_empty() { sum = add(sum, subtotal) }
+  }
+
+  sum
+}
+
 pub fn scale(curve: [Line], factor: Integer) -> List<Line> {
   proved require factor.value() > 0
   claim result.size == curve.size

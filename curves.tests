@@ -1,3 +1,4 @@
+import random
 import ./helpers { ratio }
 import ./samples { Cell }
 
@@ -27,4 +28,27 @@ test "a sum is as high as its two curves together" (a: [(Cell, Cell); 4], b: [(C
       [sum, first, second].map(curve => sums.highest(curve.map(line => line.height_at(point))))
     expect heights[0] == heights[1].add(heights[2])
   }
+}
+
+type Count = Int where 0 <= it <= 20
+
+test "a running sum is as high as all its curves together" (count: Count, seed: u64) {
+  var rng = random.new(seed)
+  curves = List.filled_by(
+    count + 1,
+    _ => curve_of(List.filled_by(1 + rng.below(3), _ => (rng.below(9) - 4, rng.below(19) - 9))),
+  )
+
+  var sum = RunningSum(curves[0])
+  for curve in curves[1..] { sum.add(curve) }
+
+  total = sum.total()
+  for step in 0..=24 {
+    point = ratio(step, 24)
+    expect height_of(total, point) == sums.add_up(curves.map(curve => height_of(curve, point)))
+  }
+}
+
+fn height_of(curve: [Line], point: Fraction) -> Integer {
+  sums.highest(curve.map(line => line.height_at(point)))
 }

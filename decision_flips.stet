@@ -168,20 +168,22 @@ fn Table.scaled_curve(
 // Takes off the cost, and adds what the best action brings after each result.
 fn Table.curve_with(self, inspection: Inspection, shift: Shift) -> List<Line> {
   proved require @can_appraise(inspection, shift.rest)
-  claim result.size > 0 and @has_parts(inspection, inspection.results.size, shift, result)
+  claim result.size > 0 and @has_all_parts(inspection, shift, result)
 
   cost = @cost_of(inspection, shift.rest)
-  var curve: List<Line> = [Line { start: cost.neg(), slope: Integer.from_int(0) }]
+  var sum = RunningSum([Line { start: cost.neg(), slope: Integer.from_int(0) }])
   for seen in 0..inspection.results.size {
-    // At every probability, the curve has the best action's part after each earlier result.
-    invariant curve.size > 0 and @has_parts(inspection, seen, shift, curve)
+    // At every probability, the sum has the best action's part after each earlier result.
+    invariant @has_parts(inspection, seen, shift, sum)
 
     lines = @rows.map(row => inspection.line(seen, shift, row))
-    spec before = curve
-    curve = envelope.add(curve, lines)
-    proof part_is_added(self, inspection, seen, shift, before, lines, curve)
+    spec (before, added) = (sum, lines)
+    sum.add(lines)
+    proof part_is_added(self, inspection, seen, shift, before, added, sum)
   }
 
+  curve = sum.total()
+  proof total_has_all_parts(self, inspection, shift, sum, curve)
   curve
 }
 

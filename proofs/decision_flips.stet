@@ -67,25 +67,37 @@ spec fn Inspection.is_part_line(
   }
 }
 
-// The curve is what the best actions bring after the first `results` results, less the cost.
+// The sum is what the best actions bring after the first `results` results, less the cost.
 spec fn Table.has_parts(
   self,
   inspection: Inspection,
   results: Int,
   shift: Shift,
-  curve: [Line],
+  sum: RunningSum,
 ) -> Bool {
   opaque
   every point: Fraction {
     every shifted: Probabilities {
       if shift.passes_through(shifted, point) {
         stands_for(
-          envelope.peak(curve, point),
+          sum.height(point),
           @informed_first(inspection, shifted, results) - @cost_sum(inspection, shifted),
           shift,
           point,
           shifted,
         )
+      }
+    }
+  }
+}
+
+// The curve is the inspection's expected payoff after its cost.
+spec fn Table.has_all_parts(self, inspection: Inspection, shift: Shift, curve: [Line]) -> Bool {
+  opaque
+  every point: Fraction {
+    every shifted: Probabilities {
+      if shift.passes_through(shifted, point) {
+        stands_for(envelope.peak(curve, point), @net(inspection, shifted), shift, point, shifted)
       }
     }
   }
@@ -182,9 +194,9 @@ proof fn part_is_added(
   inspection: Inspection,
   seen: Int,
   shift: Shift,
-  before: [Line],
+  before: RunningSum,
   lines: [Line],
-  after: [Line],
+  after: RunningSum,
 ) {
   require seen >= 0,
     payoffs.has_parts(inspection, seen, shift, before),
@@ -192,7 +204,7 @@ proof fn part_is_added(
   require every i, line in lines { inspection.is_part_line(seen, shift, payoffs.rows[i], line) }
   require every point: Fraction {
     if point.is_probability() {
-      envelope.peak(after, point) == envelope.peak(before, point) + envelope.peak(lines, point)
+      after.height(point) == before.height(point) + envelope.peak(lines, point)
     }
   }
 
@@ -202,7 +214,7 @@ proof fn part_is_added(
     every shifted: Probabilities {
       if shift.passes_through(shifted, point) {
         stands_for(
-          envelope.peak(after, point),
+          after.height(point),
           payoffs.informed_first(inspection, shifted, seen + 1)
             - payoffs.cost_sum(inspection, shifted),
           shift,
@@ -222,6 +234,37 @@ proof fn part_is_added(
       point,
       shifted,
     )
+  }
+}
+
+proof fn total_has_all_parts(
+  payoffs: Table,
+  inspection: Inspection,
+  shift: Shift,
+  sum: RunningSum,
+  curve: [Line],
+) {
+  require payoffs.has_parts(inspection, inspection.results.size, shift, sum)
+  require every point: Fraction {
+    if point.is_probability() { envelope.peak(curve, point) == sum.height(point) }
+  }
+
+  claim payoffs.has_all_parts(inspection, shift, curve)
+
+  prove every point: Fraction {
+    every shifted: Probabilities {
+      if shift.passes_through(shifted, point) {
+        stands_for(
+          envelope.peak(curve, point),
+          payoffs.net(inspection, shifted),
+          shift,
+          point,
+          shifted,
+        )
+      }
+    }
+  } by {
+    shifted.gives_probability(shift.condition, point)
   }
 }
 
