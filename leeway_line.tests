@@ -121,6 +121,20 @@ test "a line refuses what its leeway does, whatever the places" {
   expect well().leeway_line("dry", chances("1 0 0"), places) fails :needs_proportions
 }
 
+test "after a result that settles the condition, only its own line is refused, with the reason" {
+  core = inspection_of("core", "0", "dust mud", ["1 0", "0 1", "0 1"])
+  outcomes = well().appraise(core, chances("50% 30% 20%")).outcomes
+  [dust, mud] =
+    outcomes.filter_map(outcome => outcome.after?.probabilities) else panic("both can happen")
+  expect dust.list() == numbers("1 0 0")
+  expect well().leeway_line("wet", dust) == "leave, while wet is between 0.0% and 58.3%"
+  expect well().leeway_line("dry", mud) == "drill, while dry is between 0.0% and 61.1%"
+
+  expect well().leeway_line("dry", dust) fails :needs_proportions
+  message = well().leeway_line("dry", dust) catch problem { "{problem}" }
+  expect message.contains("a certain condition can't shift")
+}
+
 fn decision_line(inspections: [Inspection], odds: Str) -> Text {
   picnic().decision_leeway_line(inspections, "rain", chances(odds))
 }
