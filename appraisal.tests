@@ -93,3 +93,46 @@ test "each result updates the odds and the choice as the model does" (draw: Draw
     }
   }
 }
+
+// Returns the message with which the call is refused, if it is.
+fn refusal_of<T, E: Shown>(call: fn() -> T fails E) -> Text? {
+  _ = call() catch problem { return "{problem}" }
+  none
+}
+
+test "after any result, a call refuses only to shift a certain condition, and says so" (
+  draw: Draw,
+) {
+  sample = draw.sample()
+  (payoffs, count) = (sample.payoffs, sample.probabilities.size)
+  if count == 1 { return }
+
+  // It settles the first condition, or else rules it out.
+  probe = inspection_of("first", "0", "yes no", List.filled_by(count, j => if j == 0 {
+    "1 0"
+  } else {
+    "0 1"
+  }))
+
+  offer = [probe]
+  for outcome in payoffs.appraise(probe, Probabilities(sample.probabilities)).outcomes {
+    odds = outcome.after?.probabilities else continue
+    _ = (payoffs.choose(:expected_value(odds)), payoffs.ceiling(odds))
+    _ = (payoffs.appraise(probe, odds), payoffs.decide(offer, odds))
+    for column, name in payoffs.conditions.first_items(2) {
+      refusals = [
+        refusal_of(() => payoffs.flips(name, odds)),
+        refusal_of(() => payoffs.leeway(name, odds)),
+        refusal_of(() => payoffs.leeway_line(name, odds)),
+        refusal_of(() => payoffs.decision_flips(offer, name, odds)),
+        refusal_of(() => payoffs.decision_leeway(offer, name, odds)),
+        refusal_of(() => payoffs.decision_leeway_line(offer, name, odds)),
+      ]
+
+      for refusal in refusals {
+        expect (refusal is none) == model.can_shift(odds.list(), column)
+        if refusal is some(message) { expect message.contains("certain") }
+      }
+    }
+  }
+}
