@@ -49,7 +49,8 @@ two depart from the line's usual form.
 - If the given probability is already at a flip, `leeway` and `decision_leeway` return that flip as
   both down and up.
 - A condition's probability can't be shifted if it's the only condition, or if it's certain and
-  there are two or more others, which then have no proportions to keep.
+  there are two or more others, which then have no proportions to keep. A certain condition gets
+  the same error and message as leaving out probabilities that are needed.
 - An inspection doesn't change the condition, and every action stays open after it. At most one is
   bought.
 - A free inspection that's worth nothing ties with acting now, and both are returned.

@@ -132,7 +132,11 @@ fn main() {
 | `decision_leeway_line(inspections, condition, probabilities, places = 1)` | Returns that leeway as one line of text. Fails if `decision_leeway` does, or `places` isn't from 0 to 12. |
 
 An outcome has a result's `name` and `chance`. Unless that's 0, its `after` has the conditions'
-`probabilities`, which any other call accepts, and the `choice` under them, before the cost.
+`probabilities` and the `choice` under them, before the cost. Any other call accepts those
+probabilities, with one limit: **a certain condition can't shift,** unless the table has just two.
+So if a result puts one of three or more conditions at 1, the flips, leeways and lines for that
+condition fail with `:needs_proportions`, since the others have no proportions to keep. Those for
+the other conditions still work.
 
 An option is `:act_now` or `:buy(name)`. Acting now comes first, and the rest are in the list's
 order. A call fails if an inspection doesn't have one row for each of the table's conditions.

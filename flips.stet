@@ -34,7 +34,7 @@ pub ShiftError is Shown {
     match self {
       :unknown_condition(name) => "the table has no condition named \"{name}\""
       :only_condition => "the probability of a table's only condition can't shift"
-      :needs_proportions => "the other conditions need probabilities, and these can't all be 0"
+      :needs_proportions => "the other conditions need probabilities, and these can't all be 0, so a certain condition can't shift"
     }
   }
 }

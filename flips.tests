@@ -60,7 +60,7 @@ test "a refusal says what's wrong with the shift" {
   expect "{ShiftError.unknown_condition("fog")}" == `the table has no condition named "fog"`
   expect "{ShiftError.only_condition}" == "the probability of a table's only condition can't shift"
   expect "{ShiftError.needs_proportions}"
-    == "the other conditions need probabilities, and these can't all be 0"
+    == "the other conditions need probabilities, and these can't all be 0, so a certain condition can't shift"
 }
 
 test "the flips are just where the model's choice changes" (draw: Draw) {
