@@ -1,15 +1,7 @@
 # Notes
 
 ## Open questions
-The ticket for a leeway's line doesn't say how to round. Rules 5 and 6 decided these, and the last
-two depart from the line's usual form.
-1. Is it right to round the ends inward? A flip at 3/13 is 23.1% as a lower end, but 23.0% as an
-   upper one, since "go ahead, while rain is between 0.0% and 23.1%" is false at 23.09%. The
-   ticket's cases come out the same as they would if rounded to the nearest.
-2. May a narrow leeway take more places than were asked for? From 50.01% to 50.04%, there's no true
-   range with 1 place. It now gets the fewest places that keep its ends apart, even beyond 12.
-3. May a line say "is at about 23.1%"? It does when the places can't show the flip exactly, since
-   the actions that tie at 3/13 don't tie at 23.1%.
+None.
 
 ## Rules that must always hold
 1. Nothing is rounded, except in text for people to read. Two actions tie only if they're exactly
@@ -62,5 +54,4 @@ two depart from the line's usual form.
 - `to_fixed` rounds a half away from 0.
 - A percentage after "is at about" is the nearest, and a half goes up. So with 1 place, a flip at
   0.05% is "at about 0.1%", but one at 99.95% takes another place.
-- A line has each name as it was given, even one with a line break in it.
 - If both the leeway and the number of places are refused, a line gives the leeway's error.

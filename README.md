@@ -147,12 +147,14 @@ best options isn't a flip.
 
 ## A leeway in one line
 A line names the best actions or options, joined by " or ", and is rounded so that it stays true.
+Names stay as they were given, even with " or ", quotes or a line break in them. So to tell the
+names apart in a program, use the leeway and not its line.
 
 | The leeway | The line ends with | Rounding |
 |-|-|-|
 | From 3/13 to 2/3 | `is between 23.1% and 66.6%` | The lower end goes up and the upper end down, so that neither passes its flip. |
 | No flip on either side | `is between 0.0% and 100.0%` | Trailing zeros are kept. |
-| From 50.01% to 50.04% | `is between 50.01% and 50.04%` | Ends that would meet or cross get the fewest extra places that keep them apart, even beyond 12. |
+| From 50.01% to 50.04% | `is between 50.01% and 50.04%` | Ends that would meet or cross get the fewest extra places that keep them apart, even if you ask for 0, and even beyond 12. |
 | From 0.01% up, with 0.02% given | `is between 0.01% and 100.00%` | So do ends that would leave out the given probability, until they include it. It may equal an end. |
 | At a flip of 1/10 | `is at 10.0%` | It's exact. |
 | At a flip of 3/13 | `is at about 23.1%` | It's the nearest, and the tie isn't exactly there. |

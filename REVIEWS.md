@@ -1,4 +1,6 @@
 # Reviews
+Nothing in the two reviews of 2027-01-09 is still open. Their bugs are fixed, the owner has answered
+their questions, and README.md and NOTES.md have the rules that hold now.
 
 ## 2027-01-09, at a259037
 **No bug found.**

@@ -180,6 +180,15 @@ test "the decision's line refuses what its leeway does, and other places" {
   expect picnic().decision_leeway_line([], "rain", odds, places) fails InvalidPlaces { places }
 }
 
+test "a line has each name as it was given" {
+  payoffs = Table(["a\nb", "sun"], [Action(`fix or "replace"`, numbers("0 0"))])
+  (odds, look) = (chances("10% 90%"), inspection_of(`a" or buy "b`, "0", "x", ["1", "1"]))
+  ending = ", while a\nb is between 0.0% and 100.0%"
+  expect payoffs.leeway_line("a\nb", odds) == `fix or "replace"` + ending
+  expect payoffs.decision_leeway_line([look], "a\nb", odds)
+    == `act now or buy "a" or buy "b"` + ending
+}
+
 // Reads a line as a person would, and returns its names and some probabilities that it vouches for.
 fn read_line(line: Str, condition: Str, given: Fraction) -> (Text, List<Fraction>) {
   (names, ending) = line.cut_text(", while {condition} is ")
