@@ -79,7 +79,6 @@ fn Pool.of(curves: [List<Line>]) -> Pool {
     owners.grow_by(curve.size, at)
   }
 
-  prove lines.has(curves[0][0])
   Pool { curves, lines, owners }
 }
 

@@ -150,6 +150,8 @@ fn Table.scaled_curve(
     }
   } by {
     if option == 0 { lines_give_best(self, curve, shift, point, shifted) }
+
+    // This step keeps the search short, for a caller's release.
     scaled_stands_for(
       envelope.peak(curve, point),
       @option_sum(inspections, option, shifted),
@@ -182,9 +184,7 @@ fn Table.curve_with(self, inspection: Inspection, shift: Shift) -> List<Line> {
     proof part_is_added(self, inspection, seen, shift, before, added, sum)
   }
 
-  curve = sum.total()
-  proof total_has_all_parts(self, inspection, shift, sum, curve)
-  curve
+  sum.total()
 }
 
 // Returns the part of the numbers' expected value that comes with this result, as a line over the

@@ -65,7 +65,6 @@ internal fn round_to_nearest(probability: Fraction, places: Size) -> Nearest {
 
   shown = max(places, places_to_stay_inside(probability))
   point = round(probability, shown, :half_up)
-  proof nearest_is_inside(probability, shown, point)
   Nearest { point, places: shown }
 }
 

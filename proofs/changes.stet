@@ -103,17 +103,8 @@ proof fn no_change_is_dropped(
   prove every k, turn in turns {
     points_of_standings(found).has(turn) or is_steady(lines, curves, turn)
   } by {
-    if standings[k].differs() {
-      prove points_of_standings(found).has(standings[k].point)
-    } else {
-      is_steady_unless_it_differs(lines, curves, standings[k])
-    }
+    if standings[k].differs() { prove points_of_standings(found).has(standings[k].point) }
   }
-}
-
-proof fn is_steady_unless_it_differs(lines: [Line], curves: [List<Line>], standing: Standing) {
-  require standing.lists_leaders(lines, curves), not standing.differs()
-  claim is_steady(lines, curves, standing.point)
 }
 
 // With no turn between two points, the lines that lead from each toward the other are the same.

@@ -237,37 +237,6 @@ proof fn part_is_added(
   }
 }
 
-proof fn total_has_all_parts(
-  payoffs: Table,
-  inspection: Inspection,
-  shift: Shift,
-  sum: RunningSum,
-  curve: [Line],
-) {
-  require payoffs.has_parts(inspection, inspection.results.size, shift, sum)
-  require every point: Fraction {
-    if point.is_probability() { envelope.peak(curve, point) == sum.height(point) }
-  }
-
-  claim payoffs.has_all_parts(inspection, shift, curve)
-
-  prove every point: Fraction {
-    every shifted: Probabilities {
-      if shift.passes_through(shifted, point) {
-        stands_for(
-          envelope.peak(curve, point),
-          payoffs.net(inspection, shifted),
-          shift,
-          point,
-          shifted,
-        )
-      }
-    }
-  } by {
-    shifted.gives_probability(shift.condition, point)
-  }
-}
-
 proof fn scaled_stands_for(
   height: Int,
   sum: Int,

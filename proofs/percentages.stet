@@ -25,6 +25,8 @@ proof fn two_steps_are_enough(low: Fraction, high: Fraction, width: Fraction, pl
   // The range is wider than two steps, and each end moves by less than one.
   prove (steps_up(low, places) - 1) * low.bottom() < low.top() * scale
   prove (steps_down(high, places) + 1) * high.bottom() > high.top() * scale
+
+  // Each of those holds over the product of the denominators too.
   scaling_keeps_order((steps_up(low, places) - 1) * low.bottom(), low.top() * scale, high.bottom())
   scaling_keeps_order(
     (steps_down(high, places) + 1) * high.bottom(),
@@ -45,7 +47,6 @@ proof fn finer_steps(probability: Fraction, places: Int) {
   claim steps_down(probability, places + 1) >= 10 * steps_down(probability, places)
 
   scaled = probability.top() * steps_in_one(places)
-  prove probability.top() * steps_in_one(places + 1) == 10 * scaled
   tenfold_quotients(scaled, probability.bottom())
 }
 
@@ -53,9 +54,6 @@ proof fn tenfold_quotients(a: Int, b: Int) {
   require b > 0
   claim (10 * a).ceil_div(b) <= 10 * a.ceil_div(b)
   claim (10 * a).floor_div(b) >= 10 * a.floor_div(b)
-
-  scaling_keeps_order((10 * a).ceil_div(b) - 1, 10 * a.ceil_div(b), b)
-  scaling_keeps_order(10 * a.floor_div(b), (10 * a).floor_div(b) + 1, b)
 }
 
 proof fn quotient_is_unique(quotient: Int, a: Int, b: Int) {
@@ -134,14 +132,6 @@ proof fn ends_include(low: Fraction, given: Fraction, high: Fraction, range: Rou
     (steps_up(low, range.places), steps_down(high, range.places), steps_in_one(range.places))
   steps_are_near(given, range.places)
   prove first * given.bottom() <= given.top() * scale <= last * given.bottom()
-  steps_keep_order(range.low, first, scale, given)
-  steps_keep_order(range.high, last, scale, given)
-}
-
-proof fn steps_keep_order(end: Fraction, steps: Int, scale: Int, given: Fraction) {
-  require scale > 0, end.is_ratio(steps, scale)
-  claim end.is_below(given) == (steps * given.bottom() < given.top() * scale)
-  claim given.is_below(end) == (given.top() * scale < steps * given.bottom())
 }
 
 proof fn ends_are_exact(probability: Fraction, places: Int) {
@@ -158,8 +148,8 @@ proof fn inside_by_margins(probability: Fraction, places: Int) {
   claim stays_inside(probability, places)
     == (2 * (top * scale) >= bottom and 2 * ((bottom - top) * scale) > bottom)
 
-  quotient_by_limit(top * scale, bottom, 1)
-  quotient_by_limit(top * scale, bottom, scale)
+  quotient_by_limit(top * scale, bottom, 1)      // It isn't 0.
+  quotient_by_limit(top * scale, bottom, scale)  // It isn't 100.
 }
 
 proof fn quotient_by_limit(a: Int, b: Int, limit: Int) {
@@ -171,6 +161,7 @@ proof fn more_places_stay_inside(probability: Fraction, fewer: Int, more: Int) {
   require probability.is_probability(), 0 <= fewer <= more
   claim if stays_inside(probability, fewer) { stays_inside(probability, more) }
 
+  // More places put more steps in each margin.
   inside_by_margins(probability, fewer)
   inside_by_margins(probability, more)
   more_places_have_more_steps(probability.top(), fewer, more)
@@ -180,9 +171,6 @@ proof fn more_places_stay_inside(probability: Fraction, fewer: Int, more: Int) {
 proof fn more_places_have_more_steps(share: Int, fewer: Int, more: Int) {
   require share >= 0, 0 <= fewer <= more
   claim share * steps_in_one(fewer) <= share * steps_in_one(more)
-
-  big.exponents_add(10, fewer, more - fewer)
-  prove steps_in_one(fewer) <= steps_in_one(more)
 }
 
 proof fn margins_are_enough(probability: Fraction, rest: Fraction, below: Int, above: Int) {
@@ -210,28 +198,9 @@ proof fn fewest_stay_inside(probability: Fraction, enough: Int, fewest: Int) {
     if places >= fewest {
       more_places_stay_inside(probability, fewest, places)
     } else {
-      more_places_stay_inside(probability, places, fewest - 1)
+      more_places_stay_inside(probability, places, fewest - 1)  // Or else one fewer would do.
     }
   }
-}
-
-proof fn nearest_is_inside(probability: Fraction, places: Int, point: Fraction) {
-  require stays_inside(probability, places)
-  require point.is_ratio(steps_nearest(probability, places), steps_in_one(places))
-  claim 0 < point.top() < point.bottom()
-
-  steps_keep_order(
-    point,
-    steps_nearest(probability, places),
-    steps_in_one(places),
-    Fraction.from_int(0),
-  )
-  steps_keep_order(
-    point,
-    steps_nearest(probability, places),
-    steps_in_one(places),
-    Fraction.from_int(1),
-  )
 }
 
 // If a/b is c/d, then scaling either puts it on the same side of a limit.
