@@ -173,7 +173,7 @@ seconds. With those inspections on 1,000 by 1,000, `decision_flips` takes about 
 The time for the decision's flips, leeway or line grows only a little faster than the number of an
 inspection's results. One with 1,000 takes about 0.3 seconds on 50 by 50, and one with 20,000 about
 as long on 2 by 2. It also grows with the square of the chances' digits. The exact binomial chances
-for a sample of 2,000 items have up to 4,000 digits, and each of those calls then takes about 4
+for a sample of 2,000 items have up to 4,000 digits, and each of those calls then takes 2 to 4
 seconds on 2 by 2. Twice the items take about six times as long.
 
 Two things cost more:
@@ -181,8 +181,8 @@ Two things cost more:
   one denominator. With denominators of up to a million, 100 by 100 takes about 300 MB, and 200 by
   200 nearly 4 GB. Decimals don't have this cost.
 - **`without_dominated` may compare every pair of actions.** It takes about 4 seconds on 1,000 by
-  1,000 if the cents don't fit in an Int, about 5 on 30,000 by 2, and up to a minute on 100,000 by
-  2.
+  1,000 if the cents don't fit in an Int, about 5 on 30,000 by 2, and up to a minute on
+  100,000 by 2.
 
 ## What's proved
 These hold on tables and numbers of any size.
