@@ -36,7 +36,8 @@ Higher payoffs are better, so write a cost as a negative number. Payoffs, probab
 all go in the order of the table's conditions. demo/main.stet is a longer example, with ranges.
 
 ## Criteria
-A regret is how far an action's payoff falls short of the best one under the same condition.
+A regret is how far an action's payoff falls short of the best one under the same condition. With
+ranges too, it's the shortfall once the condition is known, and not once the probabilities are.
 
 | You know | Criterion | It picks the actions with |
 |-|-|-|
@@ -71,8 +72,8 @@ fraction has `==`, `compare`, `add`, `sub`, `mul`, `div`, `to_fixed` and `to_flo
 
 ## Whether to inspect first
 An inspection is a look that you can buy before you act, such as a forecast, and it's sometimes
-wrong. It doesn't change the condition, and every action stays open after it. All of this goes by
-expected value.
+wrong. It doesn't change the condition, and every action stays open after it. You buy at most one,
+and all of this goes by expected value.
 
 ```stet
 import decide/payoff { Action, Fraction, Inspection, Probabilities, Table }
