@@ -1,3 +1,4 @@
+import ./examples { well }
 import ./helpers { chances, number, numbers, table_of }
 import ./model
 import ./samples { Draw }
@@ -27,6 +28,14 @@ test "the other conditions keep their proportions" {
   expect flips[0].probabilities.list() == numbers("1/6 5/8 5/24")
 }
 
+test "a condition that's ruled out can still shift" {
+  odds = chances("60% 40% 0")
+  flips = well().flips("soaking", odds)
+  expect outline(flips) == ["leave < 11/111: drill+leave < drill"]
+  expect flips[0].probabilities.list() == numbers("20/37 40/111 11/111")
+  expect well().leeway_line("soaking", odds) == "leave, while soaking is between 0.0% and 9.9%"
+}
+
 test "actions that always tie flip together, and one that only touches is tied" {
   payoffs = table_of(["a: 0 2", "touch: 1 1", "b: 2 0", "twin: 0 2"])
   expect outline(payoffs.flips("c0")) == ["a+twin < 1/2: a+touch+b+twin < b"]
@@ -35,6 +44,18 @@ test "actions that always tie flip together, and one that only touches is tied" 
 test "a tie at 0 or 1 is a flip with one side" {
   payoffs = table_of(["good: 1 1", "early: 0 1", "late: 1 0"])
   expect outline(payoffs.flips("c0")) == [" < 0: good+early < good", "good < 1: good+late < "]
+}
+
+test "removing a weakly dominated action can remove a flip" {
+  payoffs = Table(
+    ["a", "b"],
+    [Action("x", numbers("1 0")), Action("y", numbers("1 1")), Action("z", numbers("0 3"))],
+  )
+  expect outline(payoffs.flips("a")) == ["z < 2/3: y+z < y", "y < 1: x+y < "]
+
+  kept = payoffs.without_dominated(:weak)
+  expect kept.actions.map(action => action.name) == ["y", "z"]
+  expect outline(kept.flips("a")) == ["z < 2/3: y+z < y"]
 }
 
 test "a choice that never changes has no flips" {

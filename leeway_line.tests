@@ -288,3 +288,44 @@ test "a flip near 0 or 1 gets the fewest places that show it's neither" (
       == "act now or buy \"look\"{ending}"
   }
 }
+
+test "when several things are wrong, the decision's line reports them in order" {
+  (once, thirds) = ([forecast()], chances("1/3 1/3 1/3"))
+  expect line_refusal([forecast(), forecast()], "snow", thirds)
+    == `two inspections are named "forecast"`
+  expect line_refusal(once, "snow", thirds) == `the table has no condition named "snow"`
+  expect line_refusal(once, "rain", thirds) == "the table has 2 conditions, but the odds are for 3"
+  expect line_refusal(once, "rain", chances("1/2 1/2"))
+    == "a line can have from 0 to 12 decimal places, not 13"
+}
+
+fn line_refusal(inspections: [Inspection], condition: Str, odds: Probabilities) -> Text {
+  picnic().decision_leeway_line(inspections, condition, odds, 13) catch problem { "{problem}" }
+}
+
+test "a second survey can be weighed after the first" {
+  first = well().appraise(survey(), chances("50% 30% 20%")).outcomes[0]
+  odds = first.after?.probabilities else panic("the result can happen")
+  expect first.name == "none" and odds.list() == numbers("30/41 9/41 2/41")
+  expect well().decision_leeway_line([survey()], "dry", odds)
+    == "act now, while dry is between 57.5% and 100.0%"
+  expect well().decision_leeway([survey()], "dry", odds).down?.probability == number("565/983")
+  expect well().decision_leeway_line([survey()], "soaking", odds)
+    == "act now, while soaking is between 0.0% and 11.6%"
+  expect well().decision_leeway([survey()], "soaking", odds).up?.probability == number("31/265")
+}
+
+test "a narrow leeway of the decision gets more places" {
+  (offer, odds) = ([forecast("16.15")], chances("3/13 10/13"))
+  expect picnic().decision_flips(offer, "rain", odds).map(flip => flip.probability)
+    == numbers("383/1660 217/940")
+  expect picnic().decision_leeway_line(offer, "rain", odds, 0)
+    == `buy "forecast", while rain is between 23.073% and 23.085%`
+}
+
+test "a free radar ties with acting now only at 0 and 1" {
+  expect decision_line([radar("0")], "0 1") == `act now or buy "radar", while rain is at 0.0%`
+  expect decision_line([radar("0")], "1 0") == `act now or buy "radar", while rain is at 100.0%`
+  expect decision_line([radar("0")], "1/2 1/2")
+    == `buy "radar", while rain is between 0.0% and 100.0%`
+}

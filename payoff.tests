@@ -17,6 +17,13 @@ test "a table that can't be read one way is refused" {
   expect Table(["wet", "dry"], [wait, misfit]) fails :wrong_payoff_count("run")
 }
 
+test "when several things are wrong with a table, they're reported in order" {
+  twins: List<Action> = [Action("go", numbers("1")), Action("go", numbers("1 2"))]
+  expect Table(["rain", "rain"], []) fails :no_actions
+  expect Table(["rain", "rain"], twins) fails :repeated_condition("rain")
+  expect Table(["rain", "sun"], twins) fails :repeated_action("go")
+}
+
 test "a refusal says what's wrong with the table" {
   expect "{TableError.no_conditions}" == "the table has no conditions"
   expect "{TableError.no_actions}" == "the table has no actions"
