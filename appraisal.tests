@@ -1,5 +1,5 @@
 import ./examples { forecast, picnic, radar, survey, well }
-import ./helpers { chances, inspection_of, number, numbers, table_of }
+import ./helpers { chances, inspection_of, number, numbers, refusal_of, table_of }
 import ./model
 import ./samples { Draw }
 
@@ -92,12 +92,6 @@ test "each result updates the odds and the choice as the model does" (draw: Draw
       expect after.choice == model.best(payoffs.actions, updated)
     }
   }
-}
-
-// Returns the message with which the call is refused, if it is.
-fn refusal_of<T, E: Shown>(call: fn() -> T fails E) -> Text? {
-  _ = call() catch problem { return "{problem}" }
-  none
 }
 
 test "after any result, a call refuses only to shift a certain condition, and says so" (

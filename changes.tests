@@ -1,9 +1,9 @@
-// Each line is its start and its slope. The curves are named a, b, c and so on.
+import ./helpers { lines_of }
+
+// The curves are named a, b, c and so on.
 fn changes_of(curves: [List<(Int, Int)>]) -> List<Text> {
-  changes(curves.map(lines => lines.map(((start, slope)) => Line {
-    start: Integer.from_int(start),
-    slope: Integer.from_int(slope),
-  }))).map(each => "{names(each.below)} < {each.point}: {names(each.tied)} < {names(each.above)}")
+  changes(curves.map(lines_of))
+    .map(each => "{names(each.below)} < {each.point}: {names(each.tied)} < {names(each.above)}")
 }
 
 fn names(marks: [Bool]) -> Text {

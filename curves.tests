@@ -1,32 +1,22 @@
 import random
-import ./helpers { ratio }
+import ./helpers { lines_of, ratio }
 import ./samples { Cell }
 
-// Each line is its start and its slope.
-fn curve_of(lines: [(Int, Int)]) -> List<Line> {
-  lines.map(((start, slope)) => Line {
-    start: Integer.from_int(start),
-    slope: Integer.from_int(slope),
-  })
-}
-
-expect add(curve_of([(1, 2)]), curve_of([(3, -1)])) == curve_of([(4, 1)])
-expect scale(curve_of([(1, 2), (0, -1)]), Integer.from_int(3)) == curve_of([(3, 6), (0, -3)])
+expect add(lines_of([(1, 2)]), lines_of([(3, -1)])) == lines_of([(4, 1)])
+expect scale(lines_of([(1, 2), (0, -1)]), Integer.from_int(3)) == lines_of([(3, 6), (0, -3)])
 
 test "a sum leaves out the pairs that never lead together" {
-  (early, late) = (curve_of([(0, 3), (2, -3), (-9, 0)]), curve_of([(2, 0), (0, 3)]))
-  expect add(early, late) == curve_of([(4, -3), (2, 3), (0, 6)])
+  (early, late) = (lines_of([(0, 3), (2, -3), (-9, 0)]), lines_of([(2, 0), (0, 3)]))
+  expect add(early, late) == lines_of([(4, -3), (2, 3), (0, 6)])
 }
 
 test "a sum is as high as its two curves together" (a: [(Cell, Cell); 4], b: [(Cell, Cell); 4]) {
-  first = curve_of(a.map(((start, slope)) => (Int(start), Int(slope))))
-  second = curve_of(b.map(((start, slope)) => (Int(start), Int(slope))))
+  first = lines_of(a.map(((start, slope)) => (Int(start), Int(slope))))
+  second = lines_of(b.map(((start, slope)) => (Int(start), Int(slope))))
   sum = add(first, second)
   for step in 0..=60 {
     point = ratio(step, 60)
-    heights =
-      [sum, first, second].map(curve => sums.highest(curve.map(line => line.height_at(point))))
-    expect heights[0] == heights[1].add(heights[2])
+    expect height_of(sum, point) == height_of(first, point).add(height_of(second, point))
   }
 }
 
@@ -36,7 +26,7 @@ test "a running sum is as high as all its curves together" (count: Count, seed: 
   var rng = random.new(seed)
   curves = List.filled_by(
     count + 1,
-    _ => curve_of(List.filled_by(1 + rng.below(3), _ => (rng.below(9) - 4, rng.below(19) - 9))),
+    _ => lines_of(List.filled_by(1 + rng.below(3), _ => (rng.below(9) - 4, rng.below(19) - 9))),
   )
 
   var sum = RunningSum(curves[0])

@@ -1,12 +1,6 @@
-import ./helpers { numbers }
+import ./helpers { lines_of, numbers }
 
-// Each line is its start and its slope.
-fn turns_of(lines: [(Int, Int)]) -> List<Fraction> {
-  turns(lines.map(((start, slope)) => Line {
-    start: Integer.from_int(start),
-    slope: Integer.from_int(slope),
-  })).map(top => top.point)
-}
+fn turns_of(pairs: [(Int, Int)]) -> List<Fraction> { turns(lines_of(pairs)).map(top => top.point) }
 
 expect turns_of([(1, 2)]) == []
 expect turns_of([(0, 3), (2, -3)]) == numbers("1/3")

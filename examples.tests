@@ -1,6 +1,6 @@
-// The picnic, the well and the insurance, which tests share.
+// The picnic, the well, the insurance and the batches, which tests share.
 
-import ./helpers { inspection_of, numbers }
+import ./helpers { inspection_of, numbers, table_of }
 import ./payoff { Action, Inspection, Table }
 
 pub fn picnic() -> Table {
@@ -38,4 +38,8 @@ pub fn insurance() -> Table {
     ["fire", "none"],
     [Action("insure", numbers("-100 -100")), Action("bare", numbers("-1000000 0"))],
   )
+}
+
+pub fn batches() -> Table {
+  table_of(["ship: -900 100", "inspect: -60 60", "scrap: 0 0"])
 }

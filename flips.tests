@@ -1,4 +1,4 @@
-import ./examples { well }
+import ./examples { batches, well }
 import ./helpers { chances, number, numbers, table_of }
 import ./model
 import ./samples { Draw }
@@ -7,10 +7,6 @@ fn outline(flips: [Flip]) -> List<Text> {
   flips.map(
     flip => "{flip.below.join("+")} < {flip.probability}: {flip.tied.join("+")} < {flip.above.join("+")}"
   )
-}
-
-fn batches() -> Table {
-  table_of(["ship: -900 100", "inspect: -60 60", "scrap: 0 0"])
 }
 
 test "two conditions need no probabilities" {

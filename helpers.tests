@@ -1,5 +1,7 @@
-// Short ways for tests to write their inputs.
+// Short ways for tests to write their inputs, and to read a refusal.
 
+import big { Integer }
+import ./envelope { Line }
 import ./fraction { Fraction }
 import ./odds { Bounds, Probabilities, Ranges }
 import ./payoff { Action, Inspection, Table }
@@ -37,4 +39,18 @@ pub fn ratio(numerator: Int, denominator: Int) -> Fraction {
 // condition.
 pub fn inspection_of(name: Str, cost: Str, results: Str, rows: [Str]) -> Inspection {
   Inspection(name, number(cost), results.words().map(word => "{word}"), rows.map(numbers))
+}
+
+// Makes lines from their starts and slopes.
+pub fn lines_of(pairs: [(Int, Int)]) -> List<Line> {
+  pairs.map(((start, slope)) => Line {
+    start: Integer.from_int(start),
+    slope: Integer.from_int(slope),
+  })
+}
+
+// Returns the message with which the call is refused, if it is.
+pub fn refusal_of<T, E: Shown>(call: fn() -> T fails E) -> Text? {
+  _ = call() catch problem { return "{problem}" }
+  none
 }

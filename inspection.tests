@@ -1,4 +1,4 @@
-import ./helpers { inspection_of, number, numbers }
+import ./helpers { inspection_of, number, numbers, refusal_of }
 
 test "an inspection keeps what it's given" {
   cost = each("0", "2/7", "1e30")
@@ -7,12 +7,11 @@ test "an inspection keeps what it's given" {
   expect look.chances == [numbers("4/5 1/5"), numbers("1/3 2/3"), numbers("0 1")]
 }
 
-fn refusal(cost: Str, results: Str, rows: [Str]) -> Text {
-  _ = inspection_of("forecast", cost, results, rows) catch e { return "{e}" }
-  "accepted"
+fn refusal(cost: Str, results: Str, rows: [Str]) -> Text? {
+  refusal_of(() => inspection_of("forecast", cost, results, rows))
 }
 
-expect refusal("0", "nothing", ["1", "1"]) == "accepted"
+expect refusal("0", "nothing", ["1", "1"]) is none
 
 expect refusal("-2", "wet fine", ["80% 20%", "10% 90%"])
   == "an inspection can't cost -2, which is less than 0"

@@ -1,10 +1,10 @@
-import ./helpers { chances, number, table_of }
+import ./examples { batches }
+import ./helpers { chances, number }
 import ./model
 import ./samples { Draw }
 
 fn limits(given: Str) -> Text {
-  payoffs = table_of(["ship: -900 100", "inspect: -60 60", "scrap: 0 0"])
-  leeway = payoffs.leeway("c0", chances(given))
+  leeway = batches().leeway("c0", chances(given))
   down = leeway.down.map(flip => "{flip.probability}") else "none"
   up = leeway.up.map(flip => "{flip.probability}") else "none"
   "{leeway.choice.actions.join("+")} at {leeway.probability}, from {down} to {up}"

@@ -1,7 +1,7 @@
 import ./examples { forecast, insurance, picnic, radar, survey, well }
-import ./helpers { chances, inspection_of, number, numbers, ratio, table_of }
+import ./helpers { chances, inspection_of, number, numbers, ratio, refusal_of, table_of }
 import ./model
-import ./samples { Draw }
+import ./samples { Draw, Places, Zeros }
 
 expect picnic().leeway_line("rain", chances("50% 50%"))
   == "rent a tent, while rain is between 23.1% and 100.0%"
@@ -131,8 +131,8 @@ test "after a result that settles the condition, only its own line is refused, w
   expect well().leeway_line("dry", mud) == "drill, while dry is between 0.0% and 61.1%"
 
   expect well().leeway_line("dry", dust) fails :needs_proportions
-  message = well().leeway_line("dry", dust) catch problem { "{problem}" }
-  expect message.contains("a certain condition can't shift")
+  message = refusal_of(() => well().leeway_line("dry", dust))
+  expect message is some(text) and text.contains("a certain condition can't shift")
 }
 
 fn decision_line(inspections: [Inspection], odds: Str) -> Text {
@@ -221,8 +221,6 @@ fn odds_to_try(given: [Fraction], flips: [Fraction], places: Places) -> List<Lis
   points.map(point => model.shifted(given, 0, point)).filter(odds => model.can_shift(odds, 0))
 }
 
-type Places = Int where 0 <= it <= 12
-
 test "the choice's line is true as it's written" (draw: Draw, places: Places) {
   sample = draw.sample()
   payoffs = sample.payoffs
@@ -268,8 +266,6 @@ fn plain_ending(flip: Fraction, asked: Places) -> Text {
   }
 }
 
-type Zeros = Int where 0 <= it <= 25
-
 test "a flip near 0 or 1 gets the fewest places that show it's neither" (
   size: u8,
   zeros: Zeros,
@@ -299,10 +295,6 @@ test "when several things are wrong, the decision's line reports them in order" 
     == "a line can have from 0 to 12 decimal places, not 13"
 }
 
-fn line_refusal(inspections: [Inspection], condition: Str, odds: Probabilities) -> Text {
-  picnic().decision_leeway_line(inspections, condition, odds, 13) catch problem { "{problem}" }
-}
-
 test "a second survey can be weighed after the first" {
   first = well().appraise(survey(), chances("50% 30% 20%")).outcomes[0]
   odds = first.after?.probabilities else panic("the result can happen")
@@ -328,4 +320,8 @@ test "a free radar ties with acting now only at 0 and 1" {
   expect decision_line([radar("0")], "1 0") == `act now or buy "radar", while rain is at 100.0%`
   expect decision_line([radar("0")], "1/2 1/2")
     == `buy "radar", while rain is between 0.0% and 100.0%`
+}
+
+fn line_refusal(inspections: [Inspection], condition: Str, odds: Probabilities) -> Text? {
+  refusal_of(() => picnic().decision_leeway_line(inspections, condition, odds, 13))
 }

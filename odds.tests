@@ -1,18 +1,15 @@
-import ./helpers { chances, numbers }
+import ./helpers { chances, numbers, refusal_of }
 
 expect chances("1/3 0 50% 1/6").list() == numbers("1/3 0 1/2 1/6")
 expect chances("0.1 0.2 0.7").list() == numbers("1/10 1/5 7/10")
 expect chances("1").list() == numbers("1")
 
-fn refusal(text: Str) -> Text {
-  _ = chances(text) catch e { return "{e}" }
-  "accepted"
-}
+expect refusal_of(() => chances("0.333 0.333 0.333"))
+  == "the probabilities add up to 999/1000, and not to 1"
 
-expect refusal("0.333 0.333 0.333") == "the probabilities add up to 999/1000, and not to 1"
-expect refusal("") == "the probabilities add up to 0, and not to 1"
-expect refusal("-0.5 0.5 1") == "-1/2 isn't a probability, from 0 to 1"
-expect refusal("30 70") == "30 isn't a probability, from 0 to 1"
+expect refusal_of(() => chances("")) == "the probabilities add up to 0, and not to 1"
+expect refusal_of(() => chances("-0.5 0.5 1")) == "-1/2 isn't a probability, from 0 to 1"
+expect refusal_of(() => chances("30 70")) == "30 isn't a probability, from 0 to 1"
 expect chances("1 1e-40") fails :wrong_total(_)
 
 test "shares of any whole are accepted as they are" (parts: List<u32>) {

@@ -1,4 +1,5 @@
 import ./helpers { number, ratio }
+import ./samples { Places, Zeros }
 
 fn inward(low: Str, given: Str, high: Str, places: Size) -> Text {
   range = round_inward(number(low), number(given), number(high), places)
@@ -43,9 +44,6 @@ fn first_and_last(
   has_given = first.compare(given) <= 0 and given.compare(last) <= 0
   if first.compare(last) < 0 and has_given { (first, last) } else { none }
 }
-
-type Places = Int where 0 <= it <= 12
-type Zeros = Int where 0 <= it <= 25
 
 test "it agrees with trying one more place at a time" (
   start: u16,

@@ -25,6 +25,10 @@ pub type Small = Int where 0 <= it <= 3
 pub type Cell = Int where -3 <= it <= 3
 pub type Width = Int where 1 <= it <= 4
 
+// The places that a line accepts, and how many zeros follow the point in a small number.
+pub type Places = Int where 0 <= it <= 12
+pub type Zeros = Int where 0 <= it <= 25
+
 pub data Draw {
   width: Width,
   first: [Cell; 4],
