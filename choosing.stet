@@ -205,45 +205,45 @@ spec fn Action.is_always_worse(self, other: Action) -> Bool {
     and every j, payoff in @payoffs { payoff.is_below(other.payoffs[j]) }
 }
 
-proof fn rows_keep_order(payoffs: Table, a: Int, b: Int) {
-  require 0 <= a < payoffs.actions.size, 0 <= b < payoffs.actions.size
-  claim every j in 0..payoffs.conditions.size {
-    payoffs.actions[a].payoffs[j].is_below(payoffs.actions[b].payoffs[j])
-      == (payoffs.rows[a][j].value() < payoffs.rows[b][j].value())
+proof fn rows_keep_order(table: Table, a: Int, b: Int) {
+  require 0 <= a < table.actions.size, 0 <= b < table.actions.size
+  claim every j in 0..table.conditions.size {
+    table.actions[a].payoffs[j].is_below(table.actions[b].payoffs[j])
+      == (table.rows[a][j].value() < table.rows[b][j].value())
   } by {
     fraction.order_by_numerators(
-      payoffs.actions[a].payoffs[j],
-      payoffs.actions[b].payoffs[j],
-      payoffs.rows[a][j].value(),
-      payoffs.rows[b][j].value(),
-      payoffs.denominator.value(),
+      table.actions[a].payoffs[j],
+      table.actions[b].payoffs[j],
+      table.rows[a][j].value(),
+      table.rows[b][j].value(),
+      table.denominator.value(),
     )
   }
 }
 
 proof fn worse_has_less_merit(
-  payoffs: Table,
+  table: Table,
   criterion: Criterion,
   worse: Int,
   better: Int,
   worse_merit: Int,
   better_merit: Int,
 ) {
-  require payoffs.fits(criterion)
-  require payoffs.is_merit(criterion, worse, worse_merit),
-    payoffs.is_merit(criterion, better, better_merit)
-  claim if payoffs.actions[worse].is_always_worse(payoffs.actions[better]) {
+  require table.fits(criterion)
+  require table.is_merit(criterion, worse, worse_merit),
+    table.is_merit(criterion, better, better_merit)
+  claim if table.actions[worse].is_always_worse(table.actions[better]) {
     worse_merit < better_merit
   } by {
-    rows_keep_order(payoffs, worse, better)
-    (lower, higher) = (payoffs.rows[worse], payoffs.rows[better])
-    prove sums.is_all_below(payoffs.gaps[worse], payoffs.gaps[better])
+    rows_keep_order(table, worse, better)
+    (lower, higher) = (table.rows[worse], table.rows[better])
+    prove sums.is_all_below(table.gaps[worse], table.gaps[better])
     if criterion is :expected_value(probabilities) {
       sums.weighted_grows(probabilities.weights, lower, higher, lower.size)
     } else if criterion is :worst_expected_value(ranges) {
       ranges.lowest_mean_grows(lower, higher, worse_merit, better_merit)
     } else if criterion is :least_expected_regret(ranges) {
-      ranges.lowest_mean_grows(payoffs.gaps[worse], payoffs.gaps[better], worse_merit, better_merit)
+      ranges.lowest_mean_grows(table.gaps[worse], table.gaps[better], worse_merit, better_merit)
     }
   }
 }

@@ -1,4 +1,4 @@
-import ./helpers { chances, number, numbers, ranges_of, table_of }
+import ./helpers { number, numbers, odds_of, ranges_of, table_of }
 import ./model
 import ./samples { Draw }
 
@@ -11,7 +11,7 @@ fn investments() -> Table {
 }
 
 test "expected value weighs each payoff by its probability" {
-  criterion: Criterion = :expected_value(chances("0.2 0.5 0.3"))
+  criterion: Criterion = :expected_value(odds_of("0.2 0.5 0.3"))
   expect investments().scores(criterion) == numbers("25.1 32 31.6")
   expect investments().choose(criterion) == picks(["bonds"], "32")
 }
@@ -38,9 +38,9 @@ test "with ranges, each action gets the probabilities that are worst for it" {
 }
 
 test "ranges that allow anything are the same as no odds" {
-  (payoffs, anything) = (investments(), ranges_of("0..1 0..1 0..1"))
-  expect payoffs.scores(:worst_expected_value(anything)) == payoffs.scores(:worst_case)
-  expect payoffs.scores(:least_expected_regret(anything)) == payoffs.scores(:least_regret)
+  (table, anything) = (investments(), ranges_of("0..1 0..1 0..1"))
+  expect table.scores(:worst_expected_value(anything)) == table.scores(:worst_case)
+  expect table.scores(:least_expected_regret(anything)) == table.scores(:least_regret)
 }
 
 test "ranges that allow one set of probabilities pick as expected value does" {
@@ -54,19 +54,19 @@ test "a lone action is picked, and has no regret" {
 }
 
 test "actions that floats would tell apart tie" {
-  payoffs = table_of(["split: 0.1 0.2", "less: 0 0.29", "whole: 0.3 0"])
-  expect payoffs.choose(:expected_value(chances("1/2 1/2"))) == picks(["split", "whole"], "0.15")
+  table = table_of(["split: 0.1 0.2", "less: 0 0.29", "whole: 0.3 0"])
+  expect table.choose(:expected_value(odds_of("1/2 1/2"))) == picks(["split", "whole"], "0.15")
 }
 
 test "actions that floats would tie are told apart" {
-  payoffs = table_of(["plain: 1e30 0", "bonus: 1e30 1e-30"])
-  expect payoffs.choose(:expected_value(chances("1/3 2/3"))).actions == ["bonus"]
+  table = table_of(["plain: 1e30 0", "bonus: 1e30 1e-30"])
+  expect table.choose(:expected_value(odds_of("1/3 2/3"))).actions == ["bonus"]
 }
 
 test "odds for another number of conditions are refused" {
   ranges = ranges_of("0..1 0..1")
   criterion: Criterion = each(
-    :expected_value(chances("1/2 1/2")),
+    :expected_value(odds_of("1/2 1/2")),
     :worst_expected_value(ranges),
     :least_expected_regret(ranges),
   )
@@ -78,54 +78,54 @@ expect "{OddsMismatch { conditions: 1, odds: 2 }}"
   == "the table has 1 condition, but the odds are for 2"
 
 test "a range from 0 to 0 leaves a condition out" {
-  (payoffs, no_slump) = (investments(), ranges_of("0..1 0..1 0"))
-  expect payoffs.choose(:worst_expected_value(no_slump)) == picks(["fund"], "45")
-  expect payoffs.choose(:least_expected_regret(no_slump)) == picks(["stocks"], "15")
+  (table, no_slump) = (investments(), ranges_of("0..1 0..1 0"))
+  expect table.choose(:worst_expected_value(no_slump)) == picks(["fund"], "45")
+  expect table.choose(:least_expected_regret(no_slump)) == picks(["stocks"], "15")
 }
 
-fn expect_highest(payoffs: Table, criterion: Criterion, scores: List<Fraction>) {
-  expect payoffs.scores(criterion) == scores
-  expect payoffs.choose(criterion) == model.choice(payoffs.actions, scores, model.most(scores))
+fn expect_highest(table: Table, criterion: Criterion, scores: List<Fraction>) {
+  expect table.scores(criterion) == scores
+  expect table.choose(criterion) == model.choice(table.actions, scores, model.most(scores))
 }
 
 test "expected value and worst case agree with the model" (draw: Draw) {
   sample = draw.sample()
-  (payoffs, probabilities) = (sample.payoffs, sample.probabilities)
-  means = payoffs.actions.map(action => model.mean(probabilities, action.payoffs))
-  expect_highest(payoffs, :expected_value(Probabilities(probabilities)), means)
-  expect_highest(payoffs, :worst_case, payoffs.actions.map(action => model.least(action.payoffs)))
+  (table, probabilities) = (sample.table, sample.probabilities)
+  means = table.actions.map(action => model.mean(probabilities, action.payoffs))
+  expect_highest(table, :expected_value(Probabilities(probabilities)), means)
+  expect_highest(table, :worst_case, table.actions.map(action => model.least(action.payoffs)))
 }
 
-fn expect_lowest(payoffs: Table, criterion: Criterion, scores: List<Fraction>) {
-  expect payoffs.scores(criterion) == scores
-  expect payoffs.choose(criterion) == model.choice(payoffs.actions, scores, model.least(scores))
+fn expect_lowest(table: Table, criterion: Criterion, scores: List<Fraction>) {
+  expect table.scores(criterion) == scores
+  expect table.choose(criterion) == model.choice(table.actions, scores, model.least(scores))
 }
 
 test "least regret agrees with the model" (draw: Draw) {
   sample = draw.sample()
-  payoffs = sample.payoffs
-  regrets = model.regrets(payoffs.actions)
-  expect payoffs.regrets() == regrets
-  expect_lowest(payoffs, :least_regret, regrets.map(row => model.most(row)))
+  table = sample.table
+  regrets = model.regrets(table.actions)
+  expect table.regrets() == regrets
+  expect_lowest(table, :least_regret, regrets.map(row => model.most(row)))
 }
 
 test "the criteria for ranges agree with the model" (draw: Draw) {
   sample = draw.sample()
-  (payoffs, ranges) = (sample.payoffs, Ranges(sample.bounds))
+  (table, ranges) = (sample.table, Ranges(sample.bounds))
   corners = model.corners(sample.bounds)
-  worst_means = payoffs.actions.map(
+  worst_means = table.actions.map(
     action => model.least(corners.map(corner => model.mean(corner, action.payoffs)))
   )
-  expect_highest(payoffs, :worst_expected_value(ranges), worst_means)
+  expect_highest(table, :worst_expected_value(ranges), worst_means)
 
-  worst_regrets = model.regrets(payoffs.actions)
+  worst_regrets = model.regrets(table.actions)
     .map(row => model.most(corners.map(corner => model.mean(corner, row))))
-  expect_lowest(payoffs, :least_expected_regret(ranges), worst_regrets)
+  expect_lowest(table, :least_expected_regret(ranges), worst_regrets)
 }
 
 test "with exact probabilities, least expected regret picks as expected value does" (draw: Draw) {
   sample = draw.sample()
   pinned = Ranges(sample.probabilities.map(probability => Bounds(probability, probability)))
-  expect sample.payoffs.choose(:least_expected_regret(pinned)).actions
-    == sample.payoffs.choose(:expected_value(Probabilities(sample.probabilities))).actions
+  expect sample.table.choose(:least_expected_regret(pinned)).actions
+    == sample.table.choose(:expected_value(Probabilities(sample.probabilities))).actions
 }

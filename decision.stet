@@ -208,7 +208,7 @@ spec fn Table.is_best_payoff(
 }
 
 proof fn payoffs_keep_order(
-  payoffs: Table,
+  table: Table,
   inspections: [Inspection],
   probabilities: Probabilities,
   at: Int,
@@ -216,18 +216,18 @@ proof fn payoffs_keep_order(
   other: Int,
   other_payoff: Fraction,
 ) {
-  require payoffs.pays(inspections, at, probabilities, payoff)
-  require payoffs.pays(inspections, other, probabilities, other_payoff)
-  claim payoff.is_below(other_payoff) == payoffs.pays_less(inspections, at, other, probabilities)
+  require table.pays(inspections, at, probabilities, payoff)
+  require table.pays(inspections, other, probabilities, other_payoff)
+  claim payoff.is_below(other_payoff) == table.pays_less(inspections, at, other, probabilities)
 
   means_keep_order(
-    payoffs,
+    table,
     probabilities,
     payoff,
-    payoffs.option_sum(inspections, at, probabilities),
+    table.option_sum(inspections, at, probabilities),
     option_denominator(inspections, at),
     other_payoff,
-    payoffs.option_sum(inspections, other, probabilities),
+    table.option_sum(inspections, other, probabilities),
     option_denominator(inspections, other),
   )
 }

@@ -1,10 +1,10 @@
 import ./examples { forecast, picnic, radar, survey, well }
-import ./helpers { chances, inspection_of, number }
+import ./helpers { inspection_of, number, odds_of }
 import ./model
 import ./samples { Draw }
 
 fn decided(inspections: [Inspection], odds: Str = "10% 90%") -> Text {
-  decision = picnic().decide(inspections, chances(odds))
+  decision = picnic().decide(inspections, odds_of(odds))
   "{decision.options.map(option => "{option}").join(" or ")} for {decision.payoff}"
 }
 
@@ -15,13 +15,13 @@ expect decided([radar()], "0 1") == "act now for 100"
 expect decided([]) == "act now for 84"
 expect decided([], "3/13 10/13") == "act now for 820/13"
 
-expect well().decide([survey()], chances("50% 30% 20%"))
+expect well().decide([survey()], odds_of("50% 30% 20%"))
   == Decision { options: [:buy("survey")], payoff: number("45/2") }
 
 test "no name makes an inspection pass for acting now" {
   name = each("act now", "act_now", "")
   useless = inspection_of(name, "0", "nothing", ["1", "1"])
-  options = picnic().decide([useless], chances("10% 90%")).options
+  options = picnic().decide([useless], odds_of("10% 90%")).options
   expect options == [:act_now, :buy(name)] and "{options[0]}" != "{options[1]}"
 }
 
@@ -37,6 +37,6 @@ test "a list with a repeated name or a misfit is refused" {
 test "the decision is the model's" (draw: Draw) {
   sample = draw.sample()
   inspections = sample.inspections(draw.seed)
-  expect sample.payoffs.decide(inspections, Probabilities(sample.probabilities))
-    == model.decision(sample.payoffs.actions, inspections, sample.probabilities)
+  expect sample.table.decide(inspections, Probabilities(sample.probabilities))
+    == model.decision(sample.table.actions, inspections, sample.probabilities)
 }

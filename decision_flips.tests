@@ -1,5 +1,5 @@
 import ./examples { forecast, picnic, radar, survey, well }
-import ./helpers { chances, inspection_of, number, numbers, table_of }
+import ./helpers { inspection_of, number, numbers, odds_of, table_of }
 import ./model
 import ./samples { Draw }
 
@@ -15,7 +15,7 @@ fn names(options: [Option]) -> Text {
 }
 
 fn for_rain(inspections: [Inspection]) -> List<Text> {
-  outline(picnic().decision_flips(inspections, "rain", chances("10% 90%")))
+  outline(picnic().decision_flips(inspections, "rain", odds_of("10% 90%")))
 }
 
 expect for_rain([]) == []
@@ -49,7 +49,7 @@ test "a free radar ties only at 0 and 1, which are flips with one side" {
 }
 
 test "the other conditions keep their proportions" {
-  flips = well().decision_flips([survey()], "dry", chances("50% 30% 20%"))
+  flips = well().decision_flips([survey()], "dry", odds_of("50% 30% 20%"))
   expect outline(flips)
     == ["now < 27/59: now+survey for 1630/59 < survey", "survey < 39/56: now+survey for 0 < now"]
   expect flips[0].probabilities.list() == numbers("27/59 96/295 64/295")
@@ -62,10 +62,10 @@ test "two conditions need no probabilities" {
 test "the refusals are those of flips and of decide" {
   sure = inspection_of("sure", "0", "yes", ["1"])
   expect well().decision_flips([survey()], "dry") fails :needs_proportions
-  expect well().decision_flips([survey()], "dry", chances("1 0 0")) fails :needs_proportions
+  expect well().decision_flips([survey()], "dry", odds_of("1 0 0")) fails :needs_proportions
   expect table_of(["a: 1"]).decision_flips([sure], "c0") fails :only_condition
   expect picnic().decision_flips([], "Rain") fails :unknown_condition("Rain")
-  expect picnic().decision_flips([], "rain", chances("1")) fails OddsMismatch {
+  expect picnic().decision_flips([], "rain", odds_of("1")) fails OddsMismatch {
     conditions: 2,
     odds: 1,
   }
@@ -77,25 +77,24 @@ test "the refusals are those of flips and of decide" {
 test "the flips are just where the model's decision changes" (draw: Draw) {
   set_time_limit(120s)
   sample = draw.sample()
-  (payoffs, given, inspections) =
-    (sample.payoffs, sample.probabilities, sample.inspections(draw.seed))
+  (table, given, inspections) = (sample.table, sample.probabilities, sample.inspections(draw.seed))
   column = Int(draw.seed % u64(given.size))
-  condition = payoffs.conditions[column]
+  condition = table.conditions[column]
   if not model.can_shift(given, column) {
-    expect payoffs.decision_flips(inspections, condition, Probabilities(given)) fails ShiftError(_)
+    expect table.decision_flips(inspections, condition, Probabilities(given)) fails ShiftError(_)
     return
   }
 
-  var flips = payoffs.decision_flips(inspections, condition, Probabilities(given))
-  points = model.option_crossings(payoffs.actions, inspections, given, column)
+  var flips = table.decision_flips(inspections, condition, Probabilities(given))
+  points = model.option_crossings(table.actions, inspections, given, column)
   between = List.filled_by(points.size - 1, k => {
     middle = points[k].add(points[k + 1]).mul(number("1/2"))
-    model.decision(payoffs.actions, inspections, model.shifted(given, column, middle)).options
+    model.decision(table.actions, inspections, model.shifted(given, column, middle)).options
   })
 
   for k, point in points {
     there = model.shifted(given, column, point)
-    best = model.decision(payoffs.actions, inspections, there)
+    best = model.decision(table.actions, inspections, there)
     (below, above) = (between.get(k - 1) else [], between.get(k) else [])
     if [below, above].all(side => side.is_empty() or side == best.options) { continue }
 

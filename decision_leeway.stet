@@ -70,29 +70,29 @@ spec fn Table.holds_within(
 }
 
 proof fn decision_holds(
-  payoffs: Table,
+  table: Table,
   inspections: [Inspection],
   condition: Str,
   given: Probabilities,
   flips: [DecisionFlip],
   leeway: DecisionLeeway,
 ) {
-  require payoffs.decision_changes_only_at(inspections, condition, given, points_of(flips))
+  require table.decision_changes_only_at(inspections, condition, given, points_of(flips))
   require is_nearest_down(leeway.down, flips, leeway.probability)
   require is_nearest_up(leeway.up, flips, leeway.probability)
-  require payoffs.is_shifted(condition, given, leeway.probability, given)
-  require payoffs.are_best(inspections, leeway.decision.options, given)
+  require table.is_shifted(condition, given, leeway.probability, given)
+  require table.are_best(inspections, leeway.decision.options, given)
   claim are_around(leeway.down, leeway.up, leeway.probability) by {
     nearest_are_around(leeway.down, leeway.up, flips, given, leeway.probability)
   }
 
-  claim payoffs.holds_within(inspections, condition, given, leeway)
+  claim table.holds_within(inspections, condition, given, leeway)
 
   prove every point: Fraction {
     every shifted: Probabilities {
-      if payoffs.is_shifted(condition, given, point, shifted)
+      if table.is_shifted(condition, given, point, shifted)
           and is_within(leeway.down, leeway.up, point) {
-        payoffs.are_best(inspections, leeway.decision.options, shifted)
+        table.are_best(inspections, leeway.decision.options, shifted)
       }
     }
   } by {

@@ -1,10 +1,10 @@
 import ./examples { forecast, picnic, radar, survey, well }
-import ./helpers { chances }
+import ./helpers { odds_of }
 import ./model
 import ./samples { Draw }
 
 fn limits(inspections: [Inspection], given: Str) -> Text {
-  leeway = picnic().decision_leeway(inspections, "rain", chances(given))
+  leeway = picnic().decision_leeway(inspections, "rain", odds_of(given))
   options = leeway.decision.options.map(option => "{option}").join(" or ")
   down = leeway.down.map(flip => "{flip.probability}") else "none"
   up = leeway.up.map(flip => "{flip.probability}") else "none"
@@ -22,19 +22,19 @@ expect limits([forecast("5.3"), radar("10")], "10% 90%")
 
 expect limits([forecast(), forecast()], "10% 90%") fails :repeated_inspection("forecast")
 expect limits([], "1/3 1/3 1/3") fails OddsMismatch { conditions: 2, odds: 3 }
-expect well().decision_leeway([survey()], "dry", chances("1 0 0")) fails :needs_proportions
+expect well().decision_leeway([survey()], "dry", odds_of("1 0 0")) fails :needs_proportions
 
 test "the decision holds up to the nearest flips" (draw: Draw) {
   sample = draw.sample()
-  (payoffs, given) = (sample.payoffs, sample.probabilities)
+  (table, given) = (sample.table, sample.probabilities)
   inspections = sample.inspections(draw.seed)
-  for column, condition in payoffs.conditions {
+  for column, condition in table.conditions {
     if not model.can_shift(given, column) { continue }
 
-    leeway = payoffs.decision_leeway(inspections, condition, Probabilities(given))
-    flips = payoffs.decision_flips(inspections, condition, Probabilities(given))
+    leeway = table.decision_leeway(inspections, condition, Probabilities(given))
+    flips = table.decision_flips(inspections, condition, Probabilities(given))
     expect leeway.probability == given[column]
-    expect leeway.decision == payoffs.decide(inspections, Probabilities(given))
+    expect leeway.decision == table.decide(inspections, Probabilities(given))
 
     lower = flips.count(flip => flip.probability.compare(given[column]) < 0)
     expect leeway.up == flips.get(lower)

@@ -129,26 +129,26 @@ spec fn is_row_dominated(lower: [Integer], higher: [Integer], dominance: Dominan
   sums.is_weakly_below(lower, higher) and (dominance == :weak or sums.is_all_below(lower, higher))
 }
 
-proof fn rows_keep_dominance(payoffs: Table, a: Int, b: Int, dominance: Dominance) {
-  require 0 <= a < payoffs.actions.size, 0 <= b < payoffs.actions.size
-  claim payoffs.actions[a].is_dominated_by(payoffs.actions[b], dominance)
-    == is_row_dominated(payoffs.rows[a], payoffs.rows[b], dominance)
+proof fn rows_keep_dominance(table: Table, a: Int, b: Int, dominance: Dominance) {
+  require 0 <= a < table.actions.size, 0 <= b < table.actions.size
+  claim table.actions[a].is_dominated_by(table.actions[b], dominance)
+    == is_row_dominated(table.rows[a], table.rows[b], dominance)
 
-  rows_keep_order(payoffs, a, b)
-  rows_keep_order(payoffs, b, a)
+  rows_keep_order(table, a, b)
+  rows_keep_order(table, b, a)
 }
 
 // Some action is always left, since one that dominated the action with the highest sum would have a
 // higher sum.
-proof fn highest_sum_is_undominated(payoffs: Table, dominance: Dominance) {
-  claim any i in 0..payoffs.actions.size { not payoffs.is_dominated(i, dominance) }
+proof fn highest_sum_is_undominated(table: Table, dominance: Dominance) {
+  claim any i in 0..table.actions.size { not table.is_dominated(i, dominance) }
 
-  top = with_highest_sum(payoffs.rows, payoffs.rows.size)
-  prove every i, other in payoffs.actions {
-    not payoffs.actions[top].is_dominated_by(other, dominance)
+  top = with_highest_sum(table.rows, table.rows.size)
+  prove every i, other in table.actions {
+    not table.actions[top].is_dominated_by(other, dominance)
   } by {
-    rows_keep_dominance(payoffs, top, i, dominance)
-    sums.sum_keeps_order(payoffs.rows[top], payoffs.rows[i], payoffs.conditions.size)
+    rows_keep_dominance(table, top, i, dominance)
+    sums.sum_keeps_order(table.rows[top], table.rows[i], table.conditions.size)
   }
 }
 

@@ -2,7 +2,7 @@ import ./helpers { table_of }
 import ./model
 import ./samples { Draw }
 
-fn names(payoffs: Table) -> List<Text> { payoffs.actions.map(action => action.name) }
+fn names(table: Table) -> List<Text> { table.actions.map(action => action.name) }
 
 fn routes() -> Table {
   table_of(["slow: 0 1/2", "matched: 1 2", "fast: 1 3", "twin: 1 3", "risky: -5 9"])
@@ -17,24 +17,24 @@ test "a weakly dominated action still ties until it's removed" {
 }
 
 test "payoffs that fit in an Int are compared exactly with those that don't" {
-  payoffs = table_of([
+  table = table_of([
     "least: 9223372036854775806 -9223372036854775809",
     "fits: 9223372036854775807 -9223372036854775808",
     "over: 9223372036854775808 -9223372036854775808",
   ])
 
-  expect names(payoffs.without_dominated(:strict)) == ["fits", "over"]
-  expect names(payoffs.without_dominated(:weak)) == ["over"]
+  expect names(table.without_dominated(:strict)) == ["fits", "over"]
+  expect names(table.without_dominated(:weak)) == ["over"]
 }
 
 test "removal agrees with the model" (draw: Draw) {
   sample = draw.sample()
-  payoffs = sample.payoffs
-  all = payoffs.actions
-  expect payoffs.without_dominated(:strict).actions == all.filter(
-    action => not all.any(other => model.losses(action, other) == payoffs.conditions.size)
+  table = sample.table
+  all = table.actions
+  expect table.without_dominated(:strict).actions == all.filter(
+    action => not all.any(other => model.losses(action, other) == table.conditions.size)
   )
-  expect payoffs.without_dominated(:weak).actions == all.filter(
+  expect table.without_dominated(:weak).actions == all.filter(
     action => not all.any(
       other => model.losses(action, other) > 0 and model.losses(other, action) == 0
     )
@@ -43,10 +43,10 @@ test "removal agrees with the model" (draw: Draw) {
 
 test "removal changes no best score, and strict removal no choice" (draw: Draw) {
   sample = draw.sample()
-  payoffs = sample.payoffs
+  table = sample.table
   for criterion in sample.criteria() {
-    choice = payoffs.choose(criterion)
-    expect payoffs.without_dominated(:strict).choose(criterion) == choice
-    expect payoffs.without_dominated(:weak).choose(criterion).score == choice.score
+    choice = table.choose(criterion)
+    expect table.without_dominated(:strict).choose(criterion) == choice
+    expect table.without_dominated(:weak).choose(criterion).score == choice.score
   }
 }

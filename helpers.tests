@@ -11,7 +11,7 @@ pub fn number(text: Str) -> Fraction { Fraction.parse(text) }
 // Reads numbers that have spaces between them.
 pub fn numbers(text: Str) -> List<Fraction> { Fraction.parse_all(text.words().list()) }
 
-pub fn chances(text: Str) -> Probabilities { Probabilities(numbers(text)) }
+pub fn odds_of(text: Str) -> Probabilities { Probabilities(numbers(text)) }
 
 // Reads ranges such as "0.1..0.4 0.6..0.9".
 pub fn ranges_of(text: Str) -> Ranges {

@@ -133,23 +133,23 @@ proof fn nearest_are_around<F: AnyFlip + Equal>(
 }
 
 proof fn choice_holds(
-  payoffs: Table,
+  table: Table,
   condition: Str,
   given: Probabilities,
   flips: [Flip],
   leeway: Leeway,
 ) {
-  require payoffs.misses_no_change(condition, given, flips), leeway.has_nearest(flips)
-  require payoffs.is_shifted(condition, given, leeway.probability, given)
-  require payoffs.is_choice(leeway.choice.actions, given)
+  require table.misses_no_change(condition, given, flips), leeway.has_nearest(flips)
+  require table.is_shifted(condition, given, leeway.probability, given)
+  require table.is_choice(leeway.choice.actions, given)
   claim are_around(leeway.down, leeway.up, leeway.probability) by {
     nearest_are_around(leeway.down, leeway.up, flips, given, leeway.probability)
   }
 
   claim every point: Fraction {
     every shifted: Probabilities {
-      if payoffs.is_shifted(condition, given, point, shifted) and leeway.spans(point) {
-        payoffs.is_choice(leeway.choice.actions, shifted)
+      if table.is_shifted(condition, given, point, shifted) and leeway.spans(point) {
+        table.is_choice(leeway.choice.actions, shifted)
       }
     }
   } by {

@@ -1,10 +1,10 @@
 import ./examples { batches }
-import ./helpers { chances, number }
+import ./helpers { number, odds_of }
 import ./model
 import ./samples { Draw }
 
 fn limits(given: Str) -> Text {
-  leeway = batches().leeway("c0", chances(given))
+  leeway = batches().leeway("c0", odds_of(given))
   down = leeway.down.map(flip => "{flip.probability}") else "none"
   up = leeway.up.map(flip => "{flip.probability}") else "none"
   "{leeway.choice.actions.join("+")} at {leeway.probability}, from {down} to {up}"
@@ -18,18 +18,18 @@ expect limits("1/3 1/3 1/3") fails OddsMismatch { conditions: 2, odds: 3 }
 
 test "the choice holds all through its leeway, and no further" (draw: Draw) {
   sample = draw.sample()
-  (payoffs, given) = (sample.payoffs, sample.probabilities)
-  for column, condition in payoffs.conditions {
+  (table, given) = (sample.table, sample.probabilities)
+  for column, condition in table.conditions {
     if not model.can_shift(given, column) { continue }
 
-    leeway = payoffs.leeway(condition, Probabilities(given))
+    leeway = table.leeway(condition, Probabilities(given))
     expect leeway.probability == given[column]
-    expect leeway.choice == model.best(payoffs.actions, given)
+    expect leeway.choice == model.best(table.actions, given)
 
-    for point in model.crossings(payoffs.actions, given, column) {
+    for point in model.crossings(table.actions, given, column) {
       is_inside = (leeway.down is none or leeway.down?.probability.compare(point) == -1)
         and (leeway.up is none or leeway.up?.probability.compare(point) == 1)
-      best = model.best(payoffs.actions, model.shifted(given, column, point))
+      best = model.best(table.actions, model.shifted(given, column, point))
       if is_inside { expect best.actions == leeway.choice.actions }
     }
 

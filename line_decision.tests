@@ -1,14 +1,14 @@
 // What the decision's line says.
 
 import ./examples { forecast, picnic, radar, survey, well }
-import ./helpers { chances, number, numbers }
+import ./helpers { number, numbers, odds_of }
 import ./payoff { Inspection }
 
 fn decision_line(inspections: [Inspection], odds: Str) -> Text {
-  picnic().decision_leeway_line(inspections, "rain", chances(odds))
+  picnic().decision_leeway_line(inspections, "rain", odds_of(odds))
 }
 
-expect picnic().decision_leeway_line([forecast(), radar()], "rain", chances("50% 50%"), 2)
+expect picnic().decision_leeway_line([forecast(), radar()], "rain", odds_of("50% 50%"), 2)
   == `buy "radar", while rain is between 17.65% and 73.33%`
 
 expect decision_line([], "50% 50%") == "act now, while rain is between 0.0% and 100.0%"
@@ -19,7 +19,7 @@ expect decision_line([forecast("0")], "2% 98%")
 expect decision_line([forecast("5.3"), radar("10")], "10% 90%")
   == `act now or buy "forecast" or buy "radar", while rain is at 10.0%`
 
-expect well().decision_leeway_line([survey()], "dry", chances("50% 30% 20%"))
+expect well().decision_leeway_line([survey()], "dry", odds_of("50% 30% 20%"))
   == `buy "survey", while dry is between 45.8% and 69.6%`
 
 test "a free radar ties with acting now only at 0 and 1" {
@@ -30,7 +30,7 @@ test "a free radar ties with acting now only at 0 and 1" {
 }
 
 test "a second survey can be weighed after the first" {
-  first = well().appraise(survey(), chances("50% 30% 20%")).outcomes[0]
+  first = well().appraise(survey(), odds_of("50% 30% 20%")).outcomes[0]
   odds = first.after?.probabilities else panic("the result can happen")
   expect first.name == "none" and odds.list() == numbers("30/41 9/41 2/41")
   expect well().decision_leeway_line([survey()], "dry", odds)

@@ -40,31 +40,29 @@ fn odds_to_try(given: [Fraction], flips: [Fraction], places: Places) -> List<Lis
 
 test "the choice's line is true as it's written" (draw: Draw, places: Places) {
   sample = draw.sample()
-  payoffs = sample.payoffs
+  table = sample.table
   if not model.can_shift(sample.probabilities, 0) { return }
 
-  flips = payoffs.flips("c0", Probabilities(sample.probabilities))
+  flips = table.flips("c0", Probabilities(sample.probabilities))
   for odds in odds_to_try(sample.probabilities, flips.map(flip => flip.probability), places) {
-    (names, points) =
-      read_line(payoffs.leeway_line("c0", Probabilities(odds), places), "c0", odds[0])
+    (names, points) = read_line(table.leeway_line("c0", Probabilities(odds), places), "c0", odds[0])
     for point in points + [odds[0]] {
-      expect names
-        == model.best(payoffs.actions, model.shifted(odds, 0, point)).actions.join(" or ")
+      expect names == model.best(table.actions, model.shifted(odds, 0, point)).actions.join(" or ")
     }
   }
 }
 
 test "the decision's line is true as it's written" (draw: Draw, places: Places) {
   sample = draw.sample()
-  (payoffs, inspections) = (sample.payoffs, sample.inspections(draw.seed))
+  (table, inspections) = (sample.table, sample.inspections(draw.seed))
   if not model.can_shift(sample.probabilities, 0) { return }
 
-  flips = payoffs.decision_flips(inspections, "c0", Probabilities(sample.probabilities))
+  flips = table.decision_flips(inspections, "c0", Probabilities(sample.probabilities))
   for odds in odds_to_try(sample.probabilities, flips.map(flip => flip.probability), places) {
-    line = payoffs.decision_leeway_line(inspections, "c0", Probabilities(odds), places)
+    line = table.decision_leeway_line(inspections, "c0", Probabilities(odds), places)
     (names, points) = read_line(line, "c0", odds[0])
     for point in points + [odds[0]] {
-      best = model.decision(payoffs.actions, inspections, model.shifted(odds, 0, point))
+      best = model.decision(table.actions, inspections, model.shifted(odds, 0, point))
       expect names == best.options.map(option => "{option}").join(" or ")
     }
   }

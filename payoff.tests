@@ -2,8 +2,8 @@ import ./helpers { numbers }
 
 test "a table keeps what it's given" {
   actions: List<Action> = [Action("wait", numbers("-1/3 0.25")), Action("go", numbers("2 -1e30"))]
-  payoffs = Table(["wet", "dry"], actions)
-  expect payoffs.conditions == ["wet", "dry"] and payoffs.actions == actions
+  table = Table(["wet", "dry"], actions)
+  expect table.conditions == ["wet", "dry"] and table.actions == actions
 }
 
 test "a table that can't be read one way is refused" {

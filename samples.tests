@@ -8,7 +8,7 @@ import ./model
 import ./odds { Bounds, Probabilities, Ranges }
 import ./payoff { Action, Criterion, Inspection, Table }
 
-pub data Sample { payoffs: Table, probabilities: List<Fraction>, bounds: List<Bounds> }
+pub data Sample { table: Table, probabilities: List<Fraction>, bounds: List<Bounds> }
 
 pub fn Sample.criteria(self) -> List<Criterion> {
   ranges = Ranges(@bounds)
@@ -122,11 +122,7 @@ fn sample_of(rows: [List<Fraction>], weights: [Fraction], slack: [(Small, Small)
   })
 
   actions = List.filled_by(rows.size, i => Action("a{i}", rows[i]))
-  Sample {
-    payoffs: Table(List.filled_by(weights.size, j => "c{j}"), actions),
-    probabilities,
-    bounds,
-  }
+  Sample { table: Table(List.filled_by(weights.size, j => "c{j}"), actions), probabilities, bounds }
 }
 
 // Up to three inspections, of up to three results. So that options tie, some are copies, some tell
@@ -142,7 +138,7 @@ pub fn Sample.inspections(self, seed: u64) -> List<Inspection> {
 
     results: List<Text> = List.filled_by(chances[0].size, r => "r{r}")
     free = Inspection("free", number("0"), results, chances)
-    worth = model.worth(@payoffs.actions, free, @probabilities)
+    worth = model.worth(@table.actions, free, @probabilities)
     cost = match rng.below(4) {
       0 => number("0")
       1 => worth

@@ -1,7 +1,7 @@
-import ./helpers { chances, number, numbers }
+import ./helpers { number, numbers, odds_of }
 
 fn shifted(given: Str, condition: Size, point: Str) -> List<Fraction>? {
-  (try chances(given).shift(condition)).at(number(point)).list()
+  (try odds_of(given).shift(condition)).at(number(point)).list()
 }
 
 expect shifted("0.2 0.6 0.2", 0, "1/2") == numbers("1/2 3/8 1/8")

@@ -35,7 +35,7 @@ fn run(title: Str, cents: fn(Int, Int) -> Int, expected: FlipCounts) {
   Console.print(title)
   actions =
     List.filled_by(side, i => Action("a{i}", List.filled_by(side, j => ratio(cents(i, j), 100))))
-  payoffs = Table(List.filled_by(side, j => "c{j}"), actions)
+  table = Table(List.filled_by(side, j => "c{j}"), actions)
 
   var rng = random.new(4)
   odds = Probabilities(percentages(edit rng, side))
@@ -44,15 +44,15 @@ fn run(title: Str, cents: fn(Int, Int) -> Int, expected: FlipCounts) {
     _ => List.filled_by(side, _ => percentages(edit rng, result_count)),
   )
 
-  time("ceiling", 1s, () => not payoffs.ceiling(odds).numerator.negative)
-  run_offer("drawn", payoffs, odds, offer(k => chances[k], k => 37 * k + 1), expected.drawn)
-  run_offer("free", payoffs, odds, offer(k => chances[k], _ => 0), expected.free)
-  run_offer("alike", payoffs, odds, offer(_ => chances[0], _ => 0), expected.alike)
+  time("ceiling", 1s, () => not table.ceiling(odds).numerator.negative)
+  run_offer("drawn", table, odds, offer(k => chances[k], k => 37 * k + 1), expected.drawn)
+  run_offer("free", table, odds, offer(k => chances[k], _ => 0), expected.free)
+  run_offer("alike", table, odds, offer(_ => chances[0], _ => 0), expected.alike)
 }
 
 fn run_offer(
   title: Str,
-  payoffs: Table,
+  table: Table,
   odds: Probabilities,
   inspections: [Inspection],
   flips: Size,
@@ -61,22 +61,22 @@ fn run_offer(
     "appraise, {title}",
     1s,
     () => inspections.all(
-      inspection => payoffs.appraise(inspection, odds).outcomes.size == result_count
+      inspection => table.appraise(inspection, odds).outcomes.size == result_count
     ),
   )
 
-  time("decide, {title}", 1s, () => not payoffs.decide(inspections, odds).options.is_empty())
-  time("flips, {title}", 1s, () => payoffs.decision_flips(inspections, "c0", odds).size == flips)
+  time("decide, {title}", 1s, () => not table.decide(inspections, odds).options.is_empty())
+  time("flips, {title}", 1s, () => table.decision_flips(inspections, "c0", odds).size == flips)
   time(
     "leeway, {title}",
     1s,
-    () => payoffs.decision_leeway(inspections, "c0", odds).probability == odds.list()[0],
+    () => table.decision_leeway(inspections, "c0", odds).probability == odds.list()[0],
   )
 
   time(
     "line, {title}",
     1s,
-    () => payoffs.decision_leeway_line(inspections, "c0", odds, 12).ends_with("%"),
+    () => table.decision_leeway_line(inspections, "c0", odds, 12).ends_with("%"),
   )
 }
 

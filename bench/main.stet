@@ -16,9 +16,9 @@ fn main() {
   var rng = random.new(1)
   drawn = List.filled_by(side * side, _ => rng.below(2_000_000) - 1_000_000)
   all_odds: List<Odds> = [
-    Odds { title: "even", chances: List.filled(side, ratio(1, side)) },
-    Odds { title: "binomial", chances: binomial() },
-    Odds { title: "drawn", chances: long_chances(edit rng) },
+    Odds { title: "even", probabilities: List.filled(side, ratio(1, side)) },
+    Odds { title: "binomial", probabilities: binomial() },
+    Odds { title: "drawn", probabilities: long_probabilities(edit rng) },
   ]
 
   run("random", (i, j) => drawn[i * side + j], all_odds, Counts {
@@ -64,7 +64,7 @@ fn main() {
   sampling.run_all()
 }
 
-data Odds { title: Text, chances: List<Fraction> }
+data Odds { title: Text, probabilities: List<Fraction> }
 
 // How many actions each kind of removal keeps, and how many flips the first condition has under
 // each of the odds.
@@ -76,26 +76,26 @@ fn run(title: Str, cents: fn(Int, Int) -> Int, all_odds: [Odds], expected: Count
     List.filled_by(side, i => Action("a{i}", List.filled_by(side, j => ratio(cents(i, j), 100))))
 
   start = Clock.monotonic()
-  payoffs = Table(List.filled_by(side, j => "c{j}"), actions)
+  table = Table(List.filled_by(side, j => "c{j}"), actions)
   building = Clock.monotonic() - start
   Console.print("  Table: {building.ms()} ms")
 
   // README.md promises a second. A machine that's slow to build the table gets longer.
   limit = max(1s, building * 10)
-  time("worst case", limit, () => not payoffs.choose(:worst_case).actions.is_empty())
-  time("least regret", limit, () => not payoffs.choose(:least_regret).actions.is_empty())
-  time("regrets", limit, () => payoffs.regrets().size == side)
-  time("strict", limit, () => payoffs.without_dominated(:strict).actions.size == expected.strict)
-  time("weak", limit, () => payoffs.without_dominated(:weak).actions.size == expected.weak)
-  for at, odds in all_odds { run_with_odds(payoffs, odds, limit, expected.flips[at]) }
+  time("worst case", limit, () => not table.choose(:worst_case).actions.is_empty())
+  time("least regret", limit, () => not table.choose(:least_regret).actions.is_empty())
+  time("regrets", limit, () => table.regrets().size == side)
+  time("strict", limit, () => table.without_dominated(:strict).actions.size == expected.strict)
+  time("weak", limit, () => table.without_dominated(:weak).actions.size == expected.weak)
+  for at, odds in all_odds { run_with_odds(table, odds, limit, expected.flips[at]) }
 }
 
-fn run_with_odds(payoffs: Table, odds: Odds, limit: Duration, flips: Size) {
-  exact = Probabilities(odds.chances)
+fn run_with_odds(table: Table, odds: Odds, limit: Duration, flips: Size) {
+  exact = Probabilities(odds.probabilities)
 
   // There's little to spare in these, so the worst odds within them involve nearly every condition.
   ranges =
-    Ranges(odds.chances.map(chance => Bounds(ratio(0, 1), chance.mul(ratio(side, side - 1)))))
+    Ranges(odds.probabilities.map(each => Bounds(ratio(0, 1), each.mul(ratio(side, side - 1)))))
 
   criteria: List<(Text, Criterion)> = [
     ("expected value", :expected_value(exact)),
@@ -104,17 +104,17 @@ fn run_with_odds(payoffs: Table, odds: Odds, limit: Duration, flips: Size) {
   ]
 
   for (name, criterion) in criteria {
-    time("{name}, {odds.title}", limit, () => not payoffs.choose(criterion).actions.is_empty())
+    time("{name}, {odds.title}", limit, () => not table.choose(criterion).actions.is_empty())
   }
 
-  time("flips, {odds.title}", limit, () => payoffs.flips("c0", exact).size == flips)
+  time("flips, {odds.title}", limit, () => table.flips("c0", exact).size == flips)
   time(
     "leeway, {odds.title}",
     limit,
-    () => payoffs.leeway("c0", exact).probability == odds.chances[0],
+    () => table.leeway("c0", exact).probability == odds.probabilities[0],
   )
 
-  time("line, {odds.title}", limit, () => payoffs.leeway_line("c0", exact, 12).ends_with("%"))
+  time("line, {odds.title}", limit, () => table.leeway_line("c0", exact, 12).ends_with("%"))
 }
 
 // The table has two conditions, and its actions come in rising, falling and shuffled order.
@@ -129,31 +129,31 @@ fn run_tall(title: Str, cents: fn(Int) -> (Int, Int), flips: Size) {
   rng.shuffle(edit shuffled)
   odds = Probabilities([ratio(1, 3), ratio(2, 3)])
   for actions in [rising, rising.reversed(), shuffled] {
-    payoffs = Table(["c0", "c1"], actions)
+    table = Table(["c0", "c1"], actions)
 
     // Work that grew with the square of the actions would take minutes.
-    time("flips", 5s, () => payoffs.flips("c0").size == flips)
-    time("leeway", 5s, () => payoffs.leeway("c0", odds).probability == ratio(1, 3))
-    time("line", 5s, () => payoffs.leeway_line("c0", odds, 12).ends_with("%"))
+    time("flips", 5s, () => table.flips("c0").size == flips)
+    time("leeway", 5s, () => table.leeway("c0", odds).probability == ratio(1, 3))
+    time("line", 5s, () => table.leeway_line("c0", odds, 12).ends_with("%"))
   }
 }
 
 // A shop buys its stock at $4.99 each, and sells what's in demand at $12.50.
 fn profit(stock: Int, demand: Int) -> Int { min(stock, demand) * 1250 - stock * 499 }
 
-// The chance of each number of sales, if 999 customers each buy with a chance of 70%.
+// The probability of each number of sales, if 999 customers each buy with one of 70%.
 fn binomial() -> List<Fraction> {
-  var chances: List<Fraction> = [Fraction.from_int(1)]
-  for _ in 1..side { chances[0] = chances[0].mul(ratio(3, 10)) }
+  var probabilities: List<Fraction> = [Fraction.from_int(1)]
+  for _ in 1..side { probabilities[0] = probabilities[0].mul(ratio(3, 10)) }
   for sales in 1..side {
-    chances.push(chances[sales - 1].mul(ratio((side - sales) * 7, sales * 3)))
+    probabilities.push(probabilities[sales - 1].mul(ratio((side - sales) * 7, sales * 3)))
   }
 
-  chances
+  probabilities
 }
 
 // Random shares of a whole that has nearly 1,000 digits.
-fn long_chances(edit rng: random.Rng) -> List<Fraction> {
+fn long_probabilities(edit rng: random.Rng) -> List<Fraction> {
   shares = List.filled_by(
     side,
     _ => Nat.from_bytes(List.filled_by(414, _ => u8(rng.below(256)))).to_integer(),

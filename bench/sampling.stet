@@ -45,7 +45,7 @@ fn run_lot(items: Size, range: Str) {
 fn run_drawn(edit rng: Rng, actions: Size, conditions: Size) {
   results = bends / (actions - 1)
   Console.print("{results} drawn results, on {actions} by {conditions}")
-  payoffs = Table(
+  table = Table(
     List.filled_by(conditions, j => "c{j}"),
     List.filled_by(
       actions,
@@ -67,15 +67,15 @@ fn run_drawn(edit rng: Rng, actions: Size, conditions: Size) {
     offer = [inspection("look", ratio(1, 100), chances)]
 
     // Work that grew with the square of the results would take minutes.
-    time("flips", 5s, () => has_true_flips(payoffs, offer, odds))
+    time("flips", 5s, () => has_true_flips(table, offer, odds))
   }
 }
 
 // Whether there are flips, and `decide` gives the tied options and their payoff at each.
-fn has_true_flips(payoffs: Table, offer: [Inspection], odds: Probabilities) -> Bool {
-  flips = payoffs.decision_flips(offer, "c0", odds)
+fn has_true_flips(table: Table, offer: [Inspection], odds: Probabilities) -> Bool {
+  flips = table.decision_flips(offer, "c0", odds)
   not flips.is_empty() and flips.all(flip => {
-    decision = payoffs.decide(offer, flip.probabilities)
+    decision = table.decide(offer, flip.probabilities)
     decision.options == flip.tied and decision.payoff == flip.payoff
   })
 }

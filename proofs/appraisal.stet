@@ -18,17 +18,17 @@ proof fn weights_give_chance(
 }
 
 proof fn weights_give_best(
-  payoffs: Table,
+  table: Table,
   inspection: Inspection,
   seen: Int,
   probabilities: Probabilities,
   weights: [Integer],
 ) {
   require inspection.are_weights_with(weights, seen, probabilities)
-  require weights.size == payoffs.conditions.size
-  claim payoffs.best_weighted(weights) == payoffs.best_part(inspection, seen, probabilities)
+  require weights.size == table.conditions.size
+  claim table.best_weighted(weights) == table.best_part(inspection, seen, probabilities)
 
-  prove every row in payoffs.rows {
+  prove every row in table.rows {
     sums.weighted(weights, row) == inspection.part(seen, probabilities, row)
   }
 }
@@ -108,84 +108,84 @@ proof fn part_keeps_order(
 // After each result, the best action does as well as any one action, and no better than knowing the
 // condition.
 proof fn informed_is_between(
-  payoffs: Table,
+  table: Table,
   inspection: Inspection,
   probabilities: Probabilities,
   action: Int,
   results: Int,
 ) {
-  require 0 <= action < payoffs.rows.size, results >= 0
+  require 0 <= action < table.rows.size, results >= 0
 
-  spec count = payoffs.conditions.size
-  claim parts_of_first(inspection, probabilities, payoffs.rows[action], results, count)
-    <= payoffs.informed_first(inspection, probabilities, results)
-    <= parts_of_first(inspection, probabilities, payoffs.best_row, results, count)
+  spec count = table.conditions.size
+  claim parts_of_first(inspection, probabilities, table.rows[action], results, count)
+    <= table.informed_first(inspection, probabilities, results)
+    <= parts_of_first(inspection, probabilities, table.best_row, results, count)
 
   if results > 0 {
     seen = results - 1
-    informed_is_between(payoffs, inspection, probabilities, action, seen)
-    prove every row in payoffs.rows {
+    informed_is_between(table, inspection, probabilities, action, seen)
+    prove every row in table.rows {
       inspection.part(seen, probabilities, row)
-        <= inspection.part(seen, probabilities, payoffs.best_row)
+        <= inspection.part(seen, probabilities, table.best_row)
     } by {
-      part_keeps_order(inspection, seen, probabilities, row, payoffs.best_row, count)
+      part_keeps_order(inspection, seen, probabilities, row, table.best_row, count)
     }
   }
 }
 
-proof fn gain_is_bounded(payoffs: Table, inspection: Inspection, probabilities: Probabilities) {
-  require payoffs.can_appraise(inspection, probabilities)
+proof fn gain_is_bounded(table: Table, inspection: Inspection, probabilities: Probabilities) {
+  require table.can_appraise(inspection, probabilities)
   claim 0
-    <= payoffs.gain(inspection, probabilities)
-    <= payoffs.certain_gain(probabilities) * inspection.denominator.value()
+    <= table.gain(inspection, probabilities)
+    <= table.certain_gain(probabilities) * inspection.denominator.value()
 
-  (results, count) = (inspection.results.size, payoffs.conditions.size)
-  parts_add_up(inspection, probabilities, payoffs.best_row, count)
-  prove every i, row in payoffs.rows {
+  (results, count) = (inspection.results.size, table.conditions.size)
+  parts_add_up(inspection, probabilities, table.best_row, count)
+  prove every i, row in table.rows {
     sums.weighted(probabilities.weights, row) * inspection.denominator.value()
-      <= payoffs.informed(inspection, probabilities)
-      <= sums.weighted(probabilities.weights, payoffs.best_row) * inspection.denominator.value()
+      <= table.informed(inspection, probabilities)
+      <= sums.weighted(probabilities.weights, table.best_row) * inspection.denominator.value()
   } by {
-    informed_is_between(payoffs, inspection, probabilities, i, results)
+    informed_is_between(table, inspection, probabilities, i, results)
     parts_add_up(inspection, probabilities, row, count)
   }
 }
 
 proof fn worth_is_bounded(
-  payoffs: Table,
+  table: Table,
   inspection: Inspection,
   probabilities: Probabilities,
   worth: Fraction,
 ) {
-  require payoffs.can_appraise(inspection, probabilities)
-  require payoffs.is_mean(
+  require table.can_appraise(inspection, probabilities)
+  require table.is_mean(
     worth,
-    payoffs.gain(inspection, probabilities),
+    table.gain(inspection, probabilities),
     inspection.denominator.value(),
     probabilities,
   )
   claim worth.top() >= 0
   claim every ceiling: Fraction {
-    if payoffs.is_mean(ceiling, payoffs.certain_gain(probabilities), 1, probabilities) {
+    if table.is_mean(ceiling, table.certain_gain(probabilities), 1, probabilities) {
       not ceiling.is_below(worth)
     }
   } by {
-    gain_is_bounded(payoffs, inspection, probabilities)
+    gain_is_bounded(table, inspection, probabilities)
     means_keep_order(
-      payoffs,
+      table,
       probabilities,
       ceiling,
-      payoffs.certain_gain(probabilities),
+      table.certain_gain(probabilities),
       1,
       worth,
-      payoffs.gain(inspection, probabilities),
+      table.gain(inspection, probabilities),
       inspection.denominator.value(),
     )
   }
 }
 
 proof fn means_keep_order(
-  payoffs: Table,
+  table: Table,
   probabilities: Probabilities,
   a: Fraction,
   a_sum: Int,
@@ -194,11 +194,11 @@ proof fn means_keep_order(
   b_sum: Int,
   b_denominator: Int,
 ) {
-  require a_denominator > 0, payoffs.is_mean(a, a_sum, a_denominator, probabilities)
-  require b_denominator > 0, payoffs.is_mean(b, b_sum, b_denominator, probabilities)
+  require a_denominator > 0, table.is_mean(a, a_sum, a_denominator, probabilities)
+  require b_denominator > 0, table.is_mean(b, b_sum, b_denominator, probabilities)
   claim a.is_below(b) == (a_sum * b_denominator < b_sum * a_denominator)
 
-  (unit, total) = (payoffs.denominator.value(), probabilities.total.value())
+  (unit, total) = (table.denominator.value(), probabilities.total.value())
   fraction.order_by_numerators(
     a,
     b,
@@ -210,36 +210,28 @@ proof fn means_keep_order(
 
 // A best action for each of the first `results` results.
 spec fn best_plan(
-  payoffs: Table,
+  table: Table,
   inspection: Inspection,
   probabilities: Probabilities,
   results: Int,
 ) -> [Int] {
   require results >= 0
-  claim result.size == results and every action in result { 0 <= action < payoffs.rows.size }
-  claim payoffs.plan_sum(inspection, probabilities, result)
-    == payoffs.informed_first(inspection, probabilities, results)
+  claim result.size == results and every action in result { 0 <= action < table.rows.size }
+  claim table.plan_sum(inspection, probabilities, result)
+    == table.informed_first(inspection, probabilities, results)
 
   if results == 0 { return [] }
   seen = results - 1
-  best = payoffs.best_part(inspection, seen, probabilities)
-  action = payoffs.rows.find_where(row => inspection.part(seen, probabilities, row) == best) else 0
-  best_plan(payoffs, inspection, probabilities, seen) + [action]
+  best = table.best_part(inspection, seen, probabilities)
+  action = table.rows.find_where(row => inspection.part(seen, probabilities, row) == best) else 0
+  best_plan(table, inspection, probabilities, seen) + [action]
 }
 
-proof fn informed_is_best_plan(
-  payoffs: Table,
-  inspection: Inspection,
-  probabilities: Probabilities,
-) {
-  claim payoffs.is_best_plan_sum(
-    inspection,
-    probabilities,
-    payoffs.informed(inspection, probabilities),
-  )
+proof fn informed_is_best_plan(table: Table, inspection: Inspection, probabilities: Probabilities) {
+  claim table.is_best_plan_sum(inspection, probabilities, table.informed(inspection, probabilities))
 
-  prove payoffs.is_plan(
+  prove table.is_plan(
     inspection,
-    best_plan(payoffs, inspection, probabilities, inspection.results.size),
+    best_plan(table, inspection, probabilities, inspection.results.size),
   )
 }

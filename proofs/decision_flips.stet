@@ -157,40 +157,33 @@ proof fn peak_stands_for_best(
 }
 
 proof fn lines_give_best(
-  payoffs: Table,
+  table: Table,
   lines: [Line],
   shift: Shift,
   point: Fraction,
   shifted: Probabilities,
 ) {
-  require payoffs.has_lines(shift, lines), shift.passes_through(shifted, point)
+  require table.has_lines(shift, lines), shift.passes_through(shifted, point)
   claim stands_for(
     envelope.peak(lines, point),
-    payoffs.best_weighted(shifted.weights),
+    table.best_weighted(shifted.weights),
     shift,
     point,
     shifted,
   )
 
-  row_sums = payoffs.rows.map(row => sums.weighted(shifted.weights, row))
+  row_sums = table.rows.map(row => sums.weighted(shifted.weights, row))
   prove every i, line in lines {
     stands_for(line.height(point), row_sums[i], shift, point, shifted)
   } by {
-    odds.height_by_mean(shift, line, payoffs.rows[i], shifted, point)
+    odds.height_by_mean(shift, line, table.rows[i], shifted, point)
   }
 
-  peak_stands_for_best(
-    lines,
-    row_sums,
-    payoffs.best_weighted(shifted.weights),
-    shift,
-    point,
-    shifted,
-  )
+  peak_stands_for_best(lines, row_sums, table.best_weighted(shifted.weights), shift, point, shifted)
 }
 
 proof fn part_is_added(
-  payoffs: Table,
+  table: Table,
   inspection: Inspection,
   seen: Int,
   shift: Shift,
@@ -198,25 +191,22 @@ proof fn part_is_added(
   lines: [Line],
   after: RunningSum,
 ) {
-  require seen >= 0,
-    payoffs.has_parts(inspection, seen, shift, before),
-    lines.size == payoffs.rows.size
-  require every i, line in lines { inspection.is_part_line(seen, shift, payoffs.rows[i], line) }
+  require seen >= 0, table.has_parts(inspection, seen, shift, before), lines.size == table.rows.size
+  require every i, line in lines { inspection.is_part_line(seen, shift, table.rows[i], line) }
   require every point: Fraction {
     if point.is_probability() {
       after.height(point) == before.height(point) + envelope.peak(lines, point)
     }
   }
 
-  claim payoffs.has_parts(inspection, seen + 1, shift, after)
+  claim table.has_parts(inspection, seen + 1, shift, after)
 
   prove every point: Fraction {
     every shifted: Probabilities {
       if shift.passes_through(shifted, point) {
         stands_for(
           after.height(point),
-          payoffs.informed_first(inspection, shifted, seen + 1)
-            - payoffs.cost_sum(inspection, shifted),
+          table.informed_first(inspection, shifted, seen + 1) - table.cost_sum(inspection, shifted),
           shift,
           point,
           shifted,
@@ -225,11 +215,11 @@ proof fn part_is_added(
     }
   } by {
     shifted.gives_probability(shift.condition, point)
-    parts = payoffs.rows.map(row => inspection.part(seen, shifted, row))
+    parts = table.rows.map(row => inspection.part(seen, shifted, row))
     peak_stands_for_best(
       lines,
       parts,
-      payoffs.best_part(inspection, seen, shifted),
+      table.best_part(inspection, seen, shifted),
       shift,
       point,
       shifted,
@@ -253,7 +243,7 @@ proof fn scaled_stands_for(
 
 // Two options' heights are in the same order as their expected payoffs.
 proof fn heights_order_options(
-  payoffs: Table,
+  table: Table,
   inspections: [Inspection],
   shift: Shift,
   common: Int,
@@ -263,19 +253,18 @@ proof fn heights_order_options(
   a: Int,
   b: Int,
 ) {
-  require payoffs.has_curves(inspections, shift, common, curves),
-    shift.passes_through(shifted, point)
+  require table.has_curves(inspections, shift, common, curves), shift.passes_through(shifted, point)
   require 0 <= a < curves.size, 0 <= b < curves.size
-  claim payoffs.pays_less(inspections, a, b, shifted)
+  claim table.pays_less(inspections, a, b, shifted)
     == (envelope.peak(curves[a], point) < envelope.peak(curves[b], point))
 
   order_survives_scaling(
     envelope.peak(curves[a], point),
     option_denominator(inspections, a),
-    payoffs.option_sum(inspections, a, shifted),
+    table.option_sum(inspections, a, shifted),
     envelope.peak(curves[b], point),
     option_denominator(inspections, b),
-    payoffs.option_sum(inspections, b, shifted),
+    table.option_sum(inspections, b, shifted),
     common,
     shift,
     point,
@@ -306,7 +295,7 @@ proof fn order_survives_scaling(
 }
 
 proof fn best_is_highest(
-  payoffs: Table,
+  table: Table,
   inspections: [Inspection],
   shift: Shift,
   common: Int,
@@ -314,26 +303,25 @@ proof fn best_is_highest(
   point: Fraction,
   shifted: Probabilities,
 ) {
-  require payoffs.has_curves(inspections, shift, common, curves),
-    shift.passes_through(shifted, point)
+  require table.has_curves(inspections, shift, common, curves), shift.passes_through(shifted, point)
   claim point.is_probability()
   claim every at, curve in curves {
-    payoffs.is_best_option(inspections, at, shifted) == envelope.is_highest(curves, curve, point)
+    table.is_best_option(inspections, at, shifted) == envelope.is_highest(curves, curve, point)
   }
 
   shifted.gives_probability(shift.condition, point)
   prove every a in 0..curves.size {
     every b in 0..curves.size {
-      payoffs.pays_less(inspections, a, b, shifted)
+      table.pays_less(inspections, a, b, shifted)
         == (envelope.peak(curves[a], point) < envelope.peak(curves[b], point))
     }
   } by {
-    heights_order_options(payoffs, inspections, shift, common, curves, point, shifted, a, b)
+    heights_order_options(table, inspections, shift, common, curves, point, shifted, a, b)
   }
 }
 
 proof fn height_gives_payoff(
-  payoffs: Table,
+  table: Table,
   height: Int,
   denominator: Int,
   sum: Int,
@@ -348,11 +336,11 @@ proof fn height_gives_payoff(
     stands_for(height * denominator, sum * common, shift, point, shifted)
 
   spec (unit, total, scale) =
-    (payoffs.denominator.value(), shifted.total.value(), shift.rest.total.value() * point.bottom())
+    (table.denominator.value(), shifted.total.value(), shift.rest.total.value() * point.bottom())
 
   require payoff.is_ratio(height, unit * (common * scale))
 
-  claim payoffs.is_mean(payoff, sum, denominator, shifted)
+  claim table.is_mean(payoff, sum, denominator, shifted)
 
   multiply_both_sides(
     payoff.top() * (unit * (common * scale)),
@@ -368,7 +356,7 @@ proof fn height_gives_payoff(
 }
 
 proof fn flip_is_exact(
-  payoffs: Table,
+  table: Table,
   inspections: [Inspection],
   shift: Shift,
   common: Int,
@@ -376,26 +364,26 @@ proof fn flip_is_exact(
   standing: Standing,
   flip: DecisionFlip,
 ) {
-  require payoffs.has_curves(inspections, shift, common, curves)
+  require table.has_curves(inspections, shift, common, curves)
   require standing.is_exact(curves), flip.lists_marked(inspections, standing)
   require shift.passes_through(flip.probabilities, standing.point)
   require flip.payoff.is_ratio(
     standing.height.value(),
-    payoffs.denominator.value() * (common * (shift.rest.total.value() * standing.point.bottom())),
+    table.denominator.value() * (common * (shift.rest.total.value() * standing.point.bottom())),
   )
-  claim payoffs.are_best(inspections, flip.tied, flip.probabilities)
-  claim payoffs.is_best_payoff(inspections, flip.payoff, flip.probabilities)
+  claim table.are_best(inspections, flip.tied, flip.probabilities)
+  claim table.is_best_payoff(inspections, flip.payoff, flip.probabilities)
 
   (point, shifted) = (standing.point, flip.probabilities)
-  best_is_highest(payoffs, inspections, shift, common, curves, point, shifted)
+  best_is_highest(table, inspections, shift, common, curves, point, shifted)
   prove every at, curve in curves {
-    if standing.tied[at] { payoffs.pays(inspections, at, shifted, flip.payoff) }
+    if standing.tied[at] { table.pays(inspections, at, shifted, flip.payoff) }
   } by {
     height_gives_payoff(
-      payoffs,
+      table,
       envelope.peak(curve, point),
       option_denominator(inspections, at),
-      payoffs.option_sum(inspections, at, shifted),
+      table.option_sum(inspections, at, shifted),
       common,
       shift,
       point,
@@ -421,7 +409,7 @@ proof fn flip_differs(
 }
 
 proof fn sides_are_decisions(
-  payoffs: Table,
+  table: Table,
   inspections: [Inspection],
   condition: Str,
   given: Probabilities?,
@@ -432,31 +420,31 @@ proof fn sides_are_decisions(
   standing: Standing,
   flip: DecisionFlip,
 ) {
-  require payoffs.is_shift(condition, given, shift),
-    payoffs.has_curves(inspections, shift, common, curves)
+  require table.is_shift(condition, given, shift),
+    table.has_curves(inspections, shift, common, curves)
   require standing.has_true_sides(curves, points), flip.lists_marked(inspections, standing)
-  claim payoffs.has_best_sides(inspections, condition, given, points, flip)
+  claim table.has_best_sides(inspections, condition, given, points, flip)
 
   prove every point: Fraction {
     every shifted: Probabilities {
       if shift.passes_through(shifted, point) and not point.is_among(points) {
         (if point.is_below(flip.probability)
             and fraction.none_between(points, point, flip.probability) {
-          payoffs.are_best(inspections, flip.below, shifted)
+          table.are_best(inspections, flip.below, shifted)
         })
           and if flip.probability.is_below(point)
               and fraction.none_between(points, flip.probability, point) {
-                payoffs.are_best(inspections, flip.above, shifted)
+                table.are_best(inspections, flip.above, shifted)
               }
       }
     }
   } by {
-    best_is_highest(payoffs, inspections, shift, common, curves, point, shifted)
+    best_is_highest(table, inspections, shift, common, curves, point, shifted)
   }
 }
 
 proof fn decision_stays(
-  payoffs: Table,
+  table: Table,
   inspections: [Inspection],
   condition: Str,
   given: Probabilities?,
@@ -465,10 +453,10 @@ proof fn decision_stays(
   curves: [List<Line>],
   points: [Fraction],
 ) {
-  require payoffs.is_shift(condition, given, shift),
-    payoffs.has_curves(inspections, shift, common, curves)
+  require table.is_shift(condition, given, shift),
+    table.has_curves(inspections, shift, common, curves)
   require envelope.highest_changes_only_at(curves, points)
-  claim payoffs.decision_changes_only_at(inspections, condition, given, points)
+  claim table.decision_changes_only_at(inspections, condition, given, points)
 
   prove every here: Fraction {
     every odds_here: Probabilities {
@@ -478,15 +466,15 @@ proof fn decision_stays(
               and shift.passes_through(odds_there, there)
               and fraction.share_a_gap(points, here, there) {
             every at in 0..=inspections.size {
-              payoffs.is_best_option(inspections, at, odds_here)
-                == payoffs.is_best_option(inspections, at, odds_there)
+              table.is_best_option(inspections, at, odds_here)
+                == table.is_best_option(inspections, at, odds_there)
             }
           }
         }
       }
     }
   } by {
-    best_is_highest(payoffs, inspections, shift, common, curves, here, odds_here)
-    best_is_highest(payoffs, inspections, shift, common, curves, there, odds_there)
+    best_is_highest(table, inspections, shift, common, curves, here, odds_here)
+    best_is_highest(table, inspections, shift, common, curves, there, odds_there)
   }
 }

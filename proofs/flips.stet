@@ -21,21 +21,21 @@ spec fn Table.lists_leaders(self, lines: [Line], flip: Flip) -> Bool {
   }
 }
 
-proof fn shift_is_right(payoffs: Table, condition: Str, given: Probabilities?, shift: Shift) {
-  require shift.rest.weights.size == payoffs.conditions.size
-  require payoffs.conditions[shift.condition] == condition
+proof fn shift_is_right(table: Table, condition: Str, given: Probabilities?, shift: Shift) {
+  require shift.rest.weights.size == table.conditions.size
+  require table.conditions[shift.condition] == condition
   require if given is some(original) {
-    original.weights.size == payoffs.conditions.size
-      and (payoffs.conditions.size == 2 or shift.keeps_proportions(original))
+    original.weights.size == table.conditions.size
+      and (table.conditions.size == 2 or shift.keeps_proportions(original))
   } else {
-    payoffs.conditions.size == 2
+    table.conditions.size == 2
   }
 
-  claim payoffs.is_shift(condition, given, shift)
+  claim table.is_shift(condition, given, shift)
 
   prove every point: Fraction {
     every shifted: Probabilities {
-      payoffs.is_shifted(condition, given, point, shifted) == shift.passes_through(shifted, point)
+      table.is_shifted(condition, given, point, shifted) == shift.passes_through(shifted, point)
     }
   } by {
     shifted.pair_keeps_proportions(shift.rest, shift.condition)
@@ -43,32 +43,32 @@ proof fn shift_is_right(payoffs: Table, condition: Str, given: Probabilities?, s
 }
 
 proof fn best_is_on_top(
-  payoffs: Table,
+  table: Table,
   shift: Shift,
   lines: [Line],
   point: Fraction,
   shifted: Probabilities,
 ) {
-  require payoffs.has_lines(shift, lines), shift.passes_through(shifted, point)
+  require table.has_lines(shift, lines), shift.passes_through(shifted, point)
   claim point.is_probability()
   claim every i, line in lines {
-    payoffs.is_best(i, shifted) == envelope.is_on_top(lines, line, point)
+    table.is_best(i, shifted) == envelope.is_on_top(lines, line, point)
   }
 
   shifted.gives_probability(shift.condition, point)
   prove every i, line in lines {
     every k, other in lines {
       (other.height(point) <= line.height(point))
-        == (sums.weighted(shifted.weights, payoffs.rows[k])
-          <= sums.weighted(shifted.weights, payoffs.rows[i]))
+        == (sums.weighted(shifted.weights, table.rows[k])
+          <= sums.weighted(shifted.weights, table.rows[i]))
     }
   } by {
-    shift.heights_order_means(other, payoffs.rows[k], line, payoffs.rows[i], shifted, point)
+    shift.heights_order_means(other, table.rows[k], line, table.rows[i], shifted, point)
   }
 }
 
 proof fn sides_are_choices(
-  payoffs: Table,
+  table: Table,
   condition: Str,
   given: Probabilities?,
   shift: Shift,
@@ -76,10 +76,10 @@ proof fn sides_are_choices(
   flips: [Flip],
   flip: Flip,
 ) {
-  require payoffs.is_shift(condition, given, shift), payoffs.has_lines(shift, lines)
+  require table.is_shift(condition, given, shift), table.has_lines(shift, lines)
   require envelope.has_every_turn(lines, points_of(flips))
-  require flip.probability.is_probability(), payoffs.lists_leaders(lines, flip)
-  claim payoffs.has_true_sides(condition, given, flips, flip)
+  require flip.probability.is_probability(), table.lists_leaders(lines, flip)
+  claim table.has_true_sides(condition, given, flips, flip)
 
   points = points_of(flips)
   prove every point: Fraction {
@@ -88,11 +88,11 @@ proof fn sides_are_choices(
           and not point.is_among(points)
           and point.is_below(flip.probability)
           and fraction.none_between(points, point, flip.probability) {
-        payoffs.is_choice(flip.below, shifted)
+        table.is_choice(flip.below, shifted)
       }
     }
   } by {
-    best_is_on_top(payoffs, shift, lines, point, shifted)
+    best_is_on_top(table, shift, lines, point, shifted)
     envelope.lead_carries(lines, points, point, flip.probability)
   }
 
@@ -102,26 +102,26 @@ proof fn sides_are_choices(
           and not point.is_among(points)
           and flip.probability.is_below(point)
           and fraction.none_between(points, flip.probability, point) {
-        payoffs.is_choice(flip.above, shifted)
+        table.is_choice(flip.above, shifted)
       }
     }
   } by {
-    best_is_on_top(payoffs, shift, lines, point, shifted)
+    best_is_on_top(table, shift, lines, point, shifted)
     envelope.lead_carries(lines, points, flip.probability, point)
   }
 }
 
 proof fn choice_stays(
-  payoffs: Table,
+  table: Table,
   condition: Str,
   given: Probabilities?,
   shift: Shift,
   lines: [Line],
   flips: [Flip],
 ) {
-  require payoffs.is_shift(condition, given, shift), payoffs.has_lines(shift, lines)
+  require table.is_shift(condition, given, shift), table.has_lines(shift, lines)
   require envelope.has_every_turn(lines, points_of(flips))
-  claim payoffs.misses_no_change(condition, given, flips)
+  claim table.misses_no_change(condition, given, flips)
 
   prove every here: Fraction {
     every odds_here: Probabilities {
@@ -130,16 +130,16 @@ proof fn choice_stays(
           if shift.passes_through(odds_here, here)
               and shift.passes_through(odds_there, there)
               and fraction.share_a_gap(points_of(flips), here, there) {
-            every i in 0..payoffs.actions.size {
-              payoffs.is_best(i, odds_here) == payoffs.is_best(i, odds_there)
+            every i in 0..table.actions.size {
+              table.is_best(i, odds_here) == table.is_best(i, odds_there)
             }
           }
         }
       }
     }
   } by {
-    best_is_on_top(payoffs, shift, lines, here, odds_here)
-    best_is_on_top(payoffs, shift, lines, there, odds_there)
+    best_is_on_top(table, shift, lines, here, odds_here)
+    best_is_on_top(table, shift, lines, there, odds_there)
     envelope.top_stays(lines, points_of(flips), here, there)
   }
 }
