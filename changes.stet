@@ -13,8 +13,8 @@ pub data Standing {
 }
 
 // Returns the standing wherever the highest curves aren't those on one side, in rising order. That
-// can only be at a turn of all their lines together.
-pub fn changes(curves: [List<Line>]) -> List<Standing> {
+// can only be at a turn of all their ramps together.
+pub fn changes(curves: [List<Ramp>]) -> List<Standing> {
   proved require curves.size > 0 and every curve in curves { curve.size > 0 }
   claim every standing in result {
     standing.is_exact(curves)
@@ -26,23 +26,23 @@ pub fn changes(curves: [List<Line>]) -> List<Standing> {
   claim highest_changes_only_at(curves, points_of_standings(result))
 
   pool = Pool.of(curves)
-  tops = turns(pool.lines)
+  tops = turns(pool.ramps)
   standings = tops.map(top => pool.standing_at(top))
   found = changes_among(standings)
 
-  spec (lines, turn_points, points) = (pool.lines, points_of(tops), points_of_standings(found))
+  spec (ramps, turn_points, points) = (pool.ramps, points_of(tops), points_of_standings(found))
   prove every k, standing in standings {
     standing.point == turn_points[k]
       and standing.is_exact(curves)
-      and standing.lists_leaders(lines, curves)
+      and standing.lists_leaders(ramps, curves)
   } by {
-    standing_is_exact(lines, curves, tops[k], standing)
+    standing_is_exact(ramps, curves, tops[k], standing)
   }
 
-  proof no_change_is_dropped(lines, curves, turn_points, standings, found)
-  proof highest_stays(lines, curves, turn_points, points)
+  proof no_change_is_dropped(ramps, curves, turn_points, standings, found)
+  proof highest_stays(ramps, curves, turn_points, points)
   prove every standing in found { standing.has_true_sides(curves, points) } by {
-    sides_are_highest(lines, curves, turn_points, points, standing)
+    sides_are_highest(ramps, curves, turn_points, points, standing)
   }
 
   found
@@ -59,49 +59,49 @@ fn changes_among(standings: [Standing]) -> List<Standing> {
   standings.filter(standing => standing.is_change())
 }
 
-// All the curves' lines, and for each line, its curve's position.
-type Pool { curves: [List<Line>], lines: List<Line>, owners: List<Int> }
-  claim @owners.size == @lines.size
-  claim every i, owner in @owners { 0 <= owner < @curves.size and @curves[owner].has(@lines[i]) }
+// All the curves' ramps, and for each ramp, its curve's position.
+type Pool { curves: [List<Ramp>], ramps: List<Ramp>, owners: List<Int> }
+  claim @owners.size == @ramps.size
+  claim every i, owner in @owners { 0 <= owner < @curves.size and @curves[owner].has(@ramps[i]) }
   claim every c, curve in @curves {
-    every line in curve {
-      any i, owner in @owners { owner == c and @lines[i] == line }
+    every ramp in curve {
+      any i, owner in @owners { owner == c and @ramps[i] == ramp }
     }
   }
 
-fn Pool.of(curves: [List<Line>]) -> Pool {
+fn Pool.of(curves: [List<Ramp>]) -> Pool {
   proved require curves.size > 0 and every curve in curves { curve.size > 0 }
-  claim result.curves == curves and result.lines.size > 0 and are_pooled(result.lines, curves)
+  claim result.curves == curves and result.ramps.size > 0 and are_pooled(result.ramps, curves)
 
-  var lines = List<Line>(), owners = List<Int>()
+  var ramps = List<Ramp>(), owners = List<Int>()
   for at, curve in curves {
-    lines.extend(curve)
+    ramps.extend(curve)
     owners.grow_by(curve.size, at)
   }
 
-  Pool { curves, lines, owners }
+  Pool { curves, ramps, owners }
 }
 
 fn Pool.standing_at(self, top: Top) -> Standing {
-  proved require top.describes(@lines)
-  claim result.point == top.point and result.lists_leaders(@lines, @curves)
-  claim result.height.value() == @lines[top.steepest].height(top.point)
+  proved require top.describes(@ramps)
+  claim result.point == top.point and result.lists_leaders(@ramps, @curves)
+  claim result.height.value() == @ramps[top.steepest].height(top.point)
 
-  proof leaders_are_twins(@lines, top)
-  (flattest, steepest) = (@lines[top.flattest], @lines[top.steepest])
+  proof leaders_are_twins(@ramps, top)
+  (flattest, steepest) = (@ramps[top.flattest], @ramps[top.steepest])
   (has_below, has_above) = (not top.point.is_zero(), not top.point.is_one())
   Standing {
     point: top.point,
     height: steepest.height_at(top.point),
-    below: @owners_of(top.positions.filter(i => has_below and @lines[i] == flattest)),
+    below: @owners_of(top.positions.filter(i => has_below and @ramps[i] == flattest)),
     tied: @owners_of(top.positions),
-    above: @owners_of(top.positions.filter(i => has_above and @lines[i] == steepest)),
+    above: @owners_of(top.positions.filter(i => has_above and @ramps[i] == steepest)),
   }
 }
 
-// Says of each curve whether one of these lines is its own.
+// Says of each curve whether one of these ramps is its own.
 fn Pool.owners_of(self, positions: [Int]) -> List<Bool> {
-  proved require every i in positions { 0 <= i < @lines.size }
+  proved require every i in positions { 0 <= i < @ramps.size }
   claim result.size == @curves.size
   claim every c, mark in result {
     mark == any i in positions { @owners[i] == c }
@@ -126,18 +126,18 @@ pub spec fn are_rising(standings: [Standing]) -> Bool {
   }
 }
 
-pub spec fn is_highest(curves: [List<Line>], curve: [Line], point: Fraction) -> Bool {
+pub spec fn is_highest(curves: [List<Ramp>], curve: [Ramp], point: Fraction) -> Bool {
   every other in curves { peak(other, point) <= peak(curve, point) }
 }
 
-pub spec fn marks_highest(marks: [Bool], curves: [List<Line>], point: Fraction) -> Bool {
+pub spec fn marks_highest(marks: [Bool], curves: [List<Ramp>], point: Fraction) -> Bool {
   marks.size == curves.size
     and every c, curve in curves { marks[c] == is_highest(curves, curve, point) }
 }
 
 // The tied curves are the highest, and have this height. Each side has some of them, unless it's
 // the outer side of 0 or 1.
-pub spec fn Standing.is_exact(self, curves: [List<Line>]) -> Bool {
+pub spec fn Standing.is_exact(self, curves: [List<Ramp>]) -> Bool {
   @point.is_probability()
     and marks_highest(@tied, curves, @point)
     and @below.size == @above.size == curves.size
@@ -157,7 +157,7 @@ pub spec fn Standing.differs(self) -> Bool {
 }
 
 // Each side's curves are the highest all the way to the next of the points, or else to 0 or 1.
-pub spec fn Standing.has_true_sides(self, curves: [List<Line>], points: [Fraction]) -> Bool {
+pub spec fn Standing.has_true_sides(self, curves: [List<Ramp>], points: [Fraction]) -> Bool {
   opaque
   every point: Fraction {
     if point.is_probability() and not point.is_among(points) {
@@ -171,7 +171,7 @@ pub spec fn Standing.has_true_sides(self, curves: [List<Line>], points: [Fractio
   }
 }
 
-pub spec fn highest_changes_only_at(curves: [List<Line>], points: [Fraction]) -> Bool {
+pub spec fn highest_changes_only_at(curves: [List<Ramp>], points: [Fraction]) -> Bool {
   opaque
   every here: Fraction {
     every there: Fraction {

@@ -1,8 +1,8 @@
-import ./helpers { lines_of }
+import ./helpers { ramps_of }
 
 // The curves are named a, b, c and so on.
 fn changes_of(curves: [List<(Int, Int)>]) -> List<Text> {
-  changes(curves.map(lines_of))
+  changes(curves.map(ramps_of))
     .map(each => "{names(each.below)} < {each.point}: {names(each.tied)} < {names(each.above)}")
 }
 

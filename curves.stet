@@ -1,24 +1,24 @@
-// A curve is some lines, and its height at a point is the highest line's.
+// A curve is some ramps, and its height at a point is the highest ramp's.
 
 part of envelope
 
 // The curve's height at a point, times the point's denominator.
-pub spec fn peak(curve: [Line], point: Fraction) -> Int {
+pub spec fn peak(curve: [Ramp], point: Fraction) -> Int {
   opaque
 
-  claim every line in curve { line.height(point) <= result }
+  claim every ramp in curve { ramp.height(point) <= result }
   claim if curve.size == 0 {
     result == 0
   } else {
-    any line in curve { line.height(point) == result }
+    any ramp in curve { ramp.height(point) == result }
   }
 
-  sums.max_of(curve.map(line => line.height(point)))
+  sums.max_of(curve.map(ramp => ramp.height(point)))
 }
 
-// Returns a curve that's as high as the two together, from 0 to 1. It only adds the lines that lead
-// at the same time, so it has no more lines than the two have between them.
-pub fn add(a: [Line], b: [Line]) -> List<Line> {
+// Returns a curve that's as high as the two together, from 0 to 1. It only adds the ramps that lead
+// at the same time, so it has no more ramps than the two have between them.
+pub fn add(a: [Ramp], b: [Ramp]) -> List<Ramp> {
   proved require a.size > 0 and b.size > 0
   claim result.size > 0
   claim every point: Fraction {
@@ -26,7 +26,7 @@ pub fn add(a: [Line], b: [Line]) -> List<Line> {
   }
 
   (first, second) = (leading_stretches(a), leading_stretches(b))
-  var sum = List<Line>(), i = 0, k = 0
+  var sum = List<Ramp>(), i = 0, k = 0
   while i < first.size and k < second.size {
     invariant stays_under_both(sum, a, b)
     invariant every point: Fraction {
@@ -39,18 +39,18 @@ pub fn add(a: [Line], b: [Line]) -> List<Line> {
 
     proof both_lead(a, first, i, b, second, k)
     proof both_lead(b, second, k, a, first, i)
-    sum.push(first[i].line.plus(second[k].line))
+    sum.push(first[i].ramp.plus(second[k].ramp))
     if first[i].to.compare(second[k].to) <= 0 { i += 1 } else { k += 1 }
   }
 
   sum
 }
 
-// Adds up many curves. `add` goes over every line of both its curves, so adding each to one long
+// Adds up many curves. `add` goes over every ramp of both its curves, so adding each to one long
 // sum would take time that grows with their square. This adds them in pairs, then pairs of pairs,
 // and so on, as a binary counter carries: the subtotal at k is empty, or else the sum of 2^k
 // curves.
-pub type RunningSum { start: List<Line>, subtotals: List<List<Line>> }
+pub type RunningSum { start: List<Ramp>, subtotals: List<List<Ramp>> }
   claim @start.size > 0
 
 pub spec fn RunningSum.height(self, point: Fraction) -> Int {
@@ -58,18 +58,18 @@ pub spec fn RunningSum.height(self, point: Fraction) -> Int {
   peak(@start, point) + sum_of_peaks(@subtotals, point)
 }
 
-spec fn sum_of_peaks(curves: [List<Line>], point: Fraction) -> Int {
+spec fn sum_of_peaks(curves: [List<Ramp>], point: Fraction) -> Int {
   curves.sum(curve => peak(curve, point))
 }
 
-pub fn RunningSum.new(take start: List<Line>) -> RunningSum {
+pub fn RunningSum.new(take start: List<Ramp>) -> RunningSum {
   proved require start.size > 0
   claim every point: Fraction { result.height(point) == peak(old start, point) }
 
   RunningSum { start, subtotals: [] }
 }
 
-pub fn RunningSum.add(edit self, take curve: List<Line>) {
+pub fn RunningSum.add(edit self, take curve: List<Ramp>) {
   proved require curve.size > 0
   claim every point: Fraction {
     if point.is_probability() {
@@ -98,7 +98,7 @@ pub fn RunningSum.add(edit self, take curve: List<Line>) {
   @subtotals.push(carry)
 }
 
-pub fn RunningSum.total(self) -> List<Line> {
+pub fn RunningSum.total(self) -> List<Ramp> {
   claim result.size > 0
   claim every point: Fraction {
     if point.is_probability() { peak(result, point) == @height(point) }
@@ -118,25 +118,25 @@ pub fn RunningSum.total(self) -> List<Line> {
   sum
 }
 
-pub fn scale(curve: [Line], factor: Integer) -> List<Line> {
+pub fn scale(curve: [Ramp], factor: Integer) -> List<Ramp> {
   proved require factor.value() > 0
   claim result.size == curve.size
   claim every point: Fraction { peak(result, point) == peak(curve, point) * factor.value() } by {
     peak_scales(curve, result, factor.value(), point)
   }
 
-  curve.map(line => Line { start: line.start.mul(factor), slope: line.slope.mul(factor) })
+  curve.map(ramp => Ramp { start: ramp.start.mul(factor), slope: ramp.slope.mul(factor) })
 }
 
-fn Line.plus(self, other: Line) -> Line {
+fn Ramp.plus(self, other: Ramp) -> Ramp {
   claim every point: Fraction { result.height(point) == @height(point) + other.height(point) }
 
-  Line { start: @start.add(other.start), slope: @slope.add(other.slope) }
+  Ramp { start: @start.add(other.start), slope: @slope.add(other.slope) }
 }
 
-fn leading_stretches(lines: [Line]) -> List<Stretch> {
-  proved require lines.size > 0
-  claim are_leaders(result, lines)
+fn leading_stretches(ramps: [Ramp]) -> List<Stretch> {
+  proved require ramps.size > 0
+  claim are_leaders(result, ramps)
 
-  stretches_of(lines, sums.rising_order(lines.map(line => line.slope)))
+  stretches_of(ramps, sums.rising_order(ramps.map(ramp => ramp.slope)))
 }

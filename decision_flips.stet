@@ -102,7 +102,7 @@ pub fn Table.decision_flips(
 
 // Returns a denominator that the options share, and each one's curve over that, so that they can be
 // compared in whole numbers.
-fn Table.curves(self, inspections: [Inspection], shift: Shift) -> (Integer, List<List<Line>>) {
+fn Table.curves(self, inspections: [Inspection], shift: Shift) -> (Integer, List<List<Ramp>>) {
   proved require @is_offer(inspections) and shift.rest.weights.size == @conditions.size
   claim @has_curves(inspections, shift, result.0.value(), result.1)
 
@@ -127,7 +127,7 @@ fn Table.scaled_curve(
   option: Size,
   shift: Shift,
   factor: Integer,
-) -> List<Line> {
+) -> List<Ramp> {
   proved require @is_offer(inspections) and shift.rest.weights.size == @conditions.size
   proved require option <= inspections.size and factor.value() > 0
 
@@ -135,7 +135,7 @@ fn Table.scaled_curve(
   claim result.size > 0
     and @is_curve(inspections, option, shift, factor.value() * denominator, result)
 
-  curve = if option == 0 { @lines(shift) } else { @curve_with(inspections[option - 1], shift) }
+  curve = if option == 0 { @ramps(shift) } else { @curve_with(inspections[option - 1], shift) }
   prove every point: Fraction {
     every shifted: Probabilities {
       if shift.passes_through(shifted, point) {
@@ -149,7 +149,7 @@ fn Table.scaled_curve(
       }
     }
   } by {
-    if option == 0 { lines_give_best(self, curve, shift, point, shifted) }
+    if option == 0 { ramps_give_best(self, curve, shift, point, shifted) }
 
     // This step keeps the search short, for a caller's release.
     scaled_stands_for(
@@ -168,45 +168,45 @@ fn Table.scaled_curve(
 }
 
 // Takes off the cost, and adds what the best action brings after each result.
-fn Table.curve_with(self, inspection: Inspection, shift: Shift) -> List<Line> {
+fn Table.curve_with(self, inspection: Inspection, shift: Shift) -> List<Ramp> {
   proved require @can_appraise(inspection, shift.rest)
   claim result.size > 0 and @has_all_parts(inspection, shift, result)
 
   cost = @cost_of(inspection, shift.rest)
-  var sum = RunningSum([Line { start: cost.neg(), slope: Integer.from_int(0) }])
+  var sum = RunningSum([Ramp { start: cost.neg(), slope: Integer.from_int(0) }])
   for seen in 0..inspection.results.size {
     // At every probability, the sum has the best action's part after each earlier result.
     invariant @has_parts(inspection, seen, shift, sum)
 
-    lines = @rows.map(row => inspection.line(seen, shift, row))
-    spec (before, added) = (sum, lines)
-    sum.add(lines)
+    ramps = @rows.map(row => inspection.ramp(seen, shift, row))
+    spec (before, added) = (sum, ramps)
+    sum.add(ramps)
     proof part_is_added(self, inspection, seen, shift, before, added, sum)
   }
 
   sum.total()
 }
 
-// Returns the part of the numbers' expected value that comes with this result, as a line over the
+// Returns the part of the numbers' expected value that comes with this result, as a ramp over the
 // moving probability.
-fn Inspection.line(self, seen: Size, shift: Shift, numbers: [Integer]) -> Line {
+fn Inspection.ramp(self, seen: Size, shift: Shift, numbers: [Integer]) -> Ramp {
   proved require seen < @results.size and @rows.size == numbers.size == shift.rest.weights.size
-  claim @is_part_line(seen, shift, numbers, result)
+  claim @is_part_ramp(seen, shift, numbers, result)
 
   product = sums.multiply(@column(seen), numbers)
-  line = shift.line(product)
+  ramp = shift.ramp(product)
   prove every point: Fraction {
     every shifted: Probabilities {
       if shift.passes_through(shifted, point) {
-        stands_for(line.height(point), @part(seen, shifted, numbers), shift, point, shifted)
+        stands_for(ramp.height(point), @part(seen, shifted, numbers), shift, point, shifted)
       }
     }
   } by {
-    odds.height_by_mean(shift, line, product, shifted, point)
+    odds.height_by_mean(shift, ramp, product, shifted, point)
     product_gives_part(self, seen, shifted, numbers, product, numbers.size)
   }
 
-  line
+  ramp
 }
 
 fn Table.decision_flip_at(

@@ -65,21 +65,21 @@ pub fn Table.flips(self, condition: Str, probabilities: Probabilities? = none) -
   // Each tie for best is reported, unless those actions tie at every point.
   claim if succeeds
       and @shift(condition, probabilities) returns shift
-      and @lines(shift) returns lines {
+      and @ramps(shift) returns ramps {
     every point: Fraction {
-      if point.is_probability() and envelope.is_turn(lines, point) {
+      if point.is_probability() and envelope.is_turn(ramps, point) {
         point.is_among(points_of(result))
       }
     }
   }
 
   shift = @shift(condition, probabilities)
-  lines = @lines(shift)
-  turns = envelope.turns(lines)
-  flips = turns.map(top => @flip_at(shift, lines, top))
-  proof choice_stays(self, condition, probabilities, shift, lines, flips)
+  ramps = @ramps(shift)
+  turns = envelope.turns(ramps)
+  flips = turns.map(top => @flip_at(shift, ramps, top))
+  proof choice_stays(self, condition, probabilities, shift, ramps, flips)
   prove every flip in flips { @has_true_sides(condition, probabilities, flips, flip) } by {
-    sides_are_choices(self, condition, probabilities, shift, lines, flips, flip)
+    sides_are_choices(self, condition, probabilities, shift, ramps, flips, flip)
   }
 
   flips
@@ -119,48 +119,48 @@ fn Table.column_of(self, condition: Str) -> Size fails ShiftError {
   @conditions.find_where(name => name == condition) else fail :unknown_condition(condition)
 }
 
-// Returns each action's expected payoff as a line over the moving probability.
-fn Table.lines(self, shift: Shift) -> List<Line> {
+// Returns each action's expected payoff as a ramp over the moving probability.
+fn Table.ramps(self, shift: Shift) -> List<Ramp> {
   require shift.rest.weights.size == @conditions.size
-  claim @has_lines(shift, result)
+  claim @has_ramps(shift, result)
 
-  @rows.map(row => shift.line(row))
+  @rows.map(row => shift.ramp(row))
 }
 
-fn Table.flip_at(self, shift: Shift, lines: [Line], top: Top) -> Flip {
-  proved require @has_lines(shift, lines) and top.describes(lines)
-  proved require top.point.is_probability() and envelope.is_turn(lines, top.point)
+fn Table.flip_at(self, shift: Shift, ramps: [Ramp], top: Top) -> Flip {
+  proved require @has_ramps(shift, ramps) and top.describes(ramps)
+  proved require top.point.is_probability() and envelope.is_turn(ramps, top.point)
   claim result.probability == top.point and shift.passes_through(result.probabilities, top.point)
   claim @is_exact_tie(result) and @names_actions(result) and @changes_choice(result)
-  claim @lists_leaders(lines, result)
+  claim @lists_leaders(ramps, result)
 
   point = top.point
   probabilities = shift.at(point)
-  proof best_is_on_top(self, shift, lines, point, probabilities)
-  proof envelope.leaders_are_twins(lines, top)
+  proof best_is_on_top(self, shift, ramps, point, probabilities)
+  proof envelope.leaders_are_twins(ramps, top)
   proof point.numerator.equals_by_value(point.denominator)
-  prove lines[top.flattest].slope.value() < lines[top.steepest].slope.value()
+  prove ramps[top.flattest].slope.value() < ramps[top.steepest].slope.value()
   Flip {
     probability: point,
     tied: @names_at(top.positions),
     payoff: @mean(sums.weigh(probabilities.weights, @rows[top.steepest]), probabilities.total),
-    below: if point.numerator.is_zero() { [] } else { @names_on_line(lines, top, top.flattest) },
+    below: if point.numerator.is_zero() { [] } else { @names_on_ramp(ramps, top, top.flattest) },
     above: if point.numerator == point.denominator {
       []
     } else {
-      @names_on_line(lines, top, top.steepest)
+      @names_on_ramp(ramps, top, top.steepest)
     },
     probabilities,
   }
 }
 
 // Returns the actions that tie with this one at every point.
-fn Table.names_on_line(self, lines: [Line], top: Top, action: Size) -> List<Text> {
-  proved require lines.size == @actions.size and top.describes(lines) and top.positions.has(action)
-  claim every i, each in @actions { result.has(each.name) == (lines[i] == lines[action]) }
+fn Table.names_on_ramp(self, ramps: [Ramp], top: Top, action: Size) -> List<Text> {
+  proved require ramps.size == @actions.size and top.describes(ramps) and top.positions.has(action)
+  claim every i, each in @actions { result.has(each.name) == (ramps[i] == ramps[action]) }
   claim @is_selection(result)
 
-  @names_at(top.positions.filter(i => lines[i] == lines[action]))
+  @names_at(top.positions.filter(i => ramps[i] == ramps[action]))
 }
 
 // The table has the condition and at least one other, and any probabilities are for this table. Two
@@ -178,8 +178,8 @@ spec fn Table.can_shift(self, condition: Str, probabilities: Probabilities?) -> 
   }
 }
 
-spec fn Table.has_lines(self, shift: Shift, lines: [Line]) -> Bool {
-  lines.size == @rows.size and every i, line in lines { shift.is_line(line, @rows[i]) }
+spec fn Table.has_ramps(self, shift: Shift, ramps: [Ramp]) -> Bool {
+  ramps.size == @rows.size and every i, ramp in ramps { shift.is_ramp(ramp, @rows[i]) }
 }
 
 // Under the flip's probabilities, no action is expected to pay more than its payoff, and the tied

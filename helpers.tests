@@ -1,7 +1,7 @@
 // Short ways for tests to write their inputs, and to read a refusal.
 
 import big { Integer }
-import ./envelope { Line }
+import ./envelope { Ramp }
 import ./fraction { Fraction }
 import ./odds { Bounds, Probabilities, Ranges }
 import ./payoff { Action, Inspection, Table }
@@ -41,9 +41,9 @@ pub fn inspection_of(name: Str, cost: Str, results: Str, rows: [Str]) -> Inspect
   Inspection(name, number(cost), results.words().map(word => "{word}"), rows.map(numbers))
 }
 
-// Makes lines from their starts and slopes.
-pub fn lines_of(pairs: [(Int, Int)]) -> List<Line> {
-  pairs.map(((start, slope)) => Line {
+// Makes ramps from their starts and slopes.
+pub fn ramps_of(pairs: [(Int, Int)]) -> List<Ramp> {
+  pairs.map(((start, slope)) => Ramp {
     start: Integer.from_int(start),
     slope: Integer.from_int(slope),
   })

@@ -1,7 +1,7 @@
 // What's known about how likely the conditions are.
 
 import big { Integer }
-import ./envelope { Line }
+import ./envelope { Ramp }
 import ./fraction { Fraction }
 import ./sums { sum_of }
 

@@ -9,7 +9,7 @@ must be proved
 
 import big { Integer }
 import ./divisors
-import ./envelope { Line, RunningSum, Standing, Top }
+import ./envelope { Ramp, RunningSum, Standing, Top }
 import ./fraction
 import ./odds { Shift }
 import ./percentages { percentage }

@@ -56,14 +56,14 @@ fn Shift.factors_at(self, point: Fraction) -> (Integer, Integer) {
   (ratio.numerator, ratio.denominator)
 }
 
-// Returns the expected value of the numbers as a line over the moving probability, times
+// Returns the expected value of the numbers as a ramp over the moving probability, times
 // `rest.total`.
-internal fn Shift.line(self, numbers: [Integer]) -> Line {
+internal fn Shift.ramp(self, numbers: [Integer]) -> Ramp {
   require numbers.size == @rest.weights.size
-  claim @is_line(result, numbers)
+  claim @is_ramp(result, numbers)
 
   start = sums.weigh(@rest.weights, numbers)
-  Line { slope: numbers[@condition].mul(@rest.total).sub(start), start }
+  Ramp { slope: numbers[@condition].mul(@rest.total).sub(start), start }
 }
 
 // Whether the condition's probability is this point.
@@ -104,9 +104,9 @@ internal spec fn Shift.keeps_proportions(self, given: Probabilities) -> Bool {
     and every j, weight in given.weights { j == @condition or @rest.weights[j] == weight }
 }
 
-// The line runs from the mean when the condition is impossible to the number when it's certain.
-internal spec fn Shift.is_line(self, line: Line, numbers: [Integer]) -> Bool {
+// The ramp runs from the mean when the condition is impossible to the number when it's certain.
+internal spec fn Shift.is_ramp(self, ramp: Ramp, numbers: [Integer]) -> Bool {
   numbers.size == @rest.weights.size
-    and line.start.value() == sums.weighted(@rest.weights, numbers)
-    and line.start.value() + line.slope.value() == numbers[@condition].value() * @rest.total.value()
+    and ramp.start.value() == sums.weighted(@rest.weights, numbers)
+    and ramp.start.value() + ramp.slope.value() == numbers[@condition].value() * @rest.total.value()
 }

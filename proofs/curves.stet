@@ -2,15 +2,15 @@
 
 part of envelope
 
-// No line of the sum is ever higher than the two curves together.
-spec fn stays_under_both(sum: [Line], a: [Line], b: [Line]) -> Bool {
-  every line in sum {
-    every point: Fraction { line.height(point) <= peak(a, point) + peak(b, point) }
+// No ramp of the sum is ever higher than the two curves together.
+spec fn stays_under_both(sum: [Ramp], a: [Ramp], b: [Ramp]) -> Bool {
+  every ramp in sum {
+    every point: Fraction { ramp.height(point) <= peak(a, point) + peak(b, point) }
   }
 }
 
-spec fn reaches_both(sum: [Line], a: [Line], b: [Line], point: Fraction) -> Bool {
-  any line in sum { line.height(point) == peak(a, point) + peak(b, point) }
+spec fn reaches_both(sum: [Ramp], a: [Ramp], b: [Ramp], point: Fraction) -> Bool {
+  any ramp in sum { ramp.height(point) == peak(a, point) + peak(b, point) }
 }
 
 // Whether the point comes before this stretch. Every point comes before the end of the stretches.
@@ -18,8 +18,8 @@ spec fn is_passed(stretches: [Stretch], at: Int, point: Fraction) -> Bool {
   not 0 <= at < stretches.size or point.is_below(stretches[at].from)
 }
 
-// Of two stretches, the one that ends first has both their lines on top from the later start.
-proof fn both_lead(a: [Line], first: [Stretch], i: Int, b: [Line], second: [Stretch], k: Int) {
+// Of two stretches, the one that ends first has both their ramps on top from the later start.
+proof fn both_lead(a: [Ramp], first: [Stretch], i: Int, b: [Ramp], second: [Stretch], k: Int) {
   require are_leaders(first, a), 0 <= i < first.size
   require are_leaders(second, b), 0 <= k < second.size
   claim every point: Fraction {
@@ -28,8 +28,8 @@ proof fn both_lead(a: [Line], first: [Stretch], i: Int, b: [Line], second: [Stre
         and is_passed(first, i + 1, point)
         and not is_passed(first, i, point)
         and not is_passed(second, k, point) {
-      first[i].line.height(point) == peak(a, point)
-        and second[k].line.height(point) == peak(b, point)
+      first[i].ramp.height(point) == peak(a, point)
+        and second[k].ramp.height(point) == peak(b, point)
     }
   } by {
     leads_within(a, first[i], point)
@@ -37,17 +37,17 @@ proof fn both_lead(a: [Line], first: [Stretch], i: Int, b: [Line], second: [Stre
   }
 }
 
-proof fn peak_scales(curve: [Line], scaled: [Line], factor: Int, point: Fraction) {
+proof fn peak_scales(curve: [Ramp], scaled: [Ramp], factor: Int, point: Fraction) {
   require factor > 0, curve.size == scaled.size
-  require every i, line in curve {
-    scaled[i].start.value() == line.start.value() * factor
-      and scaled[i].slope.value() == line.slope.value() * factor
+  require every i, ramp in curve {
+    scaled[i].start.value() == ramp.start.value() * factor
+      and scaled[i].slope.value() == ramp.slope.value() * factor
   }
 
   claim peak(scaled, point) == peak(curve, point) * factor
 
-  prove every i, line in curve {
-    scaled[i].height(point) == line.height(point) * factor
+  prove every i, ramp in curve {
+    scaled[i].height(point) == ramp.height(point) * factor
       and scaled[i].height(point) <= peak(curve, point) * factor
   }
 }

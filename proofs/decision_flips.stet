@@ -19,7 +19,7 @@ spec fn Table.has_curves(
   inspections: [Inspection],
   shift: Shift,
   common: Int,
-  curves: [List<Line>],
+  curves: [List<Ramp>],
 ) -> Bool {
   common > 0 and curves.size == inspections.size + 1 and every at, curve in curves {
     curve.size > 0 and @is_curve(inspections, at, shift, common, curve)
@@ -32,7 +32,7 @@ spec fn Table.is_curve(
   at: Int,
   shift: Shift,
   common: Int,
-  curve: [Line],
+  curve: [Ramp],
 ) -> Bool {
   opaque
   every point: Fraction {
@@ -50,18 +50,18 @@ spec fn Table.is_curve(
   }
 }
 
-spec fn Inspection.is_part_line(
+spec fn Inspection.is_part_ramp(
   self,
   seen: Int,
   shift: Shift,
   numbers: [Integer],
-  line: Line,
+  ramp: Ramp,
 ) -> Bool {
   opaque
   every point: Fraction {
     every shifted: Probabilities {
       if shift.passes_through(shifted, point) {
-        stands_for(line.height(point), @part(seen, shifted, numbers), shift, point, shifted)
+        stands_for(ramp.height(point), @part(seen, shifted, numbers), shift, point, shifted)
       }
     }
   }
@@ -92,7 +92,7 @@ spec fn Table.has_parts(
 }
 
 // The curve is the inspection's expected payoff after its cost.
-spec fn Table.has_all_parts(self, inspection: Inspection, shift: Shift, curve: [Line]) -> Bool {
+spec fn Table.has_all_parts(self, inspection: Inspection, shift: Shift, curve: [Ramp]) -> Bool {
   opaque
   every point: Fraction {
     every shifted: Probabilities {
@@ -132,40 +132,40 @@ proof fn product_gives_part(
   }
 }
 
-// If each line stands for a sum, the highest line stands for the best sum.
+// If each ramp stands for a sum, the highest ramp stands for the best sum.
 proof fn peak_stands_for_best(
-  lines: [Line],
+  ramps: [Ramp],
   row_sums: [Int],
   best: Int,
   shift: Shift,
   point: Fraction,
   shifted: Probabilities,
 ) {
-  require lines.size == row_sums.size, row_sums.has(best), every sum in row_sums { sum <= best }
-  require every i, line in lines {
-    stands_for(line.height(point), row_sums[i], shift, point, shifted)
+  require ramps.size == row_sums.size, row_sums.has(best), every sum in row_sums { sum <= best }
+  require every i, ramp in ramps {
+    stands_for(ramp.height(point), row_sums[i], shift, point, shifted)
   }
 
-  claim stands_for(envelope.peak(lines, point), best, shift, point, shifted)
+  claim stands_for(envelope.peak(ramps, point), best, shift, point, shifted)
 
   (peak, total, scale) =
-    (envelope.peak(lines, point), shifted.total.value(), shift.rest.total.value() * point.bottom())
-  prove every i, line in lines {
-    (if line.height(point) == peak { peak * total <= best * scale })
+    (envelope.peak(ramps, point), shifted.total.value(), shift.rest.total.value() * point.bottom())
+  prove every i, ramp in ramps {
+    (if ramp.height(point) == peak { peak * total <= best * scale })
       and if row_sums[i] == best { best * scale <= peak * total }
   }
 }
 
-proof fn lines_give_best(
+proof fn ramps_give_best(
   table: Table,
-  lines: [Line],
+  ramps: [Ramp],
   shift: Shift,
   point: Fraction,
   shifted: Probabilities,
 ) {
-  require table.has_lines(shift, lines), shift.passes_through(shifted, point)
+  require table.has_ramps(shift, ramps), shift.passes_through(shifted, point)
   claim stands_for(
-    envelope.peak(lines, point),
+    envelope.peak(ramps, point),
     table.best_weighted(shifted.weights),
     shift,
     point,
@@ -173,13 +173,13 @@ proof fn lines_give_best(
   )
 
   row_sums = table.rows.map(row => sums.weighted(shifted.weights, row))
-  prove every i, line in lines {
-    stands_for(line.height(point), row_sums[i], shift, point, shifted)
+  prove every i, ramp in ramps {
+    stands_for(ramp.height(point), row_sums[i], shift, point, shifted)
   } by {
-    odds.height_by_mean(shift, line, table.rows[i], shifted, point)
+    odds.height_by_mean(shift, ramp, table.rows[i], shifted, point)
   }
 
-  peak_stands_for_best(lines, row_sums, table.best_weighted(shifted.weights), shift, point, shifted)
+  peak_stands_for_best(ramps, row_sums, table.best_weighted(shifted.weights), shift, point, shifted)
 }
 
 proof fn part_is_added(
@@ -188,14 +188,14 @@ proof fn part_is_added(
   seen: Int,
   shift: Shift,
   before: RunningSum,
-  lines: [Line],
+  ramps: [Ramp],
   after: RunningSum,
 ) {
-  require seen >= 0, table.has_parts(inspection, seen, shift, before), lines.size == table.rows.size
-  require every i, line in lines { inspection.is_part_line(seen, shift, table.rows[i], line) }
+  require seen >= 0, table.has_parts(inspection, seen, shift, before), ramps.size == table.rows.size
+  require every i, ramp in ramps { inspection.is_part_ramp(seen, shift, table.rows[i], ramp) }
   require every point: Fraction {
     if point.is_probability() {
-      after.height(point) == before.height(point) + envelope.peak(lines, point)
+      after.height(point) == before.height(point) + envelope.peak(ramps, point)
     }
   }
 
@@ -217,7 +217,7 @@ proof fn part_is_added(
     shifted.gives_probability(shift.condition, point)
     parts = table.rows.map(row => inspection.part(seen, shifted, row))
     peak_stands_for_best(
-      lines,
+      ramps,
       parts,
       table.best_part(inspection, seen, shifted),
       shift,
@@ -247,7 +247,7 @@ proof fn heights_order_options(
   inspections: [Inspection],
   shift: Shift,
   common: Int,
-  curves: [List<Line>],
+  curves: [List<Ramp>],
   point: Fraction,
   shifted: Probabilities,
   a: Int,
@@ -299,7 +299,7 @@ proof fn best_is_highest(
   inspections: [Inspection],
   shift: Shift,
   common: Int,
-  curves: [List<Line>],
+  curves: [List<Ramp>],
   point: Fraction,
   shifted: Probabilities,
 ) {
@@ -360,7 +360,7 @@ proof fn flip_is_exact(
   inspections: [Inspection],
   shift: Shift,
   common: Int,
-  curves: [List<Line>],
+  curves: [List<Ramp>],
   standing: Standing,
   flip: DecisionFlip,
 ) {
@@ -395,7 +395,7 @@ proof fn flip_is_exact(
 
 proof fn flip_differs(
   inspections: [Inspection],
-  curves: [List<Line>],
+  curves: [List<Ramp>],
   standing: Standing,
   flip: DecisionFlip,
 ) {
@@ -415,7 +415,7 @@ proof fn sides_are_decisions(
   given: Probabilities?,
   shift: Shift,
   common: Int,
-  curves: [List<Line>],
+  curves: [List<Ramp>],
   points: [Fraction],
   standing: Standing,
   flip: DecisionFlip,
@@ -450,7 +450,7 @@ proof fn decision_stays(
   given: Probabilities?,
   shift: Shift,
   common: Int,
-  curves: [List<Line>],
+  curves: [List<Ramp>],
   points: [Fraction],
 ) {
   require table.is_shift(condition, given, shift),

@@ -1,4 +1,4 @@
-// Lemmas that carry what's known of lines over to actions and their probabilities.
+// Lemmas that carry what's known of ramps over to actions and their probabilities.
 
 part of payoff
 
@@ -11,13 +11,13 @@ spec fn Table.is_shift(self, condition: Str, given: Probabilities?, shift: Shift
   }
 }
 
-spec fn Table.lists_leaders(self, lines: [Line], flip: Flip) -> Bool {
+spec fn Table.lists_leaders(self, ramps: [Ramp], flip: Flip) -> Bool {
   point = flip.probability
-  lines.size == @actions.size and every i, action in @actions {
+  ramps.size == @actions.size and every i, action in @actions {
     flip.below.has(action.name)
-        == (point.top() > 0 and envelope.leads_before(lines, lines[i], point))
+        == (point.top() > 0 and envelope.leads_before(ramps, ramps[i], point))
       and flip.above.has(action.name)
-        == (point.top() < point.bottom() and envelope.leads_after(lines, lines[i], point))
+        == (point.top() < point.bottom() and envelope.leads_after(ramps, ramps[i], point))
   }
 }
 
@@ -45,25 +45,25 @@ proof fn shift_is_right(table: Table, condition: Str, given: Probabilities?, shi
 proof fn best_is_on_top(
   table: Table,
   shift: Shift,
-  lines: [Line],
+  ramps: [Ramp],
   point: Fraction,
   shifted: Probabilities,
 ) {
-  require table.has_lines(shift, lines), shift.passes_through(shifted, point)
+  require table.has_ramps(shift, ramps), shift.passes_through(shifted, point)
   claim point.is_probability()
-  claim every i, line in lines {
-    table.is_best(i, shifted) == envelope.is_on_top(lines, line, point)
+  claim every i, ramp in ramps {
+    table.is_best(i, shifted) == envelope.is_on_top(ramps, ramp, point)
   }
 
   shifted.gives_probability(shift.condition, point)
-  prove every i, line in lines {
-    every k, other in lines {
-      (other.height(point) <= line.height(point))
+  prove every i, ramp in ramps {
+    every k, other in ramps {
+      (other.height(point) <= ramp.height(point))
         == (sums.weighted(shifted.weights, table.rows[k])
           <= sums.weighted(shifted.weights, table.rows[i]))
     }
   } by {
-    shift.heights_order_means(other, table.rows[k], line, table.rows[i], shifted, point)
+    shift.heights_order_means(other, table.rows[k], ramp, table.rows[i], shifted, point)
   }
 }
 
@@ -72,13 +72,13 @@ proof fn sides_are_choices(
   condition: Str,
   given: Probabilities?,
   shift: Shift,
-  lines: [Line],
+  ramps: [Ramp],
   flips: [Flip],
   flip: Flip,
 ) {
-  require table.is_shift(condition, given, shift), table.has_lines(shift, lines)
-  require envelope.has_every_turn(lines, points_of(flips))
-  require flip.probability.is_probability(), table.lists_leaders(lines, flip)
+  require table.is_shift(condition, given, shift), table.has_ramps(shift, ramps)
+  require envelope.has_every_turn(ramps, points_of(flips))
+  require flip.probability.is_probability(), table.lists_leaders(ramps, flip)
   claim table.has_true_sides(condition, given, flips, flip)
 
   points = points_of(flips)
@@ -92,8 +92,8 @@ proof fn sides_are_choices(
       }
     }
   } by {
-    best_is_on_top(table, shift, lines, point, shifted)
-    envelope.lead_carries(lines, points, point, flip.probability)
+    best_is_on_top(table, shift, ramps, point, shifted)
+    envelope.lead_carries(ramps, points, point, flip.probability)
   }
 
   prove every point: Fraction {
@@ -106,8 +106,8 @@ proof fn sides_are_choices(
       }
     }
   } by {
-    best_is_on_top(table, shift, lines, point, shifted)
-    envelope.lead_carries(lines, points, flip.probability, point)
+    best_is_on_top(table, shift, ramps, point, shifted)
+    envelope.lead_carries(ramps, points, flip.probability, point)
   }
 }
 
@@ -116,11 +116,11 @@ proof fn choice_stays(
   condition: Str,
   given: Probabilities?,
   shift: Shift,
-  lines: [Line],
+  ramps: [Ramp],
   flips: [Flip],
 ) {
-  require table.is_shift(condition, given, shift), table.has_lines(shift, lines)
-  require envelope.has_every_turn(lines, points_of(flips))
+  require table.is_shift(condition, given, shift), table.has_ramps(shift, ramps)
+  require envelope.has_every_turn(ramps, points_of(flips))
   claim table.misses_no_change(condition, given, flips)
 
   prove every here: Fraction {
@@ -138,8 +138,8 @@ proof fn choice_stays(
       }
     }
   } by {
-    best_is_on_top(table, shift, lines, here, odds_here)
-    best_is_on_top(table, shift, lines, there, odds_there)
-    envelope.top_stays(lines, points_of(flips), here, there)
+    best_is_on_top(table, shift, ramps, here, odds_here)
+    best_is_on_top(table, shift, ramps, there, odds_there)
+    envelope.top_stays(ramps, points_of(flips), here, there)
   }
 }

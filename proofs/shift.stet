@@ -15,17 +15,17 @@ proof fn shifted_sum(shift: Shift, weights: [Integer], scale: Int, count: Int) {
   if count > 0 { shifted_sum(shift, weights, scale, count - 1) }
 }
 
-// Lines are in the same order as the means, under any probabilities that the shift passes through.
+// Ramps are in the same order as the means, under any probabilities that the shift passes through.
 internal proof fn Shift.heights_order_means(
   self,
-  a: Line,
+  a: Ramp,
   a_numbers: [Integer],
-  b: Line,
+  b: Ramp,
   b_numbers: [Integer],
   probabilities: Probabilities,
   point: Fraction,
 ) {
-  require @is_line(a, a_numbers), @is_line(b, b_numbers), @passes_through(probabilities, point)
+  require @is_ramp(a, a_numbers), @is_ramp(b, b_numbers), @passes_through(probabilities, point)
   claim (a.height(point) <= b.height(point))
     == (sums.weighted(probabilities.weights, a_numbers)
       <= sums.weighted(probabilities.weights, b_numbers))
@@ -36,18 +36,18 @@ internal proof fn Shift.heights_order_means(
 
 internal proof fn height_by_mean(
   shift: Shift,
-  line: Line,
+  ramp: Ramp,
   numbers: [Integer],
   probabilities: Probabilities,
   point: Fraction,
 ) {
-  require shift.is_line(line, numbers), shift.passes_through(probabilities, point)
-  claim line.height(point) * probabilities.total.value()
+  require shift.is_ramp(ramp, numbers), shift.passes_through(probabilities, point)
+  claim ramp.height(point) * probabilities.total.value()
     == sums.weighted(probabilities.weights, numbers) * (shift.rest.total.value() * point.bottom())
 
   (weight, total) = (probabilities.weights[shift.condition].value(), probabilities.total.value())
   proportional_mean(shift, probabilities, numbers, numbers.size)
-  multiply_both_sides(point.top() * total, weight * point.bottom(), line.slope.value())
+  multiply_both_sides(point.top() * total, weight * point.bottom(), ramp.slope.value())
 }
 
 proof fn proportional_mean(

@@ -1,9 +1,9 @@
-// Lemmas about the stretches over which one line is the highest.
+// Lemmas about the stretches over which one ramp is the highest.
 
 part of envelope
 
-// A line that isn't above another at two points isn't above it between them.
-proof fn stays_under(low: Line, high: Line, early: Fraction, point: Fraction, late: Fraction) {
+// A ramp that isn't above another at two points isn't above it between them.
+proof fn stays_under(low: Ramp, high: Ramp, early: Fraction, point: Fraction, late: Fraction) {
   require not point.is_below(early), not late.is_below(point)
   claim if low.height(early) <= high.height(early) and low.height(late) <= high.height(late) {
     low.height(point) <= high.height(point)
@@ -13,109 +13,109 @@ proof fn stays_under(low: Line, high: Line, early: Fraction, point: Fraction, la
   steeper_gains(high, low, point, late)
 }
 
-// No stretch ends after a later one starts, since the flatter line leads first.
+// No stretch ends after a later one starts, since the flatter ramp leads first.
 proof fn ends_before(stretches: [Stretch], earlier: Int, later: Int) {
   require is_chain(stretches), 0 <= earlier < later < stretches.size
   claim not stretches[later].from.is_below(stretches[earlier].to)
   claim stretches[earlier].from.is_below(stretches[later].from)
 
   (flat, steep) = (stretches[earlier], stretches[later])
-  prove flat.covers(steep.line) and steep.covers(flat.line)
-  steeper_gains(flat.line, steep.line, steep.from, flat.to)
+  prove flat.covers(steep.ramp) and steep.covers(flat.ramp)
+  steeper_gains(flat.ramp, steep.ramp, steep.from, flat.to)
 }
 
-// A steeper line that isn't ahead at 1 is never ahead.
-proof fn trails_throughout(stretches: [Stretch], line: Line) {
+// A steeper ramp that isn't ahead at 1 is never ahead.
+proof fn trails_throughout(stretches: [Stretch], ramp: Ramp) {
   require is_chain(stretches), ends_at_one(stretches)
 
   spec last = stretches[stretches.size - 1]
 
-  require last.line.slope.value() <= line.slope.value()
-  require line.height(last.to) <= last.line.height(last.to)
+  require last.ramp.slope.value() <= ramp.slope.value()
+  require ramp.height(last.to) <= last.ramp.height(last.to)
 
-  claim every stretch in stretches { stretch.covers(line) } by {
-    prove stretch.covers(last.line)
-    steeper_gains(last.line, line, stretch.from, last.to)
-    steeper_gains(last.line, line, stretch.to, last.to)
+  claim every stretch in stretches { stretch.covers(ramp) } by {
+    prove stretch.covers(last.ramp)
+    steeper_gains(last.ramp, ramp, stretch.from, last.to)
+    steeper_gains(last.ramp, ramp, stretch.to, last.to)
   }
 }
 
-// The line is ahead of the stretches at 1, and this is the last one whose start it's behind at.
-spec fn passes_in(stretches: [Stretch], line: Line, at: Int) -> Bool {
+// The ramp is ahead of the stretches at 1, and this is the last one whose start it's behind at.
+spec fn passes_in(stretches: [Stretch], ramp: Ramp, at: Int) -> Bool {
   is_chain(stretches)
     and ends_at_one(stretches)
     and 0 <= at < stretches.size
-    and (every stretch in stretches { stretch.line.slope.value() <= line.slope.value() })
-    and stretches[stretches.size - 1].line.height(Fraction.from_int(1))
-      < line.height(Fraction.from_int(1))
-    and stretches[at].starts_above(line)
-    and every k in at + 1..stretches.size { not stretches[k].starts_above(line) }
+    and (every stretch in stretches { stretch.ramp.slope.value() <= ramp.slope.value() })
+    and stretches[stretches.size - 1].ramp.height(Fraction.from_int(1))
+      < ramp.height(Fraction.from_int(1))
+    and stretches[at].starts_above(ramp)
+    and every k in at + 1..stretches.size { not stretches[k].starts_above(ramp) }
 }
 
-proof fn is_passed_within(stretches: [Stretch], line: Line, at: Int) {
-  require passes_in(stretches, line, at)
+proof fn is_passed_within(stretches: [Stretch], ramp: Ramp, at: Int) {
+  require passes_in(stretches, ramp, at)
 
   spec passed = stretches[at]
-  claim passed.line.height(passed.to) <= line.height(passed.to)
-  claim passed.line.slope.value() < line.slope.value()
+  claim passed.ramp.height(passed.to) <= ramp.height(passed.to)
+  claim passed.ramp.slope.value() < ramp.slope.value()
 
-  if at + 1 < stretches.size { prove stretches[at + 1].covers(passed.line) }
-  steeper_gains(line, passed.line, passed.from, passed.to)
+  if at + 1 < stretches.size { prove stretches[at + 1].covers(passed.ramp) }
+  steeper_gains(ramp, passed.ramp, passed.from, passed.to)
 }
 
-proof fn overtakes(before: [Stretch], line: Line, at: Int, meeting: Fraction, after: [Stretch]) {
-  require passes_in(before, line, at), before[at].line.height(meeting) == line.height(meeting)
+proof fn overtakes(before: [Stretch], ramp: Ramp, at: Int, meeting: Fraction, after: [Stretch]) {
+  require passes_in(before, ramp, at), before[at].ramp.height(meeting) == ramp.height(meeting)
   require after.size == at + 2, every k in 0..at { after[k] == before[k] }
   require after[at] == Stretch { ..before[at], to: meeting }
-  require after[at + 1] == Stretch { line, from: meeting, to: Fraction.from_int(1) }
-  claim is_chain(after) and covers(after, line)
-  claim every other: Line {
+  require after[at + 1] == Stretch { ramp, from: meeting, to: Fraction.from_int(1) }
+  claim is_chain(after) and covers(after, ramp)
+  claim every other: Ramp {
     if covers(before, other) { covers(after, other) }
   }
 
   (passed, last, one) = (before[at], before[before.size - 1], Fraction.from_int(1))
-  is_passed_within(before, line, at)
-  prove last.covers(passed.line)
-  meets_within(passed, line, meeting)
-  prove every other: Line {
+  is_passed_within(before, ramp, at)
+  prove last.covers(passed.ramp)
+  meets_within(passed, ramp, meeting)
+  prove every other: Ramp {
     if covers(before, other) { covers(after, other) }
   } by {
     prove passed.covers(other) and last.covers(other)
-    stays_under(other, passed.line, passed.from, meeting, passed.to)
+    stays_under(other, passed.ramp, passed.from, meeting, passed.to)
   }
 
-  prove every k in 0..at { before[k].covers(line) } by {
+  prove every k in 0..at { before[k].covers(ramp) } by {
     ends_before(before, k, at)
-    steeper_gains(passed.line, line, before[k].from, passed.from)
-    steeper_gains(passed.line, line, before[k].to, passed.from)
+    steeper_gains(passed.ramp, ramp, before[k].from, passed.from)
+    steeper_gains(passed.ramp, ramp, before[k].to, passed.from)
   }
 
-  prove covers(after, line)
-  prove every k in 0..=at { covers(after, before[k].line) }
+  prove covers(after, ramp)
+  prove every k in 0..=at { covers(after, before[k].ramp) }
 }
 
-proof fn meets_within(passed: Stretch, line: Line, meeting: Fraction) {
+proof fn meets_within(passed: Stretch, ramp: Ramp, meeting: Fraction) {
   require passed.from.is_probability(), passed.to.is_probability()
-  require passed.line.slope.value() < line.slope.value()
-  require line.height(passed.from) < passed.line.height(passed.from)
-  require passed.line.height(meeting) == line.height(meeting)
-  require passed.line.height(passed.to) <= line.height(passed.to)
-  require passed.line.height(Fraction.from_int(1)) < line.height(Fraction.from_int(1))
+  require passed.ramp.slope.value() < ramp.slope.value()
+  require ramp.height(passed.from) < passed.ramp.height(passed.from)
+  require passed.ramp.height(meeting) == ramp.height(meeting)
+  require passed.ramp.height(passed.to) <= ramp.height(passed.to)
+  require passed.ramp.height(Fraction.from_int(1)) < ramp.height(Fraction.from_int(1))
   claim passed.from.is_below(meeting) and not passed.to.is_below(meeting)
   claim meeting.is_below(Fraction.from_int(1)) and meeting.is_probability()
 
-  steeper_gains(passed.line, line, meeting, passed.from)
-  steeper_gains(passed.line, line, passed.to, meeting)
-  steeper_gains(passed.line, line, Fraction.from_int(1), meeting)
+  steeper_gains(passed.ramp, ramp, meeting, passed.from)
+  steeper_gains(passed.ramp, ramp, passed.to, meeting)
+  steeper_gains(passed.ramp, ramp, Fraction.from_int(1), meeting)
 }
 
-// A line that isn't behind the stretches at 0 or at 1 covers whatever they did.
+// A ramp that isn't behind the stretches at 0 or at 1 covers whatever they did.
 proof fn leads_throughout(before: [Stretch], whole: Stretch) {
   require is_chain(before), ends_at_one(before)
   require whole.from == Fraction.from_int(0), whole.to == Fraction.from_int(1)
-  require before[0].line.height(before[0].from) <= whole.line.height(before[0].from)
-  require before[before.size - 1].line.height(whole.to) <= whole.line.height(whole.to)
-  claim every other: Line {
+  require before[0].ramp.height(before[0].from) <= whole.ramp.height(before[0].from)
+  require before[before.size - 1].ramp.height(whole.to) <= whole.ramp.height(whole.to)
+  claim every other: Ramp {
     if covers(before, other) { whole.covers(other) }
   } by {
     whole.from.equals_by_value(before[0].from)
@@ -135,20 +135,20 @@ proof fn stops_rise(stretches: [Stretch]) {
   }
 }
 
-proof fn slope_is_between_leaders(lines: [Line], stretches: [Stretch], stop: Int, line: Line) {
-  require are_leaders(stretches, lines), 0 <= stop <= stretches.size, lines.has(line)
-  require is_on_top(lines, line, stop_at(stretches, stop))
-  claim stop == 0 or stretches[stop - 1].line.slope.value() <= line.slope.value()
-  claim stop == stretches.size or line.slope.value() <= stretches[stop].line.slope.value()
+proof fn slope_is_between_leaders(ramps: [Ramp], stretches: [Stretch], stop: Int, ramp: Ramp) {
+  require are_leaders(stretches, ramps), 0 <= stop <= stretches.size, ramps.has(ramp)
+  require is_on_top(ramps, ramp, stop_at(stretches, stop))
+  claim stop == 0 or stretches[stop - 1].ramp.slope.value() <= ramp.slope.value()
+  claim stop == stretches.size or ramp.slope.value() <= stretches[stop].ramp.slope.value()
 
   if stop > 0 {
     earlier = stretches[stop - 1]
-    shares_lead(lines, earlier.line, earlier.from, earlier.to)
+    shares_lead(ramps, earlier.ramp, earlier.from, earlier.to)
   }
 
   if stop < stretches.size {
     later = stretches[stop]
-    shares_lead(lines, later.line, later.from, later.to)
+    shares_lead(ramps, later.ramp, later.from, later.to)
   }
 }
 
@@ -163,28 +163,28 @@ spec fn stretch_at(stretches: [Stretch], point: Fraction, count: Int) -> Int {
   stretch_at(stretches, point, count - 1)
 }
 
-proof fn leads_within(lines: [Line], stretch: Stretch, point: Fraction) {
-  require is_on_top(lines, stretch.line, stretch.from), is_on_top(lines, stretch.line, stretch.to)
+proof fn leads_within(ramps: [Ramp], stretch: Stretch, point: Fraction) {
+  require is_on_top(ramps, stretch.ramp, stretch.from), is_on_top(ramps, stretch.ramp, stretch.to)
   require not point.is_below(stretch.from), not stretch.to.is_below(point)
-  claim every line in lines { line.height(point) <= stretch.line.height(point) } by {
-    stays_under(line, stretch.line, stretch.from, point, stretch.to)
+  claim every ramp in ramps { ramp.height(point) <= stretch.ramp.height(point) } by {
+    stays_under(ramp, stretch.ramp, stretch.from, point, stretch.to)
   }
 }
 
 // Every turn is at a stop, and every stop between 0 and 1 is a turn.
-proof fn turns_are_stops(lines: [Line], stretches: [Stretch], points: [Fraction]) {
-  require are_leaders(stretches, lines)
+proof fn turns_are_stops(ramps: [Ramp], stretches: [Stretch], points: [Fraction]) {
+  require are_leaders(stretches, ramps)
   require every stop in 0..=stretches.size {
-    if is_turn(lines, stop_at(stretches, stop)) { points.has(stop_at(stretches, stop)) }
+    if is_turn(ramps, stop_at(stretches, stop)) { points.has(stop_at(stretches, stop)) }
   }
 
-  claim has_every_turn(lines, points)
+  claim has_every_turn(ramps, points)
 
   prove every point: Fraction {
-    if point.is_probability() and is_turn(lines, point) { point.is_among(points) }
+    if point.is_probability() and is_turn(ramps, point) { point.is_among(points) }
   } by {
     at = stretch_at(stretches, point, stretches.size)
-    turn_is_at_an_end(lines, stretches[at], point)
+    turn_is_at_an_end(ramps, stretches[at], point)
     prove point == stop_at(stretches, at) or point == stop_at(stretches, at + 1)
   }
 
@@ -194,7 +194,7 @@ proof fn turns_are_stops(lines: [Line], stretches: [Stretch], points: [Fraction]
           and late.is_probability()
           and early.is_below(late)
           and fraction.none_between(points, early, late) {
-        has_one_leader(lines, early, late)
+        has_one_leader(ramps, early, late)
       }
     }
   } by {
@@ -202,22 +202,22 @@ proof fn turns_are_stops(lines: [Line], stretches: [Stretch], points: [Fraction]
     if at + 1 < stretches.size { prove points.has(stretches[at].to) }
 
     fraction.order_is_transitive(stretches[at].from, early, late)
-    leads_within(lines, stretches[at], early)
-    leads_within(lines, stretches[at], late)
+    leads_within(ramps, stretches[at], early)
+    leads_within(ramps, stretches[at], late)
   }
 }
 
-proof fn turn_is_at_an_end(lines: [Line], stretch: Stretch, point: Fraction) {
-  require lines.has(stretch.line), is_turn(lines, point)
-  require is_on_top(lines, stretch.line, stretch.from), is_on_top(lines, stretch.line, stretch.to)
+proof fn turn_is_at_an_end(ramps: [Ramp], stretch: Stretch, point: Fraction) {
+  require ramps.has(stretch.ramp), is_turn(ramps, point)
+  require is_on_top(ramps, stretch.ramp, stretch.from), is_on_top(ramps, stretch.ramp, stretch.to)
   require not point.is_below(stretch.from), not stretch.to.is_below(point)
   claim point == stretch.from or point == stretch.to
 
   point.equals_by_value(stretch.from)
   point.equals_by_value(stretch.to)
-  leads_within(lines, stretch, point)
+  leads_within(ramps, stretch, point)
   if stretch.from.is_below(point) and point.is_below(stretch.to) {
-    shares_lead(lines, stretch.line, stretch.from, point)
-    shares_lead(lines, stretch.line, point, stretch.to)
+    shares_lead(ramps, stretch.ramp, stretch.from, point)
+    shares_lead(ramps, stretch.ramp, point, stretch.to)
   }
 }
