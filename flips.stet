@@ -16,26 +16,11 @@ pub data Flip {
   above: List<Text>,
 }
 
-// A flip of the choice, or of the decision whether to inspect.
-trait AnyFlip { point(self) -> Fraction }
-
 Flip is AnyFlip {
   fn point(self) -> Fraction {
     claim result == @probability
 
     @probability
-  }
-}
-
-pub type ShiftError = unknown_condition(Text) | only_condition | needs_proportions
-
-pub ShiftError is Shown {
-  fn text(self) -> Text {
-    match self {
-      :unknown_condition(name) => "the table has no condition named \"{name}\""
-      :only_condition => "the probability of a table's only condition can't shift"
-      :needs_proportions => "the other conditions need probabilities, and these can't all be 0, so a certain condition can't shift"
-    }
   }
 }
 
@@ -85,48 +70,6 @@ pub fn Table.flips(self, condition: Str, probabilities: Probabilities? = none) -
   flips
 }
 
-fn Table.shift(self, condition: Str, probabilities: Probabilities?) -> Shift
-    fails ShiftError | OddsMismatch {
-  claim succeeds == @can_shift(condition, probabilities)
-  claim if succeeds {
-    result.rest.weights.size == @conditions.size and @conditions[result.condition] == condition
-  }
-
-  claim if succeeds and @conditions.size > 2 {
-    probabilities is some(given) and result.keeps_proportions(given)
-  }
-
-  claim if succeeds { @is_shift(condition, probabilities, result) }
-
-  column = @column_of(condition)
-  if probabilities is some(given) { @check_odds(given.weights.size) }
-  shift = match @conditions.size {
-    1 => fail ShiftError.only_condition
-    2 => Shift.between_two(column)
-    else => probabilities?.shift(column) else fail ShiftError.needs_proportions
-  }
-
-  proof shift_is_right(self, condition, probabilities, shift)
-  shift
-}
-
-fn Table.column_of(self, condition: Str) -> Size fails ShiftError {
-  claim succeeds == @conditions.any(name => name == condition)
-  claim if succeeds {
-    result < @conditions.size and @conditions[result] == condition
-  }
-
-  @conditions.find_where(name => name == condition) else fail :unknown_condition(condition)
-}
-
-// Returns each action's expected payoff as a ramp over the moving probability.
-fn Table.ramps(self, shift: Shift) -> List<Ramp> {
-  require shift.rest.weights.size == @conditions.size
-  claim @has_ramps(shift, result)
-
-  @rows.map(row => shift.ramp(row))
-}
-
 fn Table.flip_at(self, shift: Shift, ramps: [Ramp], top: Top) -> Flip {
   proved require @has_ramps(shift, ramps) and top.describes(ramps)
   proved require top.point.is_probability() and envelope.is_turn(ramps, top.point)
@@ -163,25 +106,6 @@ fn Table.names_on_ramp(self, ramps: [Ramp], top: Top, action: Size) -> List<Text
   @names_at(top.positions.filter(i => ramps[i] == ramps[action]))
 }
 
-// The table has the condition and at least one other, and any probabilities are for this table. Two
-// or more other conditions need probabilities that leave them some chance.
-spec fn Table.can_shift(self, condition: Str, probabilities: Probabilities?) -> Bool {
-  any column, name in @conditions {
-    name == condition
-      and if probabilities is some(given) {
-        given.weights.size == @conditions.size
-          and (@conditions.size == 2
-            or (@conditions.size > 2 and given.weights[column].value() < given.total.value()))
-      } else {
-        @conditions.size == 2
-      }
-  }
-}
-
-spec fn Table.has_ramps(self, shift: Shift, ramps: [Ramp]) -> Bool {
-  ramps.size == @rows.size and every i, ramp in ramps { shift.is_ramp(ramp, @rows[i]) }
-}
-
 // Under the flip's probabilities, no action is expected to pay more than its payoff, and the tied
 // ones, of which there are at least two, pay exactly that. Each side's actions are among those, and
 // no action is on both sides.
@@ -214,22 +138,6 @@ spec fn Table.changes_choice(self, flip: Flip) -> Bool {
     })
     and (flip.below.size == 0) == (flip.probability.top() == 0)
     and (flip.above.size == 0) == (flip.probability.top() == flip.probability.bottom())
-}
-
-// Whether `shifted` gives the condition this probability, and keeps any given proportions among the
-// others.
-spec fn Table.is_shifted(
-  self,
-  condition: Str,
-  given: Probabilities?,
-  point: Fraction,
-  shifted: Probabilities,
-) -> Bool {
-  shifted.weights.size == @conditions.size and any column, name in @conditions {
-    name == condition
-      and shifted.gives(column, point)
-      and if given is some(original) { shifted.has_proportions_of(original, column) }
-  }
 }
 
 // Each side's actions are the choice all the way to the next flip on that side, or else to 0 or 1.
@@ -275,11 +183,3 @@ spec fn Table.misses_no_change(self, condition: Str, given: Probabilities?, flip
     }
   }
 }
-
-spec fn are_rising<F: AnyFlip>(flips: [F]) -> Bool {
-  every k in 0..flips.size {
-    every i in 0..k { flips[i].point().is_below(flips[k].point()) }
-  }
-}
-
-spec fn points_of<F: AnyFlip>(flips: [F]) -> [Fraction] { flips.map(flip => flip.point()) }

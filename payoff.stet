@@ -15,15 +15,15 @@ import ./odds { Shift }
 import ./percentages { percentage }
 import ./sums
 
+// The choice of an action.
 part choosing, dominance, flips, leeway, proofs/flips
-part inspection
-part appraisal
-part decision
-part decision_flips
-part decision_leeway
-part leeway_line
-part proofs/appraisal
-part proofs/decision_flips
+
+// Inspections, and the decision whether to buy one.
+part inspection, appraisal, proofs/appraisal
+part decision, decision_flips, decision_leeway, proofs/decision_flips
+
+// What the choice and the decision share.
+part table_shift, nearest_flips, leeway_line
 
 pub type Fraction = fraction.Fraction
 pub type NumberError = fraction.NumberError

@@ -2,15 +2,6 @@
 
 part of payoff
 
-// The shift passes through just the probabilities that the caller asked about.
-spec fn Table.is_shift(self, condition: Str, given: Probabilities?, shift: Shift) -> Bool {
-  every point: Fraction {
-    every shifted: Probabilities {
-      @is_shifted(condition, given, point, shifted) == shift.passes_through(shifted, point)
-    }
-  }
-}
-
 spec fn Table.lists_leaders(self, ramps: [Ramp], flip: Flip) -> Bool {
   point = flip.probability
   ramps.size == @actions.size and every i, action in @actions {
@@ -18,27 +9,6 @@ spec fn Table.lists_leaders(self, ramps: [Ramp], flip: Flip) -> Bool {
         == (point.top() > 0 and envelope.leads_before(ramps, ramps[i], point))
       and flip.above.has(action.name)
         == (point.top() < point.bottom() and envelope.leads_after(ramps, ramps[i], point))
-  }
-}
-
-proof fn shift_is_right(table: Table, condition: Str, given: Probabilities?, shift: Shift) {
-  require shift.rest.weights.size == table.conditions.size
-  require table.conditions[shift.condition] == condition
-  require if given is some(original) {
-    original.weights.size == table.conditions.size
-      and (table.conditions.size == 2 or shift.keeps_proportions(original))
-  } else {
-    table.conditions.size == 2
-  }
-
-  claim table.is_shift(condition, given, shift)
-
-  prove every point: Fraction {
-    every shifted: Probabilities {
-      table.is_shifted(condition, given, point, shifted) == shift.passes_through(shifted, point)
-    }
-  } by {
-    shifted.pair_keeps_proportions(shift.rest, shift.condition)
   }
 }
 
