@@ -12,6 +12,14 @@ pub data Standing {
   above: List<Bool>,
 }
 
+pub Standing is AtPoint {
+  fn point(self) -> Fraction {
+    claim result == @point
+
+    @point
+  }
+}
+
 // Returns the standing wherever the highest curves aren't those on one side, in rising order. That
 // can only be at a turn of all their ramps together.
 pub fn changes(curves: [List<Ramp>]) -> List<Standing> {
@@ -19,18 +27,18 @@ pub fn changes(curves: [List<Ramp>]) -> List<Standing> {
   claim every standing in result {
     standing.is_exact(curves)
       and standing.differs()
-      and standing.has_true_sides(curves, points_of_standings(result))
+      and standing.has_true_sides(curves, points_of(result))
   }
 
   claim are_rising(result)
-  claim highest_changes_only_at(curves, points_of_standings(result))
+  claim highest_changes_only_at(curves, points_of(result))
 
   pool = Pool.of(curves)
   tops = turns(pool.ramps)
   standings = tops.map(top => pool.standing_at(top))
   found = changes_among(standings)
 
-  spec (ramps, turn_points, points) = (pool.ramps, points_of(tops), points_of_standings(found))
+  spec (ramps, turn_points, points) = (pool.ramps, points_of(tops), points_of(found))
   prove every k, standing in standings {
     standing.point == turn_points[k]
       and standing.is_exact(curves)
@@ -120,12 +128,6 @@ fn Standing.is_change(self) -> Bool {
   (not @point.is_zero() and @below != @tied) or (not @point.is_one() and @above != @tied)
 }
 
-pub spec fn are_rising(standings: [Standing]) -> Bool {
-  every k in 0..standings.size {
-    every i in 0..k { standings[i].point.is_below(standings[k].point) }
-  }
-}
-
 pub spec fn is_highest(curves: [List<Ramp>], curve: [Ramp], point: Fraction) -> Bool {
   every other in curves { peak(other, point) <= peak(curve, point) }
 }
@@ -184,8 +186,4 @@ pub spec fn highest_changes_only_at(curves: [List<Ramp>], points: [Fraction]) ->
       }
     }
   }
-}
-
-pub spec fn points_of_standings(standings: [Standing]) -> [Fraction] {
-  standings.map(standing => standing.point)
 }

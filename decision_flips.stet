@@ -16,7 +16,7 @@ pub data DecisionFlip {
   above: List<Option>,
 }
 
-DecisionFlip is AnyFlip {
+DecisionFlip is AtPoint {
   fn point(self) -> Fraction {
     claim result == @probability
 
@@ -64,7 +64,7 @@ pub fn Table.decision_flips(
   flips = standings.map(standing => @decision_flip_at(inspections, shift, common, standing))
 
   spec points = points_of(flips)
-  prove points == envelope.points_of_standings(standings)
+  prove points == points_of(standings)
   proof decision_stays(
     self,
     inspections,

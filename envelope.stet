@@ -1,6 +1,7 @@
 // Finds the points from 0 to 1 at which the highest of some ramps changes.
 
 import big { Integer }
+import ./at_point { AtPoint, are_rising, points_of }
 import ./fraction { Fraction }
 import ./sums
 
@@ -75,6 +76,14 @@ pub spec fn has_every_turn(ramps: [Ramp], points: [Fraction]) -> Bool {
 // leads just before the point, and the steepest just after it.
 pub data Top { point: Fraction, positions: List<Int>, flattest: Size, steepest: Size }
 
+pub Top is AtPoint {
+  fn point(self) -> Fraction {
+    claim result == @point
+
+    @point
+  }
+}
+
 pub spec fn Top.describes(self, ramps: [Ramp]) -> Bool {
   are_positions(@positions, ramps.size)
     and (every i, ramp in ramps { @positions.has(i) == is_on_top(ramps, ramp, @point) })
@@ -91,8 +100,6 @@ pub spec fn are_positions(positions: [Int], size: Int) -> Bool {
   }
 }
 
-pub spec fn points_of(tops: [Top]) -> [Fraction] { tops.map(top => top.point) }
-
 // Returns the top at every turn from 0 to 1, in rising order.
 pub fn turns(ramps: [Ramp]) -> List<Top> {
   require ramps.size > 0
@@ -100,10 +107,7 @@ pub fn turns(ramps: [Ramp]) -> List<Top> {
     top.describes(ramps) and top.point.is_probability() and is_turn(ramps, top.point)
   }
 
-  claim every k in 0..result.size {
-    every i in 0..k { result[i].point.is_below(result[k].point) }
-  }
-
+  claim are_rising(result)
   claim has_every_turn(ramps, points_of(result))
 
   order = sums.rising_order(ramps.map(ramp => ramp.slope))

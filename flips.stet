@@ -16,7 +16,7 @@ pub data Flip {
   above: List<Text>,
 }
 
-Flip is AnyFlip {
+Flip is AtPoint {
   fn point(self) -> Fraction {
     claim result == @probability
 

@@ -112,7 +112,7 @@ fn line_of(names: [Text], condition: Str, ending: Str) -> Text {
   "{names.join(" or ")}, while {condition} is {ending}"
 }
 
-fn ending_of<F: AnyFlip>(down: F?, up: F?, given: Fraction, places: Int) -> Text
+fn ending_of<F: AtPoint>(down: F?, up: F?, given: Fraction, places: Int) -> Text
     fails InvalidPlaces {
   proved require are_around(down, up, given)
   claim succeeds == (0 <= places <= 12)
@@ -127,7 +127,7 @@ fn ending_of<F: AnyFlip>(down: F?, up: F?, given: Fraction, places: Int) -> Text
   }
 }
 
-fn extent_of<F: AnyFlip>(down: F?, up: F?, given: Fraction, places: Size) -> Extent {
+fn extent_of<F: AtPoint>(down: F?, up: F?, given: Fraction, places: Size) -> Extent {
   proved require are_around(down, up, given)
   claim every point: Fraction {
     if result.spans(point) { is_within(down, up, point) }

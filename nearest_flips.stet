@@ -2,17 +2,14 @@
 
 part of payoff
 
-// A flip of the choice, or of the decision whether to inspect.
-trait AnyFlip { point(self) -> Fraction }
-
-fn nearest_down<F: AnyFlip + Equal + Copy>(flips: [F], point: Fraction) -> F? {
+fn nearest_down<F: AtPoint + Equal + Copy>(flips: [F], point: Fraction) -> F? {
   proved require are_rising(flips)
   claim is_nearest_down(result, flips, point)
 
   flips.last_where(flip => flip.point().compare(point) <= 0)
 }
 
-fn nearest_up<F: AnyFlip + Equal + Copy>(flips: [F], point: Fraction) -> F? {
+fn nearest_up<F: AtPoint + Equal + Copy>(flips: [F], point: Fraction) -> F? {
   proved require are_rising(flips)
   claim is_nearest_up(result, flips, point)
 
@@ -20,20 +17,20 @@ fn nearest_up<F: AnyFlip + Equal + Copy>(flips: [F], point: Fraction) -> F? {
 }
 
 // Whether the point is strictly between `down` and `up`.
-spec fn is_within<F: AnyFlip>(down: F?, up: F?, point: Fraction) -> Bool {
+spec fn is_within<F: AtPoint>(down: F?, up: F?, point: Fraction) -> Bool {
   (if down is some(flip) { flip.point().is_below(point) })
     and if up is some(flip) { point.is_below(flip.point()) }
 }
 
 // Whether the probability is strictly between `down` and `up`, or else they're both at it.
-spec fn are_around<F: AnyFlip>(down: F?, up: F?, given: Fraction) -> Bool {
+spec fn are_around<F: AtPoint>(down: F?, up: F?, given: Fraction) -> Bool {
   given.is_probability()
     and (is_within(down, up, given)
       or (down is some(low) and up is some(high) and low.point() == given == high.point()))
 }
 
 // Whether it's the highest of the flips that aren't above the point, or none if they all are.
-spec fn is_nearest_down<F: AnyFlip + Equal>(down: F?, flips: [F], point: Fraction) -> Bool {
+spec fn is_nearest_down<F: AtPoint + Equal>(down: F?, flips: [F], point: Fraction) -> Bool {
   (if down is some(found) { flips.has(found) and not point.is_below(found.point()) })
     and every flip in flips {
       point.is_below(flip.point())
@@ -41,7 +38,7 @@ spec fn is_nearest_down<F: AnyFlip + Equal>(down: F?, flips: [F], point: Fractio
     }
 }
 
-spec fn is_nearest_up<F: AnyFlip + Equal>(up: F?, flips: [F], point: Fraction) -> Bool {
+spec fn is_nearest_up<F: AtPoint + Equal>(up: F?, flips: [F], point: Fraction) -> Bool {
   (if up is some(found) { flips.has(found) and not found.point().is_below(point) })
     and every flip in flips {
       flip.point().is_below(point)
@@ -49,7 +46,7 @@ spec fn is_nearest_up<F: AnyFlip + Equal>(up: F?, flips: [F], point: Fraction) -
     }
 }
 
-proof fn nearest_are_around<F: AnyFlip + Equal>(
+proof fn nearest_are_around<F: AtPoint + Equal>(
   down: F?,
   up: F?,
   flips: [F],
@@ -70,7 +67,7 @@ proof fn nearest_are_around<F: AnyFlip + Equal>(
   if up is some(flip) { flip.point().equals_by_value(given) }
 }
 
-proof fn span_is_a_gap<F: AnyFlip + Equal>(
+proof fn span_is_a_gap<F: AtPoint + Equal>(
   down: F?,
   up: F?,
   flips: [F],
@@ -86,11 +83,3 @@ proof fn span_is_a_gap<F: AnyFlip + Equal>(
       or (given.is_below(flip.point()) and point.is_below(flip.point()))
   }
 }
-
-spec fn are_rising<F: AnyFlip>(flips: [F]) -> Bool {
-  every k in 0..flips.size {
-    every i in 0..k { flips[i].point().is_below(flips[k].point()) }
-  }
-}
-
-spec fn points_of<F: AnyFlip>(flips: [F]) -> [Fraction] { flips.map(flip => flip.point()) }

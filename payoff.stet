@@ -8,6 +8,7 @@ must terminate
 must be proved
 
 import big { Integer }
+import ./at_point { AtPoint, are_rising, points_of }
 import ./divisors
 import ./envelope { Ramp, RunningSum, Standing, Top }
 import ./fraction

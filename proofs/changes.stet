@@ -98,12 +98,10 @@ proof fn no_change_is_dropped(
       and (found.has(standing) or not standing.differs())
   }
 
-  claim has_every_change(ramps, curves, turns, points_of_standings(found))
+  claim has_every_change(ramps, curves, turns, points_of(found))
 
-  prove every k, turn in turns {
-    points_of_standings(found).has(turn) or is_steady(ramps, curves, turn)
-  } by {
-    if standings[k].differs() { prove points_of_standings(found).has(standings[k].point) }
+  prove every k, turn in turns { points_of(found).has(turn) or is_steady(ramps, curves, turn) } by {
+    if standings[k].differs() { prove points_of(found).has(standings[k].point) }
   }
 }
 
