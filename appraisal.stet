@@ -183,14 +183,6 @@ spec fn Table.is_outcome(
     }
 }
 
-spec fn Table.has_none_always_worse(self, names: [Text]) -> Bool {
-  every action in @actions {
-    every other in @actions {
-      if action.is_always_worse(other) { not names.has(action.name) }
-    }
-  }
-}
-
 // Whether it's the expected value that a weighted sum stands for. `denominator` is that of any
 // inspection's chances in the sum, or else 1.
 spec fn Table.is_mean(

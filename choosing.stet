@@ -48,13 +48,7 @@ pub fn Table.choose(self, criterion: Criterion) -> Choice fails OddsMismatch {
   }
 
   // An action that's worse than another under every condition is never picked.
-  claim if succeeds {
-    every action in @actions {
-      every other in @actions {
-        if action.is_always_worse(other) { not result.actions.has(action.name) }
-      }
-    }
-  }
+  claim if succeeds { @has_none_always_worse(result.actions) }
 
   merits = @merits(criterion)
   best = sums.highest(merits)
@@ -196,6 +190,14 @@ spec fn Table.fits(self, criterion: Criterion) -> Bool {
     :worst_case | :least_regret => true
     :worst_expected_value(ranges) | :least_expected_regret(ranges) =>
       ranges.lows.size == @conditions.size
+  }
+}
+
+spec fn Table.has_none_always_worse(self, names: [Text]) -> Bool {
+  every action in @actions {
+    every other in @actions {
+      if action.is_always_worse(other) { not names.has(action.name) }
+    }
   }
 }
 

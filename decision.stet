@@ -79,7 +79,8 @@ fn Table.payoff_of(
 }
 
 fn marked_options(inspections: [Inspection], marks: [Bool]) -> List<Option> {
-  proved require marks.size == inspections.size + 1 and are_named_apart(inspections)
+  proved require marks.size == inspections.size + 1
+    and are_distinct(inspections.map(each => each.name))
   claim are_marked(inspections, result, marks)
 
   positions = List.filled_by(marks.size, at => at).filter(at => marks[at])
@@ -87,14 +88,8 @@ fn marked_options(inspections: [Inspection], marks: [Bool]) -> List<Option> {
 }
 
 spec fn Table.is_offer(self, inspections: [Inspection]) -> Bool {
-  are_named_apart(inspections)
+  are_distinct(inspections.map(each => each.name))
     and every inspection in inspections { inspection.chances.size == @conditions.size }
-}
-
-spec fn are_named_apart(inspections: [Inspection]) -> Bool {
-  every i in 0..inspections.size {
-    every j in 0..i { inspections[i].name != inspections[j].name }
-  }
 }
 
 spec fn option_at(inspections: [Inspection], at: Int) -> Option {

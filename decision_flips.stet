@@ -216,7 +216,7 @@ fn Table.decision_flip_at(
   common: Integer,
   standing: Standing,
 ) -> DecisionFlip {
-  proved require are_named_apart(inspections)
+  proved require are_distinct(inspections.map(each => each.name))
     and common.value() > 0
     and standing.point.is_probability()
   proved require standing.below.size

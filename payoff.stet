@@ -77,7 +77,7 @@ pub type Table {
   claim @rows.size == @actions.size
   claim every row in @rows { row.size == @conditions.size }
   claim every i, action in @actions { is_scaled(action.payoffs, @rows[i], @denominator) }
-  claim are_distinct(@conditions) and has_distinct_names(@actions)
+  claim are_distinct(@conditions) and are_distinct(@actions.map(action => action.name))
   claim @best_row.size == @conditions.size
   claim every j, best in @best_row { is_best_in_column(@rows, j, best.value()) }
   claim @gaps.size == @rows.size
@@ -166,19 +166,13 @@ spec fn is_well_formed(conditions: [Text], actions: [Action]) -> Bool {
   conditions.size > 0
     and actions.size > 0
     and are_distinct(conditions)
-    and has_distinct_names(actions)
+    and are_distinct(actions.map(action => action.name))
     and every action in actions { action.payoffs.size == conditions.size }
 }
 
 spec fn are_distinct(names: [Text]) -> Bool {
   every i in 0..names.size {
     every j in 0..i { names[i] != names[j] }
-  }
-}
-
-spec fn has_distinct_names(actions: [Action]) -> Bool {
-  every i in 0..actions.size {
-    every j in 0..i { actions[i].name != actions[j].name }
   }
 }
 
