@@ -23,7 +23,7 @@ pub fn Table.decide(self, inspections: [Inspection], probabilities: Probabilitie
     fails InspectionError | OddsMismatch {
   claim succeeds == (@is_offer(inspections) and probabilities.weights.size == @conditions.size)
   claim if succeeds {
-    @are_best(inspections, result.options, probabilities)
+    @is_decision(inspections, result.options, probabilities)
       and @is_best_payoff(inspections, result.payoff, probabilities)
       and is_option_list(inspections, result.options)
       and result.options.size > 0
@@ -177,7 +177,7 @@ spec fn Table.is_best_option(
 }
 
 // They're the options that no other is expected to pay more than.
-spec fn Table.are_best(
+spec fn Table.is_decision(
   self,
   inspections: [Inspection],
   options: [Option],

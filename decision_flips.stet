@@ -39,7 +39,7 @@ pub fn Table.decision_flips(
   claim if succeeds {
     every flip in result {
       @is_shifted(condition, probabilities, flip.probability, flip.probabilities)
-        and @are_best(inspections, flip.tied, flip.probabilities)
+        and @is_decision(inspections, flip.tied, flip.probabilities)
         and @is_best_payoff(inspections, flip.payoff, flip.probabilities)
         and flip.names_options(inspections)
     }
@@ -49,7 +49,7 @@ pub fn Table.decision_flips(
   claim if succeeds {
     every flip in result {
       flip.changes_decision()
-        and @has_best_sides(inspections, condition, probabilities, points_of(result), flip)
+        and @decision_has_sides(inspections, condition, probabilities, points_of(result), flip)
     }
   }
 
@@ -76,10 +76,10 @@ pub fn Table.decision_flips(
     points,
   )
   prove every k, flip in flips {
-    @are_best(inspections, flip.tied, flip.probabilities)
+    @is_decision(inspections, flip.tied, flip.probabilities)
       and @is_best_payoff(inspections, flip.payoff, flip.probabilities)
       and flip.changes_decision()
-      and @has_best_sides(inspections, condition, probabilities, points, flip)
+      and @decision_has_sides(inspections, condition, probabilities, points, flip)
   } by {
     flip_is_exact(self, inspections, shift, common.value(), curves, standings[k], flip)
     flip_differs(inspections, curves, standings[k], flip)
@@ -259,7 +259,7 @@ spec fn DecisionFlip.changes_decision(self) -> Bool {
 }
 
 // Each side's options are the best all the way to the next of the points, or else to 0 or 1.
-spec fn Table.has_best_sides(
+spec fn Table.decision_has_sides(
   self,
   inspections: [Inspection],
   condition: Str,
@@ -273,11 +273,11 @@ spec fn Table.has_best_sides(
       if @is_shifted(condition, given, point, shifted) and not point.is_among(points) {
         (if point.is_below(flip.probability)
             and fraction.none_between(points, point, flip.probability) {
-          @are_best(inspections, flip.below, shifted)
+          @is_decision(inspections, flip.below, shifted)
         })
           and if flip.probability.is_below(point)
               and fraction.none_between(points, flip.probability, point) {
-                @are_best(inspections, flip.above, shifted)
+                @is_decision(inspections, flip.above, shifted)
               }
       }
     }

@@ -29,14 +29,15 @@ pub fn Table.decision_leeway(
   }
 
   claim if succeeds and @decision_flips(inspections, condition, probabilities) returns flips {
-    is_nearest_down(result.down, flips, result.probability)
-      and is_nearest_up(result.up, flips, result.probability)
+    are_nearest(result.down, result.up, flips, result.probability)
   }
 
   claim if succeeds { are_around(result.down, result.up, result.probability) }
 
   // The decision holds all through the leeway.
-  claim if succeeds { @holds_within(inspections, condition, probabilities, result) }
+  claim if succeeds {
+    @decision_holds_within(inspections, condition, probabilities, result)
+  }
 
   flips = @decision_flips(inspections, condition, probabilities)
   probability = probabilities.list()[@column_of(condition)]
@@ -51,7 +52,7 @@ pub fn Table.decision_leeway(
   leeway
 }
 
-spec fn Table.holds_within(
+spec fn Table.decision_holds_within(
   self,
   inspections: [Inspection],
   condition: Str,
@@ -63,7 +64,7 @@ spec fn Table.holds_within(
     every shifted: Probabilities {
       if @is_shifted(condition, given, point, shifted)
           and is_within(leeway.down, leeway.up, point) {
-        @are_best(inspections, leeway.decision.options, shifted)
+        @is_decision(inspections, leeway.decision.options, shifted)
       }
     }
   }
@@ -78,21 +79,20 @@ proof fn decision_holds(
   leeway: DecisionLeeway,
 ) {
   require table.decision_changes_only_at(inspections, condition, given, points_of(flips))
-  require is_nearest_down(leeway.down, flips, leeway.probability)
-  require is_nearest_up(leeway.up, flips, leeway.probability)
+  require are_nearest(leeway.down, leeway.up, flips, leeway.probability)
   require table.is_shifted(condition, given, leeway.probability, given)
-  require table.are_best(inspections, leeway.decision.options, given)
+  require table.is_decision(inspections, leeway.decision.options, given)
   claim are_around(leeway.down, leeway.up, leeway.probability) by {
     nearest_are_around(leeway.down, leeway.up, flips, given, leeway.probability)
   }
 
-  claim table.holds_within(inspections, condition, given, leeway)
+  claim table.decision_holds_within(inspections, condition, given, leeway)
 
   prove every point: Fraction {
     every shifted: Probabilities {
       if table.is_shifted(condition, given, point, shifted)
           and is_within(leeway.down, leeway.up, point) {
-        table.are_best(inspections, leeway.decision.options, shifted)
+        table.is_decision(inspections, leeway.decision.options, shifted)
       }
     }
   } by {

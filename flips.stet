@@ -41,11 +41,13 @@ pub fn Table.flips(self, condition: Str, probabilities: Probabilities? = none) -
     every flip in result {
       @is_shifted(condition, probabilities, flip.probability, flip.probabilities)
         and @changes_choice(flip)
-        and @has_true_sides(condition, probabilities, result, flip)
+        and @choice_has_sides(condition, probabilities, points_of(result), flip)
     }
   }
 
-  claim if succeeds { @misses_no_change(condition, probabilities, result) }
+  claim if succeeds {
+    @choice_changes_only_at(condition, probabilities, points_of(result))
+  }
 
   // Each tie for best is reported, unless those actions tie at every point.
   claim if succeeds
@@ -62,9 +64,11 @@ pub fn Table.flips(self, condition: Str, probabilities: Probabilities? = none) -
   ramps = @ramps(shift)
   turns = envelope.turns(ramps)
   flips = turns.map(top => @flip_at(shift, ramps, top))
-  proof choice_stays(self, condition, probabilities, shift, ramps, flips)
-  prove every flip in flips { @has_true_sides(condition, probabilities, flips, flip) } by {
-    sides_are_choices(self, condition, probabilities, shift, ramps, flips, flip)
+
+  spec points = points_of(flips)
+  proof choice_stays(self, condition, probabilities, shift, ramps, points)
+  prove every flip in flips { @choice_has_sides(condition, probabilities, points, flip) } by {
+    sides_are_choices(self, condition, probabilities, shift, ramps, points, flip)
   }
 
   flips
@@ -140,16 +144,15 @@ spec fn Table.changes_choice(self, flip: Flip) -> Bool {
     and (flip.above.size == 0) == (flip.probability.top() == flip.probability.bottom())
 }
 
-// Each side's actions are the choice all the way to the next flip on that side, or else to 0 or 1.
-spec fn Table.has_true_sides(
+// Each side's actions are the choice all the way to the next of the points, or else to 0 or 1.
+spec fn Table.choice_has_sides(
   self,
   condition: Str,
   given: Probabilities?,
-  flips: [Flip],
+  points: [Fraction],
   flip: Flip,
 ) -> Bool {
   opaque
-  points = points_of(flips)
   every point: Fraction {
     every shifted: Probabilities {
       if @is_shifted(condition, given, point, shifted) and not point.is_among(points) {
@@ -166,8 +169,13 @@ spec fn Table.has_true_sides(
   }
 }
 
-// The same actions are best at any two points that no flip separates.
-spec fn Table.misses_no_change(self, condition: Str, given: Probabilities?, flips: [Flip]) -> Bool {
+// The same actions are best at any two probabilities that none of the points separates.
+spec fn Table.choice_changes_only_at(
+  self,
+  condition: Str,
+  given: Probabilities?,
+  points: [Fraction],
+) -> Bool {
   opaque
   every here: Fraction {
     every odds_here: Probabilities {
@@ -175,7 +183,7 @@ spec fn Table.misses_no_change(self, condition: Str, given: Probabilities?, flip
         every odds_there: Probabilities {
           if @is_shifted(condition, given, here, odds_here)
               and @is_shifted(condition, given, there, odds_there)
-              and fraction.share_a_gap(points_of(flips), here, there) {
+              and fraction.share_a_gap(points, here, there) {
             every i in 0..@actions.size { @is_best(i, odds_here) == @is_best(i, odds_there) }
           }
         }

@@ -34,19 +34,14 @@ pub fn Table.leeway(self, condition: Str, probabilities: Probabilities) -> Leewa
       and @is_shifted(condition, probabilities, result.probability, probabilities)
   }
 
-  claim if succeeds and @flips(condition, probabilities) returns flips { result.has_nearest(flips) }
+  claim if succeeds and @flips(condition, probabilities) returns flips {
+    are_nearest(result.down, result.up, flips, result.probability)
+  }
+
   claim if succeeds { are_around(result.down, result.up, result.probability) }
 
   // The choice holds all through the leeway.
-  claim if succeeds {
-    every point: Fraction {
-      every shifted: Probabilities {
-        if @is_shifted(condition, probabilities, point, shifted) and result.spans(point) {
-          @is_choice(result.choice.actions, shifted)
-        }
-      }
-    }
-  }
+  claim if succeeds { @choice_holds_within(condition, probabilities, result) }
 
   flips = @flips(condition, probabilities)
   probability = probabilities.list()[@column_of(condition)]
@@ -61,10 +56,21 @@ pub fn Table.leeway(self, condition: Str, probabilities: Probabilities) -> Leewa
   leeway
 }
 
-spec fn Leeway.spans(self, point: Fraction) -> Bool { is_within(@down, @up, point) }
-
-spec fn Leeway.has_nearest(self, flips: [Flip]) -> Bool {
-  is_nearest_down(@down, flips, @probability) and is_nearest_up(@up, flips, @probability)
+spec fn Table.choice_holds_within(
+  self,
+  condition: Str,
+  given: Probabilities,
+  leeway: Leeway,
+) -> Bool {
+  opaque
+  every point: Fraction {
+    every shifted: Probabilities {
+      if @is_shifted(condition, given, point, shifted)
+          and is_within(leeway.down, leeway.up, point) {
+        @is_choice(leeway.choice.actions, shifted)
+      }
+    }
+  }
 }
 
 proof fn choice_holds(
@@ -74,16 +80,20 @@ proof fn choice_holds(
   flips: [Flip],
   leeway: Leeway,
 ) {
-  require table.misses_no_change(condition, given, flips), leeway.has_nearest(flips)
+  require table.choice_changes_only_at(condition, given, points_of(flips))
+  require are_nearest(leeway.down, leeway.up, flips, leeway.probability)
   require table.is_shifted(condition, given, leeway.probability, given)
   require table.is_choice(leeway.choice.actions, given)
   claim are_around(leeway.down, leeway.up, leeway.probability) by {
     nearest_are_around(leeway.down, leeway.up, flips, given, leeway.probability)
   }
 
-  claim every point: Fraction {
+  claim table.choice_holds_within(condition, given, leeway)
+
+  prove every point: Fraction {
     every shifted: Probabilities {
-      if table.is_shifted(condition, given, point, shifted) and leeway.spans(point) {
+      if table.is_shifted(condition, given, point, shifted)
+          and is_within(leeway.down, leeway.up, point) {
         table.is_choice(leeway.choice.actions, shifted)
       }
     }

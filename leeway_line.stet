@@ -88,7 +88,7 @@ pub fn Table.decision_leeway_line(
     every point: Fraction {
       every shifted: Probabilities {
         if @is_shifted(condition, probabilities, point, shifted) and extent.spans(point) {
-          @are_best(inspections, leeway.decision.options, shifted)
+          @is_decision(inspections, leeway.decision.options, shifted)
         }
       }
     }

@@ -29,6 +29,10 @@ spec fn are_around<F: AtPoint>(down: F?, up: F?, given: Fraction) -> Bool {
       or (down is some(low) and up is some(high) and low.point() == given == high.point()))
 }
 
+spec fn are_nearest<F: AtPoint + Equal>(down: F?, up: F?, flips: [F], given: Fraction) -> Bool {
+  is_nearest_down(down, flips, given) and is_nearest_up(up, flips, given)
+}
+
 // Whether it's the highest of the flips that aren't above the point, or none if they all are.
 spec fn is_nearest_down<F: AtPoint + Equal>(down: F?, flips: [F], point: Fraction) -> Bool {
   (if down is some(found) { flips.has(found) and not point.is_below(found.point()) })
@@ -53,7 +57,7 @@ proof fn nearest_are_around<F: AtPoint + Equal>(
   all: Probabilities,
   given: Fraction,
 ) {
-  require is_nearest_down(down, flips, given), is_nearest_up(up, flips, given)
+  require are_nearest(down, up, flips, given)
   require any column in 0..all.weights.size { all.gives(column, given) }
   claim are_around(down, up, given)
 
@@ -74,7 +78,7 @@ proof fn span_is_a_gap<F: AtPoint + Equal>(
   given: Fraction,
   point: Fraction,
 ) {
-  require is_nearest_down(down, flips, given), is_nearest_up(up, flips, given)
+  require are_nearest(down, up, flips, given)
   require is_within(down, up, point)
   claim fraction.share_a_gap(points_of(flips), given, point)
 

@@ -371,7 +371,7 @@ proof fn flip_is_exact(
     standing.height.value(),
     table.denominator.value() * (common * (shift.rest.total.value() * standing.point.bottom())),
   )
-  claim table.are_best(inspections, flip.tied, flip.probabilities)
+  claim table.is_decision(inspections, flip.tied, flip.probabilities)
   claim table.is_best_payoff(inspections, flip.payoff, flip.probabilities)
 
   (point, shifted) = (standing.point, flip.probabilities)
@@ -423,18 +423,18 @@ proof fn sides_are_decisions(
   require table.is_shift(condition, given, shift),
     table.has_curves(inspections, shift, common, curves)
   require standing.has_true_sides(curves, points), flip.lists_marked(inspections, standing)
-  claim table.has_best_sides(inspections, condition, given, points, flip)
+  claim table.decision_has_sides(inspections, condition, given, points, flip)
 
   prove every point: Fraction {
     every shifted: Probabilities {
       if shift.passes_through(shifted, point) and not point.is_among(points) {
         (if point.is_below(flip.probability)
             and fraction.none_between(points, point, flip.probability) {
-          table.are_best(inspections, flip.below, shifted)
+          table.is_decision(inspections, flip.below, shifted)
         })
           and if flip.probability.is_below(point)
               and fraction.none_between(points, flip.probability, point) {
-                table.are_best(inspections, flip.above, shifted)
+                table.is_decision(inspections, flip.above, shifted)
               }
       }
     }

@@ -43,15 +43,14 @@ proof fn sides_are_choices(
   given: Probabilities?,
   shift: Shift,
   ramps: [Ramp],
-  flips: [Flip],
+  points: [Fraction],
   flip: Flip,
 ) {
   require table.is_shift(condition, given, shift), table.has_ramps(shift, ramps)
-  require envelope.has_every_turn(ramps, points_of(flips))
+  require envelope.has_every_turn(ramps, points)
   require flip.probability.is_probability(), table.lists_leaders(ramps, flip)
-  claim table.has_true_sides(condition, given, flips, flip)
+  claim table.choice_has_sides(condition, given, points, flip)
 
-  points = points_of(flips)
   prove every point: Fraction {
     every shifted: Probabilities {
       if shift.passes_through(shifted, point)
@@ -87,11 +86,11 @@ proof fn choice_stays(
   given: Probabilities?,
   shift: Shift,
   ramps: [Ramp],
-  flips: [Flip],
+  points: [Fraction],
 ) {
   require table.is_shift(condition, given, shift), table.has_ramps(shift, ramps)
-  require envelope.has_every_turn(ramps, points_of(flips))
-  claim table.misses_no_change(condition, given, flips)
+  require envelope.has_every_turn(ramps, points)
+  claim table.choice_changes_only_at(condition, given, points)
 
   prove every here: Fraction {
     every odds_here: Probabilities {
@@ -99,7 +98,7 @@ proof fn choice_stays(
         every odds_there: Probabilities {
           if shift.passes_through(odds_here, here)
               and shift.passes_through(odds_there, there)
-              and fraction.share_a_gap(points_of(flips), here, there) {
+              and fraction.share_a_gap(points, here, there) {
             every i in 0..table.actions.size {
               table.is_best(i, odds_here) == table.is_best(i, odds_there)
             }
@@ -110,6 +109,6 @@ proof fn choice_stays(
   } by {
     best_is_on_top(table, shift, ramps, here, odds_here)
     best_is_on_top(table, shift, ramps, there, odds_there)
-    envelope.top_stays(ramps, points_of(flips), here, there)
+    envelope.top_stays(ramps, points, here, there)
   }
 }
