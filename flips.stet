@@ -85,18 +85,13 @@ fn Table.flip_at(self, shift: Shift, ramps: [Ramp], top: Top) -> Flip {
   probabilities = shift.at(point)
   proof best_is_on_top(self, shift, ramps, point, probabilities)
   proof envelope.leaders_are_twins(ramps, top)
-  proof point.numerator.equals_by_value(point.denominator)
   prove ramps[top.flattest].slope.value() < ramps[top.steepest].slope.value()
   Flip {
     probability: point,
     tied: @names_at(top.positions),
     payoff: @mean(sums.weigh(probabilities.weights, @rows[top.steepest]), probabilities.total),
-    below: if point.numerator.is_zero() { [] } else { @names_on_ramp(ramps, top, top.flattest) },
-    above: if point.numerator == point.denominator {
-      []
-    } else {
-      @names_on_ramp(ramps, top, top.steepest)
-    },
+    below: if point.is_zero() { [] } else { @names_on_ramp(ramps, top, top.flattest) },
+    above: if point.is_one() { [] } else { @names_on_ramp(ramps, top, top.steepest) },
     probabilities,
   }
 }

@@ -67,7 +67,7 @@ pub fn Inspection.new(
   }
 
   check_inspection(cost, results, chances)
-  denominator = common_denominator_of(chances, cost.denominator)
+  denominator = fraction.common_denominator_of_rows(chances.map(row => row[..]), cost.denominator)
   rows = chances.map(row => fraction.numerators_over(row, denominator))
   prove every j, row in rows {
     sums.sum_of(row) == denominator.value() and every chance in row { chance.value() >= 0 }
@@ -112,21 +112,6 @@ fn check_inspection(cost: Fraction, results: [Text], chances: [List<Fraction>])
     if row.size != results.size { fail :wrong_chance_count(at) }
     _ = Probabilities(row) catch problem { fail :wrong_chances(at, problem) }
   }
-}
-
-fn common_denominator_of(rows: [List<Fraction>], take start: Integer) -> Integer {
-  proved require start.value() > 0
-  claim result.value() > 0 and divisors.divides((old start).value(), result.value())
-  claim every row in rows { fraction.is_common_denominator(row, result.value()) }
-
-  var common = start
-  for at, row in rows {
-    invariant every j in 0..at { fraction.is_common_denominator(rows[j], common.value()) }
-
-    common = fraction.common_denominator(row, common)
-  }
-
-  common
 }
 
 spec fn is_possible(cost: Fraction, results: [Text], chances: [List<Fraction>]) -> Bool {

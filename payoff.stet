@@ -9,7 +9,6 @@ must be proved
 
 import big { Integer }
 import ./at_point { AtPoint, are_rising, points_of }
-import ./divisors
 import ./envelope { Ramp, RunningSum, Standing, Top }
 import ./fraction
 import ./odds { Shift }
@@ -101,15 +100,7 @@ fn build(take conditions: List<Text>, take actions: List<Action>) -> Table {
   proved require is_well_formed(conditions, actions)
   claim result.conditions == old conditions and result.actions == old actions
 
-  var denominator = Integer.from_int(1)
-  for at, action in actions {
-    invariant every i in 0..at {
-      fraction.is_common_denominator(actions[i].payoffs, denominator.value())
-    }
-
-    denominator = fraction.common_denominator(action.payoffs, denominator)
-  }
-
+  denominator = fraction.common_denominator_of_rows(actions.map(action => action.payoffs[..]))
   rows = actions.map(action => fraction.numerators_over(action.payoffs, denominator))
   best_row = List.filled_by(conditions.size, j => best_in_column(rows, j))
   gaps = rows.map(row => sums.subtract(row, best_row))

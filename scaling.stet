@@ -17,6 +17,25 @@ internal fn common_denominator(
   common
 }
 
+// The same for rows of fractions. They're borrowed, since a table may have millions.
+internal fn common_denominator_of_rows(
+  rows: [[Fraction]],
+  take start: Integer = Integer.from_int(1),
+) -> Integer {
+  proved require start.value() > 0
+  claim result.value() > 0 and divides((old start).value(), result.value())
+  claim every row in rows { is_common_denominator(row, result.value()) }
+
+  var common = start
+  for at, row in rows {
+    invariant every j in 0..at { is_common_denominator(rows[j], common.value()) }
+
+    common = common_denominator(row, common)
+  }
+
+  common
+}
+
 fn common_multiple(a: Integer, b: Integer) -> Integer {
   proved require a.value() > 0 and b.value() > 0
   claim result.value() > 0
