@@ -13,7 +13,10 @@ pub InvalidPlaces is Shown {
 }
 
 // What a line says of the condition's probability.
-type Extent = at(percentages.Nearest) | at_about(percentages.Nearest) | between(percentages.Rounded)
+type Extent =
+  | at(percentages.RoundedPoint)
+  | at_about(percentages.RoundedPoint)
+  | between(percentages.RoundedRange)
 
 // Returns a line such as "rent a tent, while rain is between 23.1% and 100.0%". The ends are
 // rounded inward, and get more places if they would otherwise meet or leave out the given

@@ -1,4 +1,7 @@
 // Rounds probabilities to percentages that people can read.
+//
+// A step is one unit of a percentage's last digit, so with 1 place it's 0.1%. A function whose name
+// is `compute_x` works out the spec function `x`, which the claims use.
 
 import big { Integer }
 import ./fraction { Fraction }
@@ -6,14 +9,19 @@ import ./fraction { Fraction }
 part proofs/percentages
 
 // Two probabilities that are exact as percentages with this many decimal places.
-internal data Rounded { low: Fraction, high: Fraction, places: Size }
+internal data RoundedRange { low: Fraction, high: Fraction, places: Size }
 
 // The same for one probability.
-internal data Nearest { point: Fraction, places: Size }
+internal data RoundedPoint { point: Fraction, places: Size }
 
 // Rounds `low` up and `high` down, so that the range never gains a point. If the ends would meet,
 // cross or leave out `given`, it takes the fewest extra places at which they don't.
-internal fn round_inward(low: Fraction, given: Fraction, high: Fraction, places: Size) -> Rounded {
+internal fn round_inward(
+  low: Fraction,
+  given: Fraction,
+  high: Fraction,
+  places: Size,
+) -> RoundedRange {
   proved require has_room(low, given, high)
   claim not result.low.is_below(low) and not high.is_below(result.high)
   claim not given.is_below(result.low) and not result.high.is_below(given)
@@ -25,7 +33,8 @@ internal fn round_inward(low: Fraction, given: Fraction, high: Fraction, places:
     and every fewer in places..result.places { not stay_around(low, given, high, fewer) }
 
   (below, above) = (places_to_part(low, given), places_to_part(given, high))
-  fewest = max(below, above).partition_point(tried => not are_enough(low, given, high, tried))
+  fewest =
+    max(below, above).partition_point(tried => not compute_stay_around(low, given, high, tried))
   proof room_is_enough(low, given, high, below, above)
   proof more_places_stay_around(low, given, high, fewest, max(places, fewest))
   proof fewer_places_are_too_few(low, given, high, fewest)
@@ -35,18 +44,18 @@ internal fn round_inward(low: Fraction, given: Fraction, high: Fraction, places:
   range
 }
 
-fn are_enough(low: Fraction, given: Fraction, high: Fraction, places: Size) -> Bool {
+fn compute_stay_around(low: Fraction, given: Fraction, high: Fraction, places: Size) -> Bool {
   claim result == stay_around(low, given, high, places)
 
-  (first, last) = (steps_to(low, places, :ceiling), steps_to(high, places, :floor))
+  (first, last) = (compute_steps_to(low, places, :ceiling), compute_steps_to(high, places, :floor))
   first.compare(last) < 0
-    and first.compare(steps_to(given, places, :floor)) <= 0
-    and last.compare(steps_to(given, places, :ceiling)) >= 0
+    and first.compare(compute_steps_to(given, places, :floor)) <= 0
+    and last.compare(compute_steps_to(given, places, :ceiling)) >= 0
 }
 
 // Rounds a probability to the nearest percentage, with a half going up. If that would make it 0 or
 // 100, and it isn't, it takes the fewest extra places at which it's neither.
-internal fn round_to_nearest(probability: Fraction, places: Size) -> Nearest {
+internal fn round_to_nearest(probability: Fraction, places: Size) -> RoundedPoint {
   proved require probability.is_probability()
   claim result.point.is_ratio(
     steps_nearest(probability, result.places),
@@ -60,12 +69,12 @@ internal fn round_to_nearest(probability: Fraction, places: Size) -> Nearest {
 
   if probability.is_zero() or probability.is_one() {
     proof ends_are_exact(probability, places)
-    return Nearest { point: probability, places }
+    return RoundedPoint { point: probability, places }
   }
 
   shown = max(places, places_to_stay_inside(probability))
   point = round(probability, shown, :half_up)
-  Nearest { point, places: shown }
+  RoundedPoint { point, places: shown }
 }
 
 fn places_to_stay_inside(probability: Fraction) -> Size {
@@ -78,16 +87,17 @@ fn places_to_stay_inside(probability: Fraction) -> Size {
   (below, above) = (places_for_two_steps(probability), places_for_two_steps(rest))
   enough = max(below, above)
   proof margins_are_enough(probability, rest, below, above)
-  fewest = enough.partition_point(tried => not rounds_inside(probability, tried))
+  fewest = enough.partition_point(tried => not compute_stays_inside(probability, tried))
   proof fewest_stay_inside(probability, enough, fewest)
   fewest
 }
 
-fn rounds_inside(probability: Fraction, places: Size) -> Bool {
-  claim if probability.top() >= 0 { result == stays_inside(probability, places) }
+fn compute_stays_inside(probability: Fraction, places: Size) -> Bool {
+  proved require probability.top() >= 0
+  claim result == stays_inside(probability, places)
 
-  steps = steps_to(probability, places, :half_up)
-  steps.sign() > 0 and steps.compare(scale_of(places)) < 0
+  steps = compute_steps_to(probability, places, :half_up)
+  steps.sign() > 0 and steps.compare(compute_steps_in_one(places)) < 0
 }
 
 // Writes a probability as a percentage, such as "25.0%".
@@ -119,7 +129,7 @@ fn places_for_two_steps(width: Fraction) -> Size {
   steps.magnitude.decimal().size
 }
 
-fn round_ends(low: Fraction, high: Fraction, places: Size) -> Rounded {
+fn round_ends(low: Fraction, high: Fraction, places: Size) -> RoundedRange {
   claim result.places == places and is_rounded(result, low, high)
   claim not result.low.is_below(low) and not high.is_below(result.high)
   claim result.low.is_below(result.high) == stay_apart(low, high, places)
@@ -134,60 +144,50 @@ fn round_ends(low: Fraction, high: Fraction, places: Size) -> Rounded {
     steps_down(high, places),
     steps_in_one(places),
   )
-  Rounded { low: first, high: last, places }
+  RoundedRange { low: first, high: last, places }
 }
 
 // Rounds a probability so that its percentage has this many decimal places.
 fn round(probability: Fraction, places: Size, direction: Round) -> Fraction {
-  claim if direction == :ceiling {
-    result.is_ratio(steps_up(probability, places), steps_in_one(places))
-      and not result.is_below(probability)
-  }
+  proved require can_round(probability, direction)
+  claim result.is_ratio(steps_to(probability, places, direction), steps_in_one(places))
 
-  claim if direction == :floor {
-    result.is_ratio(steps_down(probability, places), steps_in_one(places))
-      and not probability.is_below(result)
-  }
-
-  claim if direction == :half_up and probability.top() >= 0 {
-    result.is_ratio(steps_nearest(probability, places), steps_in_one(places))
-  }
-
-  fraction.reduce(steps_to(probability, places, direction), scale_of(places))
+  fraction.reduce(compute_steps_to(probability, places, direction), compute_steps_in_one(places))
 }
 
-// Returns the probability as a whole number of steps of a percentage's last digit.
-fn steps_to(probability: Fraction, places: Size, direction: Round) -> Integer {
-  claim if direction == :ceiling { result.value() == steps_up(probability, places) }
-  claim if direction == :floor { result.value() == steps_down(probability, places) }
-  claim if direction == :half_up and probability.top() >= 0 {
-    result.value() == steps_nearest(probability, places)
-  }
+fn compute_steps_to(probability: Fraction, places: Size, direction: Round) -> Integer {
+  proved require can_round(probability, direction)
+  claim result.value() == steps_to(probability, places, direction)
 
-  divide(probability.numerator.mul(scale_of(places)), probability.denominator, direction)
-}
-
-fn divide(dividend: Integer, divisor: Integer, direction: Round) -> Integer {
-  proved require divisor.value() > 0
-  claim if direction == :ceiling { result.value() == dividend.value().ceil_div(divisor.value()) }
-  claim if direction == :floor {
-    result.value() == dividend.value().floor_div(divisor.value())
-  }
-
-  quotient = dividend.div_rounded(divisor, direction) else panic("a divisor is never 0")
+  scaled = probability.numerator.mul(compute_steps_in_one(places))
+  steps = scaled.div_rounded(probability.denominator, direction) else panic("a divisor is never 0")
 
   // This step keeps the search short, for a caller's release.
-  proof quotient_is_unique(quotient.value(), dividend.value(), divisor.value())
-  quotient
+  proof quotient_is_unique(steps.value(), scaled.value(), probability.bottom())
+  steps
 }
 
-fn scale_of(places: Size) -> Integer {
+fn compute_steps_in_one(places: Size) -> Integer {
   claim result.value() == steps_in_one(places) and result.value() > 0
 
   Integer.from_int(10).pow(places).mul_int(100)
 }
 
-// How many steps of a percentage's last digit make 100%.
+// `:half_up` takes a half away from 0, which is only up for a number that isn't negative.
+spec fn can_round(probability: Fraction, direction: Round) -> Bool {
+  direction == :ceiling or direction == :floor or (direction == :half_up and probability.top() >= 0)
+}
+
+// The probability as a whole number of steps.
+spec fn steps_to(probability: Fraction, places: Int, direction: Round) -> Int {
+  match direction {
+    :ceiling => steps_up(probability, places)
+    :floor => steps_down(probability, places)
+    else => steps_nearest(probability, places)
+  }
+}
+
+// How many steps make 100%.
 spec fn steps_in_one(places: Int) -> Int { 100 * big.power(10, places) }
 
 spec fn steps_up(probability: Fraction, places: Int) -> Int {
@@ -241,7 +241,7 @@ internal spec fn has_room(low: Fraction, given: Fraction, high: Fraction) -> Boo
 }
 
 // Whether its ends are the first and the last whole steps from `low` to `high`.
-spec fn is_rounded(range: Rounded, low: Fraction, high: Fraction) -> Bool {
+spec fn is_rounded(range: RoundedRange, low: Fraction, high: Fraction) -> Bool {
   range.low.is_ratio(steps_up(low, range.places), steps_in_one(range.places))
     and range.high.is_ratio(steps_down(high, range.places), steps_in_one(range.places))
 }

@@ -124,7 +124,7 @@ proof fn steps_are_near(probability: Fraction, places: Int) {
   claim if probability.top() == probability.bottom() { down == scale and up == scale }
 }
 
-proof fn ends_include(low: Fraction, given: Fraction, high: Fraction, range: Rounded) {
+proof fn ends_include(low: Fraction, given: Fraction, high: Fraction, range: RoundedRange) {
   require is_rounded(range, low, high), stay_around(low, given, high, range.places)
   claim not given.is_below(range.low) and not range.high.is_below(given)
 
