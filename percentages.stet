@@ -14,6 +14,12 @@ internal data RoundedRange { low: Fraction, high: Fraction, places: Size }
 // The same for one probability.
 internal data RoundedPoint { point: Fraction, places: Size }
 
+// What some percentages have to do when they're rounded. More places never undo it.
+type Goal =
+  // A range's low end, the given probability and its high end.
+  | stay_around(Fraction, Fraction, Fraction)
+  | stay_inside(Fraction)
+
 // Rounds `low` up and `high` down, so that the range never gains a point. If the ends would meet,
 // cross or leave out `given`, it takes the fewest extra places at which they don't.
 internal fn round_inward(
@@ -32,25 +38,10 @@ internal fn round_inward(
   claim result.places >= places
     and every fewer in places..result.places { not stay_around(low, given, high, fewer) }
 
-  (below, above) = (places_to_part(low, given), places_to_part(given, high))
-  fewest =
-    max(below, above).partition_point(tried => not compute_stay_around(low, given, high, tried))
-  proof room_is_enough(low, given, high, below, above)
-  proof more_places_stay_around(low, given, high, fewest, max(places, fewest))
-  proof fewer_places_are_too_few(low, given, high, fewest)
-
-  range = round_ends(low, high, max(places, fewest))
+  shown = max(places, fewest_places(:stay_around(low, given, high)))
+  range = round_ends(low, high, shown)
   proof ends_include(low, given, high, range)
   range
-}
-
-fn compute_stay_around(low: Fraction, given: Fraction, high: Fraction, places: Size) -> Bool {
-  claim result == stay_around(low, given, high, places)
-
-  (first, last) = (compute_steps_to(low, places, :ceiling), compute_steps_to(high, places, :floor))
-  first.compare(last) < 0
-    and first.compare(compute_steps_to(given, places, :floor)) <= 0
-    and last.compare(compute_steps_to(given, places, :ceiling)) >= 0
 }
 
 // Rounds a probability to the nearest percentage, with a half going up. If that would make it 0 or
@@ -65,39 +56,16 @@ internal fn round_to_nearest(probability: Fraction, places: Size) -> RoundedPoin
 
   // It adds no place that it could do without.
   claim result.places >= places
-    and every fewer in places..result.places { not stays_inside(probability, fewer) }
+    and every fewer in places..result.places { not stay_inside(probability, fewer) }
 
   if probability.is_zero() or probability.is_one() {
     proof ends_are_exact(probability, places)
     return RoundedPoint { point: probability, places }
   }
 
-  shown = max(places, places_to_stay_inside(probability))
+  shown = max(places, fewest_places(:stay_inside(probability)))
   point = round(probability, shown, :half_up)
   RoundedPoint { point, places: shown }
-}
-
-fn places_to_stay_inside(probability: Fraction) -> Size {
-  proved require 0 < probability.top() < probability.bottom()
-  claim every places: Int {
-    if places >= 0 { stays_inside(probability, places) == (places >= result) }
-  }
-
-  rest = Fraction.from_int(1).sub(probability)
-  (below, above) = (places_for_two_steps(probability), places_for_two_steps(rest))
-  enough = max(below, above)
-  proof margins_are_enough(probability, rest, below, above)
-  fewest = enough.partition_point(tried => not compute_stays_inside(probability, tried))
-  proof fewest_stay_inside(probability, enough, fewest)
-  fewest
-}
-
-fn compute_stays_inside(probability: Fraction, places: Size) -> Bool {
-  proved require probability.top() >= 0
-  claim result == stays_inside(probability, places)
-
-  steps = compute_steps_to(probability, places, :half_up)
-  steps.sign() > 0 and steps.compare(compute_steps_in_one(places)) < 0
 }
 
 // Writes a probability as a percentage, such as "25.0%".
@@ -105,28 +73,100 @@ internal fn percentage(probability: Fraction, places: Size) -> Text {
   "{probability.mul(Fraction.from_int(100)).to_fixed(places)}%"
 }
 
+// It's a binary search, since a narrow range may need thousands of places.
+fn fewest_places(goal: Goal) -> Size {
+  proved require goal.can_be_met()
+  claim every places: Int {
+    if places >= 0 { goal.is_met_at(places) == (places >= result) }
+  }
+
+  enough = goal.enough_places()
+  fewest = enough.partition_point(tried => not goal.compute_is_met_at(tried))
+  proof met_from_fewest(goal, enough, fewest)
+  fewest
+}
+
+fn Goal.compute_is_met_at(self, places: Size) -> Bool {
+  proved require @can_be_met()
+  claim result == @is_met_at(places)
+
+  match self {
+    :stay_around(low, given, high) => compute_stay_around(low, given, high, places)
+    :stay_inside(probability) => compute_stay_inside(probability, places)
+  }
+}
+
+fn compute_stay_around(low: Fraction, given: Fraction, high: Fraction, places: Size) -> Bool {
+  claim result == stay_around(low, given, high, places)
+
+  (first, last) = (compute_steps_to(low, places, :ceiling), compute_steps_to(high, places, :floor))
+  first.compare(last) < 0
+    and first.compare(compute_steps_to(given, places, :floor)) <= 0
+    and last.compare(compute_steps_to(given, places, :ceiling)) >= 0
+}
+
+fn compute_stay_inside(probability: Fraction, places: Size) -> Bool {
+  proved require probability.top() >= 0
+  claim result == stay_inside(probability, places)
+
+  steps = compute_steps_to(probability, places, :half_up)
+  steps.sign() > 0 and steps.compare(compute_steps_in_one(places)) < 0
+}
+
+// Either goal is met once a probability stays apart from its limit on each side.
+fn Goal.enough_places(self) -> Size {
+  proved require @can_be_met()
+  claim @is_met_at(result)
+
+  match self {
+    :stay_around(low, given, high) => {
+      places = places_to_part_both(low, given, high)
+      proof apart_stay_around(low, given, high, places)
+      places
+    }
+    :stay_inside(probability) => {
+      (zero, one) = (Fraction.from_int(0), Fraction.from_int(1))
+      places = places_to_part_both(zero, probability, one)
+      proof apart_stay_inside(zero, probability, one, places)
+      places
+    }
+  }
+}
+
+fn places_to_part_both(low: Fraction, given: Fraction, high: Fraction) -> Size {
+  claim both_stay_apart(low, given, high, result)
+
+  (for_low, for_high) = (places_to_part(low, given), places_to_part(given, high))
+  proof more_places_stay_apart(low, given, for_low, max(for_low, for_high))
+  proof more_places_stay_apart(given, high, for_high, max(for_low, for_high))
+  max(for_low, for_high)
+}
+
 // Returns places at which two probabilities stay apart when they're rounded toward each other,
-// unless they're the same.
+// unless they're the same. Each moves by less than a step, so a width of over two steps is enough.
+//
+// Two steps are 2 / (100 * 10^places), so that holds once 10^places is over 1 / (50 * width). And
+// 10^n is over any number with n digits before its point, so counting those gives the places.
 fn places_to_part(low: Fraction, high: Fraction) -> Size {
   claim if low.is_below(high) { stay_apart(low, high, result) }
 
-  if low.compare(high) >= 0 { return 0 }
-  width = high.sub(low)
-  places = places_for_two_steps(width)
-  proof two_steps_are_enough(low, high, width, places)
+  // The width is `gap` over `common`, and needn't be in its lowest terms.
+  gap = high.numerator.mul(low.denominator).sub(low.numerator.mul(high.denominator))
+  if gap.sign() <= 0 { return 0 }
+
+  common = fraction.multiply_denominators(high.denominator, low.denominator)
+  places = digits_of_quotient(common, gap.mul_int(50))
+  proof two_steps_are_enough(low, high, places)
   places
 }
 
-// Returns places at which the width is more than two steps of the last digit. A range of that width
-// then has room for each end to move by a step.
-fn places_for_two_steps(width: Fraction) -> Size {
-  proved require width.top() > 0
-  claim width.top() * steps_in_one(result) > 2 * width.bottom()
+fn digits_of_quotient(dividend: Integer, divisor: Integer) -> Size {
+  proved require dividend.value() > 0 and divisor.value() > 0
+  claim dividend.value() < divisor.value() * big.power(10, result)
 
-  steps = width.denominator.div_rounded(width.numerator.mul_int(50), :floor)
-    else panic("a range has some width")
-  proof digits_bound(steps.value())
-  steps.magnitude.decimal().size
+  quotient = dividend.div_rounded(divisor, :floor) else panic("a divisor is never 0")
+  proof digits_bound(quotient.value())
+  quotient.magnitude.decimal().size
 }
 
 fn round_ends(low: Fraction, high: Fraction, places: Size) -> RoundedRange {
@@ -209,8 +249,22 @@ spec fn nearest_quotient(dividend: Int, divisor: Int) -> Int {
   (2 * dividend + divisor).floor_div(2 * divisor)
 }
 
+spec fn Goal.is_met_at(self, places: Int) -> Bool {
+  match self {
+    :stay_around(low, given, high) => stay_around(low, given, high, places)
+    :stay_inside(probability) => stay_inside(probability, places)
+  }
+}
+
+spec fn Goal.can_be_met(self) -> Bool {
+  match self {
+    :stay_around(low, given, high) => has_room(low, given, high)
+    :stay_inside(probability) => 0 < probability.top() < probability.bottom()
+  }
+}
+
 // Whether the nearest percentage is neither 0 nor 100.
-spec fn stays_inside(probability: Fraction, places: Int) -> Bool {
+spec fn stay_inside(probability: Fraction, places: Int) -> Bool {
   0 < steps_nearest(probability, places) < steps_in_one(places)
 }
 
@@ -222,6 +276,11 @@ internal spec fn is_as_certain(shown: Fraction, probability: Fraction) -> Bool {
 
 spec fn stay_apart(low: Fraction, high: Fraction, places: Int) -> Bool {
   steps_up(low, places) < steps_down(high, places)
+}
+
+spec fn both_stay_apart(low: Fraction, given: Fraction, high: Fraction, places: Int) -> Bool {
+  (if low.is_below(given) { stay_apart(low, given, places) })
+    and if given.is_below(high) { stay_apart(given, high, places) }
 }
 
 // Whether the first and the last whole steps from `low` to `high` are apart, and neither has passed

@@ -2,25 +2,12 @@
 
 part of percentages
 
-// The width from `low` to `high`, over the product of their denominators.
-spec fn gap(low: Fraction, high: Fraction) -> Int {
-  high.top() * low.bottom() - low.top() * high.bottom()
-}
+proof fn two_steps_are_enough(low: Fraction, high: Fraction, places: Int) {
+  spec (gap, scale) = (high.top() * low.bottom() - low.top() * high.bottom(), steps_in_one(places))
 
-proof fn two_steps_are_enough(low: Fraction, high: Fraction, width: Fraction, places: Int) {
-  require width.is_ratio(gap(low, high), high.bottom() * low.bottom())
-  require width.top() * steps_in_one(places) > 2 * width.bottom()
+  require gap * scale > 2 * (high.bottom() * low.bottom())
+
   claim stay_apart(low, high, places)
-
-  spec scale = steps_in_one(places)
-  ratios_keep_order(
-    width.top(),
-    width.bottom(),
-    gap(low, high),
-    high.bottom() * low.bottom(),
-    scale,
-    2,
-  )
 
   // The range is wider than two steps, and each end moves by less than one.
   prove (steps_up(low, places) - 1) * low.bottom() < low.top() * scale
@@ -78,41 +65,54 @@ proof fn more_places_stay_apart(low: Fraction, high: Fraction, fewer: Int, more:
   }
 }
 
-proof fn more_places_stay_around(
-  low: Fraction,
-  given: Fraction,
-  high: Fraction,
-  fewer: Int,
-  more: Int,
-) {
-  require 0 <= fewer <= more
-  claim if stay_around(low, given, high, fewer) { stay_around(low, given, high, more) }
+proof fn more_places_still_meet(goal: Goal, fewer: Int, more: Int) {
+  require goal.can_be_met(), 0 <= fewer <= more
+  claim if goal.is_met_at(fewer) { goal.is_met_at(more) }
 
-  more_places_stay_apart(low, high, fewer, more)
-  more_places_stay_apart(low, given, fewer, more)
-  more_places_stay_apart(given, high, fewer, more)
-}
-
-proof fn fewer_places_are_too_few(low: Fraction, given: Fraction, high: Fraction, places: Int) {
-  require places == 0 or not stay_around(low, given, high, places - 1)
-  claim every fewer in 0..places { not stay_around(low, given, high, fewer) } by {
-    more_places_stay_around(low, given, high, fewer, places - 1)
+  match goal {
+    :stay_around(low, given, high) => {
+      more_places_stay_apart(low, high, fewer, more)
+      more_places_stay_apart(low, given, fewer, more)
+      more_places_stay_apart(given, high, fewer, more)
+    }
+    :stay_inside(probability) => more_places_stay_inside(probability, fewer, more)
   }
 }
 
-proof fn room_is_enough(low: Fraction, given: Fraction, high: Fraction, first: Int, second: Int) {
-  require has_room(low, given, high), first >= 0, second >= 0
-  require if low.is_below(given) { stay_apart(low, given, first) }
-  require if given.is_below(high) { stay_apart(given, high, second) }
+// The search only shows where the answer changes, but it can change only once.
+proof fn met_from_fewest(goal: Goal, enough: Int, fewest: Int) {
+  require goal.can_be_met(), fewest >= 0, goal.is_met_at(enough)
+  require fewest == enough or goal.is_met_at(fewest)
+  require fewest == 0 or not goal.is_met_at(fewest - 1)
+  claim every places: Int {
+    if places >= 0 { goal.is_met_at(places) == (places >= fewest) }
+  } by {
+    if places >= fewest {
+      more_places_still_meet(goal, fewest, places)
+    } else {
+      more_places_still_meet(goal, places, fewest - 1)  // Or else one fewer would do.
+    }
+  }
+}
 
-  spec places = max(first, second)
+proof fn apart_stay_around(low: Fraction, given: Fraction, high: Fraction, places: Int) {
+  require has_room(low, given, high), both_stay_apart(low, given, high, places)
   claim stay_around(low, given, high, places)
 
-  more_places_stay_apart(low, given, first, places)
-  more_places_stay_apart(given, high, second, places)
   steps_are_near(low, places)
   steps_are_near(given, places)
   steps_are_near(high, places)
+}
+
+proof fn apart_stay_inside(zero: Fraction, probability: Fraction, one: Fraction, places: Int) {
+  require zero.top() == 0, one.top() == one.bottom()
+  require stay_apart(zero, probability, places), stay_apart(probability, one, places)
+  claim stay_inside(probability, places)
+
+  steps_are_near(zero, places)
+  steps_are_near(probability, places)
+  steps_are_near(one, places)
+  inside_by_margins(probability, places)
 }
 
 proof fn steps_are_near(probability: Fraction, places: Int) {
@@ -145,7 +145,7 @@ proof fn ends_are_exact(probability: Fraction, places: Int) {
 // The nearest percentage is inside just if it's half a step from 0, and more than that from 100.
 proof fn inside_by_margins(probability: Fraction, places: Int) {
   spec (top, bottom, scale) = (probability.top(), probability.bottom(), steps_in_one(places))
-  claim stays_inside(probability, places)
+  claim stay_inside(probability, places)
     == (2 * (top * scale) >= bottom and 2 * ((bottom - top) * scale) > bottom)
 
   quotient_by_limit(top * scale, bottom, 1)      // It isn't 0.
@@ -159,7 +159,7 @@ proof fn quotient_by_limit(a: Int, b: Int, limit: Int) {
 
 proof fn more_places_stay_inside(probability: Fraction, fewer: Int, more: Int) {
   require probability.is_probability(), 0 <= fewer <= more
-  claim if stays_inside(probability, fewer) { stays_inside(probability, more) }
+  claim if stay_inside(probability, fewer) { stay_inside(probability, more) }
 
   // More places put more steps in each margin.
   inside_by_margins(probability, fewer)
@@ -171,42 +171,6 @@ proof fn more_places_stay_inside(probability: Fraction, fewer: Int, more: Int) {
 proof fn more_places_have_more_steps(share: Int, fewer: Int, more: Int) {
   require share >= 0, 0 <= fewer <= more
   claim share * steps_in_one(fewer) <= share * steps_in_one(more)
-}
-
-proof fn margins_are_enough(probability: Fraction, rest: Fraction, below: Int, above: Int) {
-  spec (top, bottom) = (probability.top(), probability.bottom())
-
-  require probability.is_probability(), rest.is_ratio(bottom - top, bottom), below >= 0, above >= 0
-  require top * steps_in_one(below) > 2 * bottom
-  require rest.top() * steps_in_one(above) > 2 * rest.bottom()
-
-  claim stays_inside(probability, max(below, above))
-
-  ratios_keep_order(rest.top(), rest.bottom(), bottom - top, bottom, steps_in_one(above), 2)
-  more_places_have_more_steps(top, below, max(below, above))
-  more_places_have_more_steps(bottom - top, above, max(below, above))
-  inside_by_margins(probability, max(below, above))
-}
-
-proof fn fewest_stay_inside(probability: Fraction, enough: Int, fewest: Int) {
-  require probability.is_probability(), fewest >= 0, stays_inside(probability, enough)
-  require fewest == enough or stays_inside(probability, fewest)
-  require fewest == 0 or not stays_inside(probability, fewest - 1)
-  claim every places: Int {
-    if places >= 0 { stays_inside(probability, places) == (places >= fewest) }
-  } by {
-    if places >= fewest {
-      more_places_stay_inside(probability, fewest, places)
-    } else {
-      more_places_stay_inside(probability, places, fewest - 1)  // Or else one fewer would do.
-    }
-  }
-}
-
-// If a/b is c/d, then scaling either puts it on the same side of a limit.
-proof fn ratios_keep_order(a: Int, b: Int, c: Int, d: Int, scale: Int, limit: Int) {
-  require b > 0, d > 0, a * d == c * b
-  claim (a * scale > limit * b) == (c * scale > limit * d)
 }
 
 // A number's digits say which power of 10 it's below.
