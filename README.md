@@ -164,7 +164,7 @@ names apart in a program, use the leeway and not its line.
 ## Speed and memory
 Apart from those about inspections, each call takes under a second on 1,000 actions by 1,000
 conditions, with payoffs in cents that fit in an Int, and odds whose common denominator has up to
-1,000 digits. bench/main.stet times them on awkward tables, where the slowest took about 0.6
+1,000 digits. bench/tables.stet times them on awkward tables, where the slowest took about 0.6
 seconds. `flips` and `leeway` take about 0.2 seconds on 100,000 actions by 2 conditions.
 
 Each call about inspections takes under a second on 50 actions by 50 conditions, in cents and whole

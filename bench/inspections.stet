@@ -1,9 +1,10 @@
 // Times the calls about inspections on 50 actions by 50 conditions, in cents and whole percentages,
 // with 10 inspections of 10 results each.
 
-import payoff { Action, Fraction, Inspection, Probabilities, Table }
+import payoff { Fraction, Inspection, Probabilities, Table }
 import random { Rng }
-import ./timing { ratio, time }
+import ./inputs { best_somewhere, numbered, ratio, table_of }
+import ./timing { time }
 
 const side = 50
 const inspection_count = 10
@@ -19,23 +20,22 @@ pub fn run_all() {
   run("inspect all equal", (_, _) => 7, FlipCounts { drawn: 0, free: 0, alike: 0 })
 
   // After each result, every action is the best somewhere.
-  run("inspect curve", (i, j) => curve(i, j) * 100, FlipCounts { drawn: 11, free: 2, alike: 8 })
+  run("inspect curve", (i, j) => best_somewhere(i, j, side) * 100, FlipCounts {
+    drawn: 11,
+    free: 2,
+    alike: 8,
+  })
+
   run(
     "inspect steep curve",
-    (i, j) => drawn[i * side + j] + curve(i, j) * 3_000_000_000_000_000,
+    (i, j) => drawn[i * side + j] + best_somewhere(i, j, side) * 3_000_000_000_000_000,
     FlipCounts { drawn: 2, free: 2, alike: 8 },
   )
 }
 
-fn curve(action: Int, condition: Int) -> Int {
-  -(if condition == 0 { action } else { side - action }).pow(2)
-}
-
 fn run(title: Str, cents: fn(Int, Int) -> Int, expected: FlipCounts) {
   Console.print(title)
-  actions =
-    List.filled_by(side, i => Action("a{i}", List.filled_by(side, j => ratio(cents(i, j), 100))))
-  table = Table(List.filled_by(side, j => "c{j}"), actions)
+  table = table_of(side, side, cents)
 
   var rng = random.new(4)
   odds = Probabilities(percentages(edit rng, side))
@@ -81,7 +81,7 @@ fn run_offer(
 }
 
 fn offer(chances: fn(Int) -> List<List<Fraction>>, cents: fn(Int) -> Int) -> List<Inspection> {
-  results: List<Text> = List.filled_by(result_count, r => "r{r}")
+  results = numbered("r", result_count)
   List.filled_by(
     inspection_count,
     k => Inspection("i{k}", ratio(cents(k), 100), results, chances(k)),

@@ -1,9 +1,9 @@
 // Times the decision's flips, leeway and line for inspections with thousands of results.
 
-import big { Integer }
 import payoff { Action, Fraction, Inspection, Probabilities, Table }
 import random { Rng }
-import ./timing { ratio, time }
+import ./inputs { best_somewhere, binomial, numbered, ratio, table_of }
+import ./timing { time }
 
 // About how many times the best plan changes for a drawn inspection, as the probability moves.
 const bends = 20_000
@@ -45,20 +45,7 @@ fn run_lot(items: Size, range: Str) {
 fn run_drawn(edit rng: Rng, actions: Size, conditions: Size) {
   results = bends / (actions - 1)
   Console.print("{results} drawn results, on {actions} by {conditions}")
-  table = Table(
-    List.filled_by(conditions, j => "c{j}"),
-    List.filled_by(
-      actions,
-      i => Action(
-        "a{i}",
-        List.filled_by(
-          conditions,
-          j => ratio(-(if j == 0 { i } else { actions - 1 - i }).pow(2), 1),
-        ),
-      ),
-    ),
-  )
-
+  table = table_of(actions, conditions, (i, j) => best_somewhere(i, j, actions - 1) * 100)
   odds = Probabilities(List.filled(conditions, ratio(1, conditions)))
   shuffled = List.filled_by(results, _ => List.filled_by(conditions, _ => 1 + rng.below(1_000_000)))
   rising = shuffled.sorted_by(counts => F64(counts[0]) / F64(counts.sum()))
@@ -86,19 +73,5 @@ fn shares(counts: [Int]) -> List<Fraction> {
 }
 
 fn inspection(name: Str, cost: Fraction, chances: [List<Fraction>]) -> Inspection {
-  Inspection(name, cost, List.filled_by(chances[0].size, r => "r{r}"), chances)
-}
-
-// The chance of each number of defects among the items.
-fn binomial(items: Size, percent: Int) -> List<Fraction> {
-  var ways = Integer.from_int(100 - percent).pow(items), chances = List<Fraction>()
-  total = Integer.from_int(100).pow(items)
-  for defects in 0..=items {
-    chances.push(Fraction.of_big(ways, total) else panic("the benchmark divides by 0"))
-    ways = ways.mul_int((items - defects) * percent)
-        .div_rounded(Integer.from_int((defects + 1) * (100 - percent)), :floor)
-      else panic("the benchmark divides by 0")
-  }
-
-  chances
+  Inspection(name, cost, numbered("r", chances[0].size), chances)
 }

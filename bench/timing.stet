@@ -1,6 +1,4 @@
-// What the benchmarks share.
-
-import payoff { Fraction }
+// Times one call, and checks its answer.
 
 data Wrong { what: Text }
 
@@ -15,8 +13,4 @@ pub fn time<E>(name: Str, limit: Duration, is_right: fn() -> Bool fails E) {
   }
 
   fail Wrong { what: "{name} took over {limit}" }
-}
-
-pub fn ratio(numerator: Int, denominator: Int) -> Fraction {
-  Fraction.of(numerator, denominator) else panic("the benchmark divides by 0")
 }

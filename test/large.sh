@@ -1,5 +1,6 @@
 #!/bin/sh
-# Runs the benchmark, which fails if a call on the largest table in README.md is slow or wrong.
+# Runs the benchmarks in bench/, on large tables, many inspections and large samples. They fail if a
+# call is too slow, or gives the wrong answer.
 set -e
 stet build bench/main.stet -o tmp/bench
 tmp/bench
