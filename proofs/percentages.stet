@@ -13,13 +13,17 @@ proof fn two_steps_are_enough(low: Fraction, high: Fraction, places: Int) {
   prove (steps_up(low, places) - 1) * low.bottom() < low.top() * scale
   prove (steps_down(high, places) + 1) * high.bottom() > high.top() * scale
 
-  // Each of those holds over the product of the denominators too.
+  // The lower end's bound holds over the product of the denominators too.
   scaling_keeps_order((steps_up(low, places) - 1) * low.bottom(), low.top() * scale, high.bottom())
+
+  // So does the upper end's.
   scaling_keeps_order(
     (steps_down(high, places) + 1) * high.bottom(),
     high.top() * scale,
     low.bottom(),
   )
+
+  // Together they leave the ends apart over that product, and so without it.
   scaling_keeps_order(
     steps_down(high, places) - steps_up(low, places),
     0,
@@ -161,10 +165,12 @@ proof fn more_places_stay_inside(probability: Fraction, fewer: Int, more: Int) {
   require probability.is_probability(), 0 <= fewer <= more
   claim if stay_inside(probability, fewer) { stay_inside(probability, more) }
 
-  // More places put more steps in each margin.
+  // More places put more steps in the margin from 0.
   inside_by_margins(probability, fewer)
   inside_by_margins(probability, more)
   more_places_have_more_steps(probability.top(), fewer, more)
+
+  // The same goes for the margin from 100.
   more_places_have_more_steps(probability.bottom() - probability.top(), fewer, more)
 }
 
