@@ -1,4 +1,19 @@
 // Picks an action from a table of payoffs under uncertain conditions, in exact fractions.
+//
+// This is the only module that callers import. This file has the table, and the module's parts,
+// listed below, have the calls on it. They rest on these modules, each of which uses only those
+// after it:
+// - odds: probabilities, their ranges (ranges.stet, worst_odds.stet), and the shift of one
+//   condition's probability (shift.stet), which makes each expected payoff a ramp.
+// - envelope: where the highest ramp changes (with stretches.stet), which gives the choice's flips.
+//   The decision's come from adding curves (curves.stet) and comparing them (changes.stet).
+// - percentages: the rounding for a leeway's line.
+// - at_point: what lists of flips, and of the envelope's points, have in common.
+// - fraction: exact numbers, read from text (notation.stet) and put over one denominator
+//   (scaling.stet).
+// - sums and divisors: arithmetic on whole numbers of any size.
+//
+// The longer lemmas about x.stet are in proofs/x.stet.
 
 pub module
 
@@ -15,11 +30,13 @@ import ./odds { Shift }
 import ./percentages { percentage }
 import ./sums
 
-// The choice of an action.
+// The choice is of an action. Its flips are where it changes, and its leeway is between two flips.
 part choosing, dominance, flips, leeway, proofs/flips
 
-// Inspections, and the decision whether to buy one.
+// An inspection, and what it's worth.
 part inspection, appraisal, proofs/appraisal
+
+// The decision is whether to buy an inspection. It has flips and a leeway, as the choice does.
 part decision, decision_flips, decision_leeway, proofs/decision_flips
 
 // What the choice and the decision share.

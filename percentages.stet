@@ -16,8 +16,10 @@ internal data RoundedPoint { point: Fraction, places: Size }
 
 // What some percentages have to do when they're rounded. More places never undo it.
 type Goal =
-  // A range's low end, the given probability and its high end.
+  // The ends stay apart, with the given probability from one to the other. It holds the low end,
+  // that probability and the high end.
   | stay_around(Fraction, Fraction, Fraction)
+  // The probability is shown as neither 0 nor 100.
   | stay_inside(Fraction)
 
 // Rounds `low` up and `high` down, so that the range never gains a point. If the ends would meet,
@@ -113,7 +115,7 @@ fn compute_stay_inside(probability: Fraction, places: Size) -> Bool {
   steps.sign() > 0 and steps.compare(compute_steps_in_one(places)) < 0
 }
 
-// Either goal is met once a probability stays apart from its limit on each side.
+// A goal is met once the probability stays apart from its limits: the range's ends, or 0 and 1.
 fn Goal.enough_places(self) -> Size {
   proved require @can_be_met()
   claim @is_met_at(result)
