@@ -1,9 +1,16 @@
 # payoff
-A Stet package that picks an action from a table of payoffs under uncertain conditions, and shows
-how far the odds can shift before the choice flips. It also says whether to pay for an inspection
-first. Every number is an exact fraction of any size, and actions that tie are returned together.
+This Stet package helps you pick an action when you don't know which of several conditions will
+hold, such as whether to cancel a picnic when it may rain. You give it a table of what each action
+pays under each condition, and whatever you know about the odds. It returns the best actions, and
+shows how far the odds can shift before the choice changes. It can also say whether to pay for an
+inspection, such as a forecast, before you act.
 
-Add it to a program with `stet add DIR decide/payoff`, where DIR is this folder.
+Every number is an exact fraction of any size, and actions that tie are returned together. Most of
+the rules are [proved](#whats-proved), and the rest are [only tested](#whats-only-tested).
+
+## Picking an action
+Add the package to a program with `stet add DIR decide/payoff`, where DIR is this folder. Then make
+a table, and ask it to choose.
 
 ```stet
 import decide/payoff { Action, Fraction, Probabilities, Table }
@@ -17,27 +24,37 @@ fn main() {
 
   odds = Probabilities(Fraction.parse_all(["10%", "90%"]))
   choice = picnic.choose(:expected_value(odds))
-  Console.print("{choice.actions.join(" or ")}: {choice.score}")  // go ahead: 84
+  Console.print("{choice.actions.join(" or ")}, for an expected payoff of {choice.score}")
 
   cautious = picnic.choose(:least_regret)
-  Console.print("{cautious.actions.join(" or ")}: {cautious.score}")  // rent a tent: 30
+  Console.print("{cautious.actions.join(" or ")}, for a regret of at most {cautious.score}")
 
   if picnic.leeway("rain", odds).up is some(flip) {
-    // above 3/13: rent a tent
     Console.print("above {flip.probability}: {flip.above.join(" or ")}")
   }
 
-  // go ahead, while rain is between 0.0% and 23.0%
   Console.print(picnic.leeway_line("rain", odds))
 }
 ```
 
-Higher payoffs are better, so write a cost as a negative number. Payoffs, probabilities and ranges
-all go in the order of the table's conditions. demo/main.stet is a longer example, with ranges.
+It prints:
 
-## Criteria
-A regret is how far an action's payoff falls short of the best one under the same condition. With
-ranges too, it's the shortfall once the condition is known, and not once the probabilities are.
+```text
+go ahead, for an expected payoff of 84
+rent a tent, for a regret of at most 30
+above 3/13: rent a tent
+go ahead, while rain is between 0.0% and 23.0%
+```
+
+Higher payoffs are better, so write a cost as a negative number. Payoffs, probabilities and ranges
+all go in the order of the table's conditions.
+
+A *flip* is a probability at which the choice by expected value changes, as it does here when rain
+reaches 3/13. The *leeway* is how far a condition's probability can shift before it meets a flip,
+and its *line* says that in words.
+
+Which criterion to give `choose` depends on what you know about the odds. demo/main.stet is a longer
+example that uses all five.
 
 | You know | Criterion | It picks the actions with |
 |-|-|-|
@@ -47,33 +64,19 @@ ranges too, it's the shortfall once the condition is known, and not once the pro
 | Nothing | `:worst_case` | The highest worst payoff |
 | Nothing | `:least_regret` | The smallest largest regret |
 
+A regret is how far an action's payoff falls short of the best one under the same condition. With
+ranges too, it's the shortfall once the condition is known, and not once the probabilities are.
+
 With exact probabilities, the least expected regret picks the same actions as expected value.
 
-## Calls
-| Call | What it does |
-|-|-|
-| `Table(conditions, actions)` | Fails if either list is empty or repeats a name, or an action has the wrong number of payoffs. |
-| `Probabilities(fractions)` | Fails unless each is from 0 to 1 and they add up to exactly 1. So write `1/3`, and not `0.333`. |
-| `Ranges([Bounds(low, high), …])` | Fails unless each has 0 ≤ low ≤ high ≤ 1, and some probabilities within them add up to 1. |
-| `choose(criterion)` | Returns the best `actions`, in the table's order, and their `score`. |
-| `scores(criterion)` | Returns every action's score. For a regret, lower is better. |
-| `regrets()` | Returns every action's regret under every condition. |
-| `without_dominated()` | Returns the table without the actions that another beats under every condition. With `:weak`, it also drops those that another sometimes beats and otherwise equals. |
-| `flips(condition, probabilities)` | Returns each probability of that condition at which the choice by expected value changes, with the actions picked `below` it, `tied` at it and `above` it. |
-| `leeway(condition, probabilities)` | Returns the choice by expected value, and the nearest flips `down` and `up`, if there are any. |
-| `leeway_line(condition, probabilities, places = 1)` | Returns the leeway as one line of text, with percentages. Fails if `leeway` does, or `places` isn't from 0 to 12. |
-
-As one condition's probability moves, the others keep their proportions. With just two conditions,
-`flips("rain")` needs no probabilities.
-
-`Fraction.parse` reads `-12`, `0.25`, `1/3`, `1e-6` and `30%`, up to 5,000 digits unless you pass
-`max_digits`. There are also `Fraction.from_int`, `Fraction.of(1, 3)` and `Fraction.of_big`. A
-fraction has `==`, `compare`, `add`, `sub`, `mul`, `div`, `to_fixed` and `to_float`.
-
 ## Whether to inspect first
-An inspection is a look that you can buy before you act, such as a forecast, and it's sometimes
-wrong. It doesn't change the condition, and every action stays open after it. You buy at most one,
-and all of this goes by expected value.
+An *inspection* is a look that you can buy before you act, such as a forecast, and it's sometimes
+wrong. You give its cost, its possible results, and the chance of each result under each condition.
+It doesn't change the condition, and every action stays open after it. You buy at most one.
+
+`appraise` says what to do after each result, and what the inspection is worth. `decide` picks the
+best of your *options*, which are to act now or to buy one of the inspections. That *decision* has
+flips and a leeway, as the choice of an action does. All of this goes by expected value.
 
 ```stet
 import decide/payoff { Action, Fraction, Inspection, Probabilities, Table }
@@ -99,32 +102,78 @@ fn main() {
   appraisal = picnic.appraise(forecast, odds)
   for outcome in appraisal.outcomes {
     after = outcome.after else continue  // Nothing comes after a result whose chance is 0.
-
-    // wet (17/100): rent a tent
-    // fine (83/100): go ahead
     Console.print("{outcome.name} ({outcome.chance}): {after.choice.actions.join(" or ")}")
   }
 
-  Console.print("worth {appraisal.worth} of {picnic.ceiling(odds)}")  // worth 53/10 of 10
+  Console.print("worth {appraisal.worth}, against {picnic.ceiling(odds)} for being sure")
 
   decision = picnic.decide([forecast, radar], odds)
-  Console.print("{decision.options}: {decision.payoff}")  // [buy "forecast"]: 873/10
+  Console.print("{decision.options}: {decision.payoff}")
 
   for flip in picnic.decision_flips([forecast, radar], "rain", odds) {
-    // above 5/83: [buy "forecast"]
-    // above 3/17: [buy "radar"]
-    // above 11/15: [act now]
     Console.print("above {flip.probability}: {flip.above}")
   }
 
-  // buy "forecast", while rain is between 6.03% and 17.64%
   Console.print(picnic.decision_leeway_line([forecast, radar], "rain", odds, places: 2))
 }
 ```
 
+It prints:
+
+```text
+wet (17/100): rent a tent
+fine (83/100): go ahead
+worth 53/10, against 10 for being sure
+[buy "forecast"]: 873/10
+above 5/83: [buy "forecast"]
+above 3/17: [buy "radar"]
+above 11/15: [act now]
+buy "forecast", while rain is between 6.03% and 17.64%
+```
+
+## Calls
+### Making the inputs
+| Call | What it makes |
+|-|-|
+| `Table(conditions, actions)` | Makes a table. It fails if either list is empty or repeats a name, or an action has the wrong number of payoffs. |
+| `Probabilities(fractions)` | Makes exact odds. It fails unless each is from 0 to 1 and they add up to exactly 1. So write `1/3`, and not `0.333`. |
+| `Ranges([Bounds(low, high), …])` | Makes ranges of odds. It fails unless each has 0 ≤ low ≤ high ≤ 1, and some probabilities within them add up to 1. |
+| `Inspection(name, cost, results, chances)` | Makes an inspection, by the rules below. |
+
+An inspection's `chances` have a row for each condition, in the table's order. `Inspection` fails
+unless all of these hold:
+- The cost is 0 or more.
+- There's at least one result, and no two have the same name.
+- Each row has one chance for each result.
+- Each chance is from 0 to 1, and those in a row add up to exactly 1.
+
+`Fraction.parse` reads `-12`, `0.25`, `1/3`, `1e-6` and `30%`, up to 5,000 digits unless you pass
+`max_digits`. There are also `Fraction.from_int`, `Fraction.of(1, 3)` and `Fraction.of_big`. A
+fraction has `==`, `compare`, `add`, `sub`, `mul`, `div`, `to_fixed` and `to_float`.
+
+### Asking a table for its choice
 | Call | What it does |
 |-|-|
-| `Inspection(name, cost, results, chances)` | Takes a row of chances for each condition, in the table's order. Fails if the cost is negative, there are no results or one is repeated, or a row doesn't have a chance from 0 to 1 for each result that add up to exactly 1. |
+| `choose(criterion)` | Returns the best `actions`, in the table's order, and their `score`. |
+| `scores(criterion)` | Returns every action's score. For a regret, lower is better. |
+| `regrets()` | Returns every action's regret under every condition. |
+| `without_dominated()` | Returns the table without the actions that another beats under every condition. With `:weak`, it also drops those that another sometimes beats and otherwise equals. |
+| `flips(condition, probabilities)` | Returns each probability of that condition at which the choice by expected value changes, with the actions picked `below` it, `tied` at it and `above` it. |
+| `leeway(condition, probabilities)` | Returns the choice by expected value, and the nearest flips `down` and `up`, if there are any. |
+| `leeway_line(condition, probabilities, places = 1)` | Returns the leeway as one line of text, with percentages. Fails if `leeway` does, or `places` isn't from 0 to 12. |
+
+Actions with the same payoffs don't dominate each other, so `without_dominated` keeps or drops them
+together.
+
+As one condition's probability moves, the others keep their proportions. With just two conditions,
+`flips("rain")` needs no probabilities. A table's only condition can't shift, and **a certain
+condition can't shift** unless the table has just two. With three or more, the others then have no
+proportions to keep, so the flips, leeways and lines for that condition fail with
+`:needs_proportions`. Those for the other conditions still work.
+
+### Asking a table about inspections
+| Call | What it does |
+|-|-|
 | `appraise(inspection, probabilities)` | Returns the `outcomes`, in the results' order, the `worth`, which is the gain over acting now before the cost, and the expected `payoff` after the cost. |
 | `ceiling(probabilities)` | Returns the worth of knowing the condition for certain. |
 | `decide(inspections, probabilities)` | Returns the best `options` and their expected `payoff` after costs. Fails if two inspections share a name. |
@@ -134,32 +183,37 @@ fn main() {
 
 An outcome has a result's `name` and `chance`. Unless that's 0, its `after` has the conditions'
 `probabilities` and the `choice` under them, before the cost. Any other call accepts those
-probabilities, with one limit: **a certain condition can't shift,** unless the table has just two.
-So if a result puts one of three or more conditions at 1, the flips, leeways and lines for that
-condition fail with `:needs_proportions`, since the others have no proportions to keep. Those for
-the other conditions still work.
+probabilities, but if the result has made a condition certain, the limit on shifting it applies.
 
 An option is `:act_now` or `:buy(name)`. Acting now comes first, and the rest are in the list's
-order. A call fails if an inspection doesn't have one row for each of the table's conditions.
+order. A free inspection that's worth nothing ties with acting now. A call fails if any inspection
+that it's given doesn't have one row of chances for each of the table's conditions.
 
 The odds shift as they do in `flips`. Options may tie along a whole stretch, which has a flip at
 each end that isn't 0 or 1, or they may only touch at one flip. A change of action within the same
 best options isn't a flip.
 
-## A leeway in one line
+## How a line is written
 A line names the best actions or options, joined by " or ", and is rounded so that it stays true.
 Names stay as they were given, even with " or ", quotes or a line break in them. So to tell the
 names apart in a program, use the leeway and not its line.
 
-| The leeway | The line ends with | Rounding |
-|-|-|-|
-| From 3/13 to 2/3 | `is between 23.1% and 66.6%` | The lower end goes up and the upper end down, so that neither passes its flip. |
-| No flip on either side | `is between 0.0% and 100.0%` | Trailing zeros are kept. |
-| From 50.01% to 50.04% | `is between 50.01% and 50.04%` | Ends that would meet or cross get the fewest extra places that keep them apart, even if you ask for 0, and even beyond 12. |
-| From 0.01% up, with 0.02% given | `is between 0.01% and 100.00%` | So do ends that would leave out the given probability, until they include it. It may equal an end. |
-| At a flip of 1/10 | `is at 10.0%` | It's exact. |
-| At a flip of 3/13 | `is at about 23.1%` | It's the nearest, and the tie isn't exactly there. |
-| At a flip of 1/1000001 | `is at about 0.0001%` | A flip that isn't 0 or 1 gets the fewest extra places at which it doesn't show as 0% or 100%, even beyond 12. |
+A line has one decimal place unless you ask for another number, and it keeps trailing zeros. Where
+that's too few for the rules below, it takes the fewest extra places that meet them. It does so even
+if you asked for 0, and even beyond 12.
+
+Away from a flip, a line gives a range, as in `is between 0.0% and 100.0%`.
+- The lower end is rounded up and the upper end down, so that neither passes its flip. A leeway from
+  3/13 to 2/3 is `between 23.1% and 66.6%`.
+- The two ends never meet or cross. A leeway from 50.01% to 50.04% is `between 50.01% and 50.04%`.
+- The range includes the probability that you gave, which may equal an end. If you gave 0.02%, a
+  leeway from 0.01% up is `between 0.01% and 100.00%`.
+
+At a flip, a line gives one percentage.
+- A plain "is at" is exact. A flip at 1/10 `is at 10.0%`.
+- "Is at about" gives the nearest percentage, and the tie isn't exactly there. A flip at 3/13
+  `is at about 23.1%`.
+- A flip is shown as 0% or 100% only if it's exactly there. One at 1/1000001 `is at about 0.0001%`.
 
 ## Speed and memory
 Apart from those about inspections, each call takes under a second on 1,000 actions by 1,000
@@ -178,9 +232,10 @@ for a sample of 2,000 items have up to 4,000 digits, and each of those calls the
 seconds on 2 by 2. Twice the items take about six times as long.
 
 Two things cost more:
-- **Payoffs with many different denominators,** such as ratios. A table keeps all its payoffs over
-  one denominator. With denominators of up to a million, 100 by 100 takes about 300 MB, and 200 by
-  200 nearly 4 GB. Decimals don't have this cost.
+- **Payoffs whose common denominator is long.** A table keeps all its payoffs over one denominator.
+  Ratios make it long: with denominators of up to a million, 100 by 100 takes about 300 MB, and 200
+  by 200 nearly 4 GB. Among decimals, the one with the most places sets it. So a table of 300 by 300
+  in cents takes about 22 MB, but about 384 MB if just one payoff is 1e-4999.
 - **`without_dominated` may compare every pair of actions.** It takes about 4 seconds on 1,000 by
   1,000 if the cents don't fit in an Int, about 5 on 30,000 by 2, and up to a minute on
   100,000 by 2.
@@ -210,7 +265,7 @@ These hold on tables and numbers of any size.
 - **Leeways.** `leeway` and `decision_leeway` give the current choice or decision, the given
   probability, and the nearest flip on each side, if there is one. The same actions or options are
   best at every probability strictly between `down` and `up`.
-- **Inspections.** `Inspection` accepts just what its table of calls says, and keeps it as given.
+- **Inspections.** `Inspection` accepts just what "Calls" above says, and keeps it as given.
   The calls refuse only an inspection or odds for the wrong number of conditions, two inspections
   with one name, and a shift that `flips` refuses.
 - **Results.** Each result's chance, and the probabilities after it, follow Bayes' rule exactly.
@@ -245,11 +300,12 @@ and a loop that may not end, but the proofs rule those out.
 - Printing a fraction or an option, `to_fixed` and `to_float`.
 - That a line's ending is true: its range includes the given probability and never reaches past a
   flip, a plain "is at" is exact, and "is at about" is the nearest percentage, which is never 0 or
-  100. Generated lines are read back and checked against the plain model below.
+  100. Generated lines are read back and checked against the plain model, described below.
 - How many places a line shows.
 - Which error a refusal gives, and its message.
 - That least expected regret picks as expected value does when the probabilities are exact, and that
   removing dominated actions changes no best score.
+- That the examples above print what they show, by test/readme.sh.
 - Speed, by test/large.sh. Memory use isn't tested.
 - That a separate program can be released, whichever calls it makes, by slow/release.sh. That takes
   some minutes, so `stet test --scripts` doesn't run it.
